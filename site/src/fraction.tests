@@ -1,0 +1,33 @@
+expect parse("2") == Fraction(2)
+expect parse(" 87.54 ") == Fraction(4377, 50)
+expect parse(".25") == Fraction(1, 4)
+expect parse("88.") == Fraction(88)
+expect parse("2 / 6") == Fraction(1, 3)
+expect parse("66 2/3") == Fraction(200, 3)
+
+test "0.33 isn't taken for a third" {
+  typed = parse("0.33") else panic("it's a number")
+  expect typed.compare(Fraction(1, 3)) == -1
+}
+
+test "text that isn't a number is refused" {
+  text = each("", ".", "/", "1/", "/3", "1/0", "-1", "1.2.3", "1.5/2", "1 2", "1,5", "1e3", "two")
+  expect parse(text) is none
+}
+
+expect parse("99999999999999999999") is none
+expect parse("0.00000000000000000001") is none
+
+test "no text makes the reader panic" (text: Text) { _ = parse(text) }
+
+expect Fraction(264, 3).text() == "88"
+expect Fraction(262, 3).text() == "87 1/3"
+expect Fraction(-2, 3).text() == "−2/3"
+expect Fraction(-5, 2).text() == "−2.5"
+expect Fraction(8705, 100).text() == "87.05"
+expect Fraction(0, 7).text() == "0"
+
+test "what's written reads back as the same value" (numerator: u16, denominator: u16) {
+  value = Fraction(numerator, Int(denominator) + 1)
+  expect parse(value.text())?.compare(value) == 0
+}
