@@ -1,0 +1,62 @@
+// How a paper is marked, and how many right answers it takes to clear a cutoff.
+import ./fraction { Fraction }
+
+// Three decimal places are more than any commission prints. The limit keeps a score inside an Int.
+const finest_denominator = 1000
+
+pub type Marks = Fraction
+  where it.denominator <= finest_denominator and 0 < it.numerator <= 100 * it.denominator
+
+// The share of a question's marks that a wrong answer loses.
+pub type Penalty = Fraction
+  where it.denominator <= finest_denominator and 0 <= it.numerator <= it.denominator
+
+pub type Cutoff = Fraction
+  where it.denominator <= finest_denominator and 0 <= it.numerator <= 10_000 * it.denominator
+
+pub data Marking { marks: Marks, penalty: Penalty }
+
+// The score is marks × (right − penalty × wrong).
+pub fn Marking.score(self, right: Int, wrong: Int) -> Fraction {
+  Fraction(
+    @marks.numerator * (right * @penalty.denominator - wrong * @penalty.numerator),
+    @marks.denominator * @penalty.denominator,
+  )
+}
+
+// The rule for passing, with the denominators multiplied out. A score that equals the cutoff
+// passes.
+pub spec fn is_pass(marking: Marking, right: Int, wrong: Int, cutoff: Fraction) -> Bool {
+  (marks, penalty) = (marking.marks, marking.penalty)
+  won = right * marks.numerator * penalty.denominator
+  lost = wrong * marks.numerator * penalty.numerator
+  (won - lost) * cutoff.denominator >= cutoff.numerator * marks.denominator * penalty.denominator
+}
+
+pub fn Marking.clears(self, right: Int, wrong: Int, cutoff: Fraction) -> Bool {
+  claim result == is_pass(self, right, wrong, cutoff)
+
+  @score(right, wrong).compare(cutoff) >= 0
+}
+
+// Returns the fewest right answers that clear the cutoff when the rest of those attempted are
+// wrong. If no number does, that's one more than were attempted.
+pub fn Marking.right_needed(self, attempted: Size, cutoff: Fraction) -> Int {
+  claim 0 <= result <= attempted + 1
+  claim every right in 0..=attempted {
+    (right >= result) == is_pass(self, right, attempted - right, cutoff)
+  }
+
+  var low = 0, high = attempted + 1
+  while low < high {
+    middle = (low + high) / 2
+    if @clears(middle, attempted - middle, cutoff) { high = middle } else { low = middle + 1 }
+  }
+
+  low
+}
+
+// The accuracy, as a percentage, at which guessing neither gains nor loses marks on average.
+pub fn Marking.break_even(self) -> Fraction {
+  Fraction(100 * @penalty.numerator, @penalty.numerator + @penalty.denominator)
+}
