@@ -1,0 +1,70 @@
+// Exact probabilities. Their denominators run to hundreds of digits, so they're big integers.
+import big { Integer }
+
+// Something happens in `ways` of `out_of` equally likely cases.
+pub type Chance { pub readonly ways: Integer, pub readonly out_of: Integer }
+  claim 0 <= @ways.value() <= @out_of.value() and @out_of.value() > 0
+
+pub fn Chance.new(take ways: Integer, take out_of: Integer) -> Chance {
+  proved require 0 <= ways.value() <= out_of.value() and out_of.value() > 0
+
+  Chance { ways, out_of }
+}
+
+pub spec fn is_less(a: Chance, b: Chance) -> Bool {
+  a.ways.value() * b.out_of.value() < b.ways.value() * a.out_of.value()
+}
+
+// Returns -1, 0 or 1, as this chance is less than, equal to or greater than the other.
+pub fn Chance.compare(self, other: Chance) -> Int {
+  claim (result < 0) == is_less(self, other)
+  claim (result > 0) == is_less(other, self)
+
+  @ways.mul(other.out_of).compare(other.ways.mul(@out_of))
+}
+
+pub fn Chance.is_impossible(self) -> Bool {
+  claim result == (@ways.value() == 0)
+
+  @ways.is_zero()
+}
+
+pub fn Chance.is_certain(self) -> Bool {
+  claim result == (@ways.value() == @out_of.value())
+
+  @ways.compare(@out_of) == 0
+}
+
+// This is for drawing. No plan is chosen by it.
+pub fn Chance.to_float(self) -> F64 {
+  @ways.divide_to_float(@out_of) else panic("a chance is from 0 to 1")
+}
+
+// Returns the nearest whole number of parts in `whole`. A half is rounded up.
+fn Chance.parts_in(self, whole: Int) -> Int {
+  parts = @ways.mul_int(whole).div_rounded(@out_of, :half_up)?.to_int()
+  parts else panic("a chance is from 0 to 1")
+}
+
+// Writes a percentage such as "80.8%". Only a certainty is "100%", and only an impossibility "0%".
+pub fn Chance.text(self) -> Text {
+  claim (result == "100%") == @is_certain()
+  claim (result == "0%") == @is_impossible()
+
+  if @is_certain() { return "100%" }
+  if @is_impossible() { return "0%" }
+  match @parts_in(1000) {
+    0 => "<0.1%"
+    1000 => ">99.9%"
+    tenths => "{tenths / 10}.{tenths % 10}%"
+  }
+}
+
+// Writes a whole percentage with no sign, such as "81", to fit a square of the grid.
+pub fn Chance.short_text(self) -> Text {
+  match @parts_in(100) {
+    0 if not @is_impossible() => "<1"
+    100 if not @is_certain() => ">99"
+    percent => "{percent}"
+  }
+}

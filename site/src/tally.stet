@@ -1,0 +1,77 @@
+// The chance of each number of right answers, found by counting.
+//
+// A question with an accuracy of 60% has 100 equally likely cases, and is right in 60 of them. So
+// n independent questions have 100^n cases, and every chance is a whole number of those.
+import big { Integer, power }
+import ./chance { Chance }
+
+part proofs/tally
+
+pub type Percent = Int where 0 <= it <= 100
+
+// In how many cases exactly `right` of the questions are right. The last is either right or wrong.
+pub spec fn ways_exactly(accuracies: [Percent], right: Int) -> Int {
+  claim 0 <= result <= power(100, accuracies.size)
+  claim if right < 0 or right > accuracies.size { result == 0 }
+
+  last = accuracies.last() else return if right == 0 { 1 } else { 0 }
+  others = accuracies[..accuracies.size - 1]
+  last * ways_exactly(others, right - 1) + (100 - last) * ways_exactly(others, right)
+}
+
+// For some questions, the number of cases in which none is right, one is right, and so on.
+pub type Tally { pub readonly accuracies: List<Percent>, ways: List<Integer>, cases: Integer }
+  claim @ways.size == @accuracies.size + 1
+  claim every right, ways in @ways { ways.value() == ways_exactly(@accuracies, right) }
+  claim @cases.value() == power(100, @accuracies.size)
+
+pub fn Tally.new() -> Tally {
+  claim result.accuracies.is_empty()
+
+  Tally { accuracies: [], ways: [Integer.from_int(1)], cases: Integer.from_int(1) }
+}
+
+pub fn Tally.with_question(self, accuracy: Percent) -> Tally {
+  claim result.accuracies == @accuracies + [accuracy]
+
+  var ways = List<Integer>()
+  for right in 0..@ways.size + 1 {
+    if_right = @ways_to_get(right - 1).mul_int(accuracy)
+    if_wrong = @ways_to_get(right).mul_int(100 - accuracy)
+    ways.push(if_right.add(if_wrong))
+  }
+
+  Tally { accuracies: @accuracies + [accuracy], ways, cases: @cases.mul_int(100) }
+}
+
+fn Tally.ways_to_get(self, right: Int) -> Integer {
+  claim result.value() == ways_exactly(@accuracies, right)
+
+  @ways.get(right) else Integer.from_int(0)
+}
+
+pub fn Tally.chance_of(self, right: Int) -> Chance {
+  claim result.ways.value() == ways_exactly(@accuracies, right)
+  claim result.out_of.value() == power(100, @accuracies.size)
+
+  Chance(@ways_to_get(right), @cases)
+}
+
+// The sum of `ways_exactly` for each number of right answers below `limit`.
+pub spec fn ways_below(accuracies: [Percent], limit: Int) -> Int {
+  if limit <= 0 {
+    0
+  } else {
+    ways_below(accuracies, limit - 1) + ways_exactly(accuracies, limit - 1)
+  }
+}
+
+// Every case is counted once, so the chances total one.
+pub proof fn counts_every_case(accuracies: [Percent]) {
+  claim ways_below(accuracies, accuracies.size + 1) == power(100, accuracies.size)
+
+  if accuracies.size > 0 {
+    counts_every_case(accuracies[..accuracies.size - 1])
+    split_ways_below(accuracies, accuracies.size + 1)
+  }
+}
