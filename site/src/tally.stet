@@ -31,8 +31,8 @@ pub fn Tally.new() -> Tally {
   Tally { accuracies: [], ways: [Integer.from_int(1)], cases: Integer.from_int(1) }
 }
 
-pub fn Tally.with_question(self, accuracy: Percent) -> Tally {
-  claim result.accuracies == @accuracies + [accuracy]
+pub fn Tally.add_question(edit self, accuracy: Percent) {
+  claim @accuracies == old @accuracies + [accuracy]
 
   var ways = List<Integer>()
   for right in 0..@ways.size + 1 {
@@ -41,7 +41,22 @@ pub fn Tally.with_question(self, accuracy: Percent) -> Tally {
     ways.push(if_right.add(if_wrong))
   }
 
-  Tally { accuracies: @accuracies + [accuracy], ways, cases: @cases.mul_int(100) }
+  @accuracies.push(accuracy)
+  @ways = ways
+  @cases = @cases.mul_int(100)
+}
+
+// The accuracies of `count` questions of one kind.
+pub spec fn repeated(accuracy: Percent, count: Int) -> [Percent] {
+  claim result.size == max(count, 0)
+
+  if count <= 0 { [] } else { repeated(accuracy, count - 1) + [accuracy] }
+}
+
+pub fn Tally.add_questions(edit self, accuracy: Percent, count: Size) {
+  claim @accuracies == old @accuracies + repeated(accuracy, count)
+
+  for _ in 0..count { @add_question(accuracy) }
 }
 
 fn Tally.ways_to_get(self, right: Int) -> Integer {

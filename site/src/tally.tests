@@ -1,8 +1,11 @@
-test "two questions, worked out by hand" {
-  tally = Tally().with_question(60).with_question(30)
-  expect [0, 1, 2, 3].map(right => tally.chance_of(right).text())
-    == ["28.0%", "54.0%", "18.0%", "0%"]
+fn chances(accuracies: [Percent]) -> List<Text> {
+  var tally = Tally()
+  for accuracy in accuracies { tally.add_question(accuracy) }
+
+  List.filled_by(accuracies.size + 1, right => tally.chance_of(right).text())
 }
 
-expect Tally().chance_of(0).is_certain()
-expect Tally().with_question(100).with_question(0).chance_of(1).is_certain()
+expect chances([]) == ["100%"]
+expect chances([60, 30]) == ["28.0%", "54.0%", "18.0%"]
+expect chances([50, 50, 50]) == ["12.5%", "37.5%", "37.5%", "12.5%"]
+expect chances([100, 0]) == ["0%", "100%", "0%"]

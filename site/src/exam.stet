@@ -1,0 +1,42 @@
+// What a candidate knows about her paper, and the plans that she can choose between.
+import ./fraction { Fraction }
+import ./marking { Cutoff, Marking, is_pass }
+import ./tally { Percent, repeated }
+
+// The exams that have negative marking set at most 200 questions in a paper.
+pub const max_sure = 200
+
+// This limit is for each doubtful kind. It keeps the grid legible, and quick to work out.
+pub const max_doubtful = 50
+
+pub type Count = Int where 0 <= it <= max_sure
+
+// The questions of one kind, and how often she gets that kind right.
+pub data Pile { count: Count, accuracy: Percent }
+
+// `twos` are the questions that she has narrowed to two options, and `threes` to three.
+pub data Exam { marking: Marking, cutoff: Cutoff, sure: Pile, twos: Pile, threes: Pile }
+
+// How many doubtful questions of each kind to attempt. The sure ones are always attempted.
+pub data Plan { twos: Count, threes: Count }
+
+pub const no_guesses = Plan { twos: 0, threes: 0 }
+
+pub fn Plan.guesses(self) -> Int { @twos + @threes }
+
+pub fn Exam.attempted(self, plan: Plan) -> Size { @sure.count + plan.guesses() }
+
+// The accuracy of each question that the plan attempts.
+pub spec fn Exam.accuracies(self, plan: Plan) -> [Percent] {
+  repeated(@sure.accuracy, @sure.count)
+    + repeated(@twos.accuracy, plan.twos)
+    + repeated(@threes.accuracy, plan.threes)
+}
+
+// Each answer adds its accuracy to the expected number that are right, so this counts in
+// hundredths.
+pub fn Exam.average(self, plan: Plan) -> Fraction {
+  right = @sure.count * @sure.accuracy + plan.twos * @twos.accuracy + plan.threes * @threes.accuracy
+  hundredfold = @marking.score(right, 100 * @attempted(plan) - right)
+  Fraction(hundredfold.numerator, 100 * hundredfold.denominator)
+}

@@ -1,0 +1,21 @@
+// A paper with 2 marks a question and a penalty of a third. Each pile is (count, accuracy).
+pub fn upsc(
+  sure: (Count, Percent),
+  twos: (Count, Percent),
+  threes: (Count, Percent),
+  cutoff: Int,
+) -> Exam {
+  Exam {
+    marking: Marking { marks: Fraction(2), penalty: Fraction(1, 3) },
+    cutoff: Fraction(cutoff),
+    sure: Pile { count: sure.0, accuracy: sure.1 },
+    twos: Pile { count: twos.0, accuracy: twos.1 },
+    threes: Pile { count: threes.0, accuracy: threes.1 },
+  }
+}
+
+test "the average counts only the guesses that the plan makes" {
+  // She expects 36 + 3 + 0.6 right and 7.4 wrong, for 79.2 − 4 14/15.
+  exam = upsc((40, 90), (10, 60), (10, 30), 88)
+  expect exam.average(Plan { twos: 5, threes: 2 }).text() == "74 4/15"
+}

@@ -1,0 +1,47 @@
+// Every score that a plan can end with, and the chance of each.
+import big { power }
+import ./chance { Chance }
+import ./exam { Exam, Plan }
+import ./fraction { Fraction }
+import ./marking { is_pass }
+import ./tally { Tally, counts_every_case, ways_below, ways_exactly }
+
+pub data Outcome { key right: Int, wrong: Int, score: Fraction, clears: Bool, chance: Chance }
+
+// Returns an outcome for each number of right answers, from none to all that are attempted.
+pub fn outcomes(exam: Exam, plan: Plan) -> List<Outcome> {
+  claim result.size == exam.attempted(plan) + 1
+  claim every right, outcome in result {
+    outcome.chance.ways.value() == ways_exactly(exam.accuracies(plan), right)
+      and outcome.clears == is_pass(exam.marking, right, exam.attempted(plan) - right, exam.cutoff)
+  }
+
+  // The chances have one denominator, and their numerators add up to it, so they total one.
+  spec cases = power(100, exam.attempted(plan))
+  claim every outcome in result { outcome.chance.out_of.value() == cases }
+  claim result.sum(outcome => outcome.chance.ways.value()) == cases
+
+  var counted = Tally()
+  counted.add_questions(exam.sure.accuracy, exam.sure.count)
+  counted.add_questions(exam.twos.accuracy, plan.twos)
+  counted.add_questions(exam.threes.accuracy, plan.threes)
+
+  attempted = exam.attempted(plan)
+  var found = List<Outcome>()
+  for right in 0..attempted + 1 {
+    invariant found.sum(outcome => outcome.chance.ways.value())
+      == ways_below(counted.accuracies, right)
+
+    wrong = attempted - right
+    found.push(Outcome {
+      right,
+      wrong,
+      score: exam.marking.score(right, wrong),
+      clears: exam.marking.clears(right, wrong, exam.cutoff),
+      chance: counted.chance_of(right),
+    })
+  }
+
+  proof counts_every_case(counted.accuracies)
+  found
+}
