@@ -74,6 +74,8 @@ pub fn Tally.chance_of(self, right: Int) -> Chance {
 
 // The sum of `ways_exactly` for each number of right answers below `limit`.
 pub spec fn ways_below(accuracies: [Percent], limit: Int) -> Int {
+  claim result >= 0
+
   if limit <= 0 {
     0
   } else {
@@ -89,4 +91,45 @@ pub proof fn counts_every_case(accuracies: [Percent]) {
     counts_every_case(accuracies[..accuracies.size - 1])
     split_ways_below(accuracies, accuracies.size + 1)
   }
+}
+
+// A tally's running totals. With them, the chance of a target takes one product for each question
+// that's added, where a new tally would take one for each pair of questions.
+pub type Totals { pub readonly accuracies: List<Percent>, below: List<Integer>, cases: Integer }
+  claim @below.size == @accuracies.size + 2
+  claim every limit, ways in @below { ways.value() == ways_below(@accuracies, limit) }
+  claim @cases.value() == power(100, @accuracies.size)
+
+pub fn Tally.totals(self) -> Totals {
+  claim result.accuracies == @accuracies
+
+  var below: List<Integer> = [Integer.from_int(0)]
+  for right, ways in @ways { below.push(below[right].add(ways)) }
+
+  Totals { accuracies: @accuracies, below, cases: @cases }
+}
+
+// Returns the chance of at least `needed` right answers, among these questions and the others.
+pub fn Totals.chance_of_at_least(self, needed: Int, others: Tally) -> Chance {
+  spec all = @accuracies + others.accuracies
+  claim result.out_of.value() == power(100, all.size)
+  claim result.ways.value() == power(100, all.size) - ways_below(all, needed)
+
+  var short = Integer.from_int(0)
+  for right, ways in others.ways {
+    invariant short.value() == ways_short(@accuracies, others.accuracies, needed, right)
+
+    proof stops_at_every_case(@accuracies, needed - right)
+    proof counts_every_case(@accuracies)
+
+    // No case is below a negative limit, and every case is below a limit past the last.
+    limit = (needed - right).clamp(0, @below.size - 1)
+    short = short.add(ways.mul(@below[limit]))
+  }
+
+  proof joins(@accuracies, others.accuracies, needed)
+  proof stops_at_every_case(all, needed)
+  proof big.exponents_add(100, @accuracies.size, others.accuracies.size)
+  cases = @cases.mul(others.cases)
+  Chance(cases.sub(short), cases)
 }

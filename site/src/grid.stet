@@ -1,0 +1,88 @@
+// The average score and the chance of passing, for every plan.
+import big { power }
+import ./chance { Chance }
+import ./exam { Count, Exam, Plan }
+import ./fraction { Fraction }
+import ./tally { Tally, Totals, repeated, ways_below }
+
+// How a plan is likely to go. `needed` is how many of its answers have to be right.
+pub data Outlook { plan: Plan, needed: Int, chance: Chance, average: Fraction }
+
+// An outlook is true if its chance counts all the cases but those with too few right answers.
+spec fn is_true(outlook: Outlook, exam: Exam) -> Bool {
+  attempted = exam.attempted(outlook.plan)
+  cases = power(100, attempted)
+  outlook.needed == exam.marking.right_needed(attempted, exam.cutoff)
+    and outlook.chance.out_of.value() == cases
+    and outlook.chance.ways.value()
+      == cases - ways_below(exam.accuracies(outlook.plan), outlook.needed)
+    and outlook.average == exam.average(outlook.plan)
+}
+
+spec fn is_true_row(row: [Outlook], twos: Int, exam: Exam) -> Bool {
+  row.size == exam.threes.count + 1 and every threes, outlook in row {
+    outlook.plan.twos == twos and outlook.plan.threes == threes and is_true(outlook, exam)
+  }
+}
+
+// There's a row for each number of two-option guesses, and a column for each of three-option ones.
+pub type Grid { pub readonly exam: Exam, pub readonly rows: List<List<Outlook>> }
+  claim @rows.size == @exam.twos.count + 1
+  claim every twos, row in @rows { is_true_row(row, twos, @exam) }
+
+pub fn Grid.new(exam: Exam) -> Grid {
+  claim result.exam == exam
+
+  columns = tally_columns(exam)
+  var counted = Tally(), rows = List<List<Outlook>>()
+  counted.add_questions(exam.sure.accuracy, exam.sure.count)
+  for twos in 0..exam.twos.count + 1 {
+    invariant counted.accuracies
+      == repeated(exam.sure.accuracy, exam.sure.count) + repeated(exam.twos.accuracy, twos)
+
+    rows.push(work_out_row(exam, twos, counted.totals(), columns))
+    counted.add_question(exam.twos.accuracy)
+  }
+
+  Grid { exam, rows }
+}
+
+spec fn are_columns(columns: [Tally], exam: Exam) -> Bool {
+  columns.size == exam.threes.count + 1 and every threes, column in columns {
+    column.accuracies == repeated(exam.threes.accuracy, threes)
+  }
+}
+
+// Every row shares these tallies of the three-option guesses alone.
+fn tally_columns(exam: Exam) -> List<Tally> {
+  claim are_columns(result, exam)
+
+  var counted = Tally(), columns = List<Tally>()
+  for threes in 0..exam.threes.count + 1 {
+    invariant counted.accuracies == repeated(exam.threes.accuracy, threes)
+
+    columns.push(counted)
+    counted.add_question(exam.threes.accuracy)
+  }
+
+  columns
+}
+
+fn work_out_row(exam: Exam, twos: Count, totals: Totals, columns: [Tally]) -> List<Outlook> {
+  proved require totals.accuracies == exam.accuracies(Plan { twos, threes: 0 })
+  proved require are_columns(columns, exam)
+  claim is_true_row(result, twos, exam)
+
+  var row = List<Outlook>()
+  for threes, column in columns {
+    plan = Plan { twos, threes }
+    needed = exam.marking.right_needed(exam.attempted(plan), exam.cutoff)
+    chance = totals.chance_of_at_least(needed, column)
+    row.push(Outlook { plan, needed, chance, average: exam.average(plan) })
+  }
+
+  row
+}
+
+// Returns none if the plan attempts more questions than she has.
+pub fn Grid.get(self, plan: Plan) -> read Outlook? { @rows.get(plan.twos)?.get(plan.threes) }
