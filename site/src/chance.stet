@@ -12,6 +12,8 @@ pub fn Chance.new(take ways: Integer, take out_of: Integer) -> Chance {
 }
 
 pub spec fn is_less(a: Chance, b: Chance) -> Bool {
+  opaque
+
   a.ways.value() * b.out_of.value() < b.ways.value() * a.out_of.value()
 }
 

@@ -86,3 +86,8 @@ fn work_out_row(exam: Exam, twos: Count, totals: Totals, columns: [Tally]) -> Li
 
 // Returns none if the plan attempts more questions than she has.
 pub fn Grid.get(self, plan: Plan) -> read Outlook? { @rows.get(plan.twos)?.get(plan.threes) }
+
+pub spec fn Grid.has(self, outlook: Outlook) -> Bool {
+  (twos, threes) = (outlook.plan.twos, outlook.plan.threes)
+  twos < @rows.size and threes < @rows[twos].size and identical(@rows[twos][threes], outlook)
+}

@@ -93,6 +93,16 @@ pub proof fn counts_every_case(accuracies: [Percent]) {
   }
 }
 
+// Questions with an accuracy of 100% are never short of being all right.
+pub proof fn never_misses(count: Size, limit: Int) {
+  claim if limit <= count { ways_below(repeated(100, count), limit) == 0 }
+
+  if count > 0 {
+    split_ways_below(repeated(100, count), limit)
+    never_misses(count - 1, limit - 1)
+  }
+}
+
 // A tally's running totals. With them, the chance of a target takes one product for each question
 // that's added, where a new tally would take one for each pair of questions.
 pub type Totals { pub readonly accuracies: List<Percent>, below: List<Integer>, cases: Integer }
