@@ -46,6 +46,13 @@ pub fn Fraction.text(self) -> Text {
   if whole == 0 { "{sign}{rest}/{denominator}" } else { "{sign}{whole} {rest}/{denominator}" }
 }
 
+// Rounds to two decimal places. That suits an average, which is never compared with the cutoff.
+pub fn Fraction.rounded_text(self) -> Text {
+  hundredths = (200 * @numerator.abs() + @denominator) / (2 * @denominator)
+  sign = if @numerator < 0 and hundredths > 0 { "−" } else { "" }
+  "{sign}{hundredths / 100}.{(hundredths % 100).zero_pad(2)}"
+}
+
 // Reads a number that has no sign, such as "2", "2.5", ".25", "1/3" or "66 2/3".
 pub fn parse(typed: Str) -> Fraction? {
   text = typed.trim()

@@ -27,6 +27,10 @@ expect Fraction(-5, 2).text() == "−2.5"
 expect Fraction(8705, 100).text() == "87.05"
 expect Fraction(0, 7).text() == "0"
 
+expect Fraction(200, 3).rounded_text() == "66.67"
+expect Fraction(-1, 8).rounded_text() == "−0.13"
+expect Fraction(-1, 1000).rounded_text() == "0.00"
+
 test "what's written reads back as the same value" (numerator: u16, denominator: u16) {
   value = Fraction(numerator, Int(denominator) + 1)
   expect parse(value.text())?.compare(value) == 0

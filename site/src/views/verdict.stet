@@ -1,0 +1,31 @@
+// The answer to the page's question, and the three plans that it weighed.
+import ../landmark { Landmark }
+import ../state
+import ../wording
+
+pub view Verdict() {
+  <section class="verdict" id="verdict" aria-label="Advice">
+    <div class="words" aria-live="polite">
+      <h2>{wording.headline(state.exam, state.advice)}</h2>
+      <p>{wording.instruction(state.exam, state.advice)}</p>
+      if wording.trade_off(state.exam, state.advice) is some(trade_off) {
+        <p class="muted">{trade_off}</p>
+      }
+    </div>
+    <div class="plans">
+      for shown in landmark.shown(state.advice) { <PlanCard shown={shown}/> }
+    </div>
+  </section>
+}
+
+view PlanCard(shown: Landmark) {
+  live outlook = shown.outlook(state.advice)
+
+  <div class="plan" data-landmark={shown.name}>
+    <span class="name"><span aria-hidden="true">"{shown.symbol} "</span>{shown.label}</span>
+    <span class="chance"><b>{@outlook.chance.text()}</b>" to pass"</span>
+    <span class="meter"><span style.width="{100.0 * @outlook.chance.to_float()}%"></span></span>
+    <span class="attempts">{wording.plan_name(@outlook.plan)}</span>
+    <span class="average">"Average {@outlook.average.rounded_text()}"</span>
+  </div>
+}

@@ -1,0 +1,87 @@
+// The advice, in a candidate's words.
+import ./advice { Advice }
+import ./exam { Exam, Plan, no_guesses }
+
+pub fn headline(exam: Exam, advice: Advice) -> Text {
+  guesses = advice.recommended.plan.guesses()
+  doubtful = exam.twos.count + exam.threes.count
+  match advice.verdict {
+    :already_safe => "No. You’re already through."
+    :out_of_reach => "No plan reaches {exam.cutoff.text()}."
+    _ if doubtful == 0 => "There’s nothing to guess."
+    _ if guesses == 0 => "No. Stick to your sure answers."
+    _ if doubtful == 1 => "Yes. Guess your one doubtful question."
+    _ if guesses == doubtful => "Yes. Guess every doubtful question."
+    else => "Yes, but only {guesses} of your {doubtful} doubtful questions."
+  }
+}
+
+// Says what to do, and what she gains by it.
+pub fn instruction(exam: Exam, advice: Advice) -> Text {
+  cutoff = exam.cutoff.text()
+  plan = advice.recommended.plan
+  unaided = advice.sure_only.chance.text()
+  match advice.verdict {
+    :already_safe => "Your sure answers are certain to reach {cutoff}, so leave the rest blank."
+    :out_of_reach => "The cutoff may turn out lower, so play for marks. {attempts(exam, plan)}"
+    _ if plan == no_guesses =>
+      "Your chance of reaching {cutoff} is {unaided}, and no guess improves it."
+    else => {
+      rise = change(unaided, advice.recommended.chance.text())
+      "{attempts(exam, plan)} That lifts your chance of reaching {cutoff} {rise}."
+    }
+  }
+}
+
+// Says what playing for the best average would do instead, if there's anything to compare.
+pub fn trade_off(exam: Exam, advice: Advice) -> Text? {
+  if advice.verdict == :out_of_reach or exam.twos.count + exam.threes.count == 0 { return none }
+  (safe, rich) = (advice.recommended, advice.best_average)
+  if safe.plan == rich.plan { return "The same plan has the best average score too." }
+  gain = change(safe.average.rounded_text(), rich.average.rounded_text())
+  cost = if safe.chance.compare(rich.chance) == 0 {
+    "wouldn’t improve your chance"
+  } else {
+    "cut your chance {change(safe.chance.text(), rich.chance.text())}"
+  }
+
+  "Playing for marks would raise your average {gain}, but {cost}."
+}
+
+// Two figures can differ by less than their rounding shows.
+fn change(from: Str, to: Str) -> Text {
+  if from == to { "very slightly" } else { "from {from} to {to}" }
+}
+
+fn attempts(exam: Exam, plan: Plan) -> Text {
+  if plan == no_guesses { return "Attempt only what you’re sure of." }
+  var parts = List<Text>()
+  if exam.twos.count > 0 {
+    parts.push("{share(plan.twos, exam.twos.count)} you’ve narrowed to two options")
+  }
+
+  if exam.threes.count > 0 {
+    parts.push("{share(plan.threes, exam.threes.count)} you’ve narrowed to three options")
+  }
+
+  "Attempt {parts.join(", and ")}."
+}
+
+fn share(taken: Int, count: Int) -> Text {
+  match (taken, count) {
+    (0, 1) => "not the one"
+    (1, 1) => "the one"
+    (2, 2) => "the two"
+    (0, _) => "none of the {count}"
+    _ if taken == count => "all {count}"
+    else => "{taken} of the {count}"
+  }
+}
+
+pub fn plan_name(plan: Plan) -> Text {
+  if plan == no_guesses {
+    "No guesses"
+  } else {
+    "{plan.twos} two-option + {plan.threes} three-option"
+  }
+}
