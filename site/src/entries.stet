@@ -1,0 +1,85 @@
+// What's typed in the form, and how it's read as an exam.
+import ./exam { Count, Exam, Pile, max_doubtful, max_sure }
+import ./fraction { Fraction }
+import ./marking { Cutoff, Marking, Marks, Penalty }
+import ./tally { Percent }
+
+pub table Field   | label: Str {
+  marks           | "Marks per question"
+  penalty         | "Penalty"
+  cutoff          | "Expected cutoff"
+  sure            | "Sure questions"
+  sure_accuracy   | "Sure accuracy"
+  twos            | "Two-option questions"
+  twos_accuracy   | "Two-option accuracy"
+  threes          | "Three-option questions"
+  threes_accuracy | "Three-option accuracy"
+}
+
+// The text is kept as it was typed, so that a number that's half written stays in its field.
+pub data Entries { typed: Map<Field, Text> }
+
+pub fn Entries.new(pairs: [(Field, Text)]) -> Entries {
+  Entries { typed: Map.of(pairs, pair => pair) }
+}
+
+pub fn Entries.text(self, field: Field) -> Text { @typed.get(field) else "" }
+
+// Returns none if any field has a problem.
+pub fn Entries.exam(self) -> Exam? {
+  Exam {
+    marking: try @marking(),
+    cutoff: try @cutoff(),
+    sure: Pile { count: try @count(:sure), accuracy: try @accuracy(:sure_accuracy) },
+    twos: Pile { count: try @count(:twos), accuracy: try @accuracy(:twos_accuracy) },
+    threes: Pile { count: try @count(:threes), accuracy: try @accuracy(:threes_accuracy) },
+  }
+}
+
+// Says what a field should hold, if it doesn't.
+pub fn Entries.problem(self, field: Field) -> Text? {
+  match field {
+    :marks if @marks() is none =>
+      "Enter marks above 0 and up to 100, such as 2, 2.5 or 4/3, with at most 3 decimals."
+    :penalty if @penalty() is none =>
+      "Enter a penalty from 0 to 1, such as 1/3 or 0.25, with at most 3 decimals."
+    :cutoff if @cutoff() is none =>
+      "Enter a score from 0 to 10000, such as 87.54 or 66 2/3, with at most 3 decimals."
+    :sure | :twos | :threes if @count(field) is none =>
+      "Enter a number of questions from 0 to {most_questions(field)}."
+    :sure_accuracy | :twos_accuracy | :threes_accuracy if @accuracy(field) is none =>
+      "Enter a whole percentage from 0 to 100."
+    else => none
+  }
+}
+
+pub fn Entries.marking(self) -> Marking? {
+  Marking { marks: try @marks(), penalty: try @penalty() }
+}
+
+fn Entries.marks(self) -> Marks? { Marks.of(try fraction.parse(@text(:marks))) }
+fn Entries.penalty(self) -> Penalty? { Penalty.of(try fraction.parse(@text(:penalty))) }
+pub fn Entries.cutoff(self) -> Cutoff? { Cutoff.of(try fraction.parse(@text(:cutoff))) }
+
+fn Entries.count(self, field: Field) -> Count? {
+  count = try @text(field).trim().to_int()
+  if count <= most_questions(field) { Count.of(count) } else { none }
+}
+
+pub fn Entries.accuracy(self, field: Field) -> Percent? {
+  text = @text(field)
+  digits = text.trim().strip_suffix("%") else text
+  Percent.of(try digits.trim().to_int())
+}
+
+fn most_questions(field: Field) -> Int {
+  if field == :sure { max_sure } else { max_doubtful }
+}
+
+// The first visit shows a candidate whose two goals part ways.
+pub fn first_visit() -> Entries {
+  Entries([
+    (:marks, "2"), (:penalty, "1/3"), (:cutoff, "88"), (:sure, "45"), (:sure_accuracy, "95"),
+    (:twos, "12"), (:twos_accuracy, "50"), (:threes, "16"), (:threes_accuracy, "27"),
+  ])
+}
