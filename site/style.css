@@ -7,6 +7,8 @@
   --radius: 10px;
   --font-heading: Charter, "Bitstream Charter", Cambria, "Noto Serif", "Liberation Serif", serif;
   --paper: light-dark(#faf6ef, #171413);
+  --sheet-line: light-dark(#ecc6d5, #4a2c38);
+  --sheet-tint: light-dark(#fcebf1, #2e1b23);
   --pass: light-dark(#13796b, #4cc7b2);
   --fail: light-dark(#b3a79b, #7a6f66);
 }
@@ -15,7 +17,8 @@
 [data-landmark="best_chance"] { --landmark: light-dark(#c01a5e, #ff7fb0); }
 [data-landmark="best_average"] { --landmark: light-dark(#a35c00, #f5b53f); }
 
-body { background: var(--paper); }
+html, body { background: var(--paper); }
+h2 { font-family: var(--font-heading); }
 h1, h2, h3, p { margin: 0; }
 
 .page { max-width: 90rem; margin-inline: auto; padding: 1.25rem clamp(0.75rem, 2.5vw, 2rem) 3rem; }
@@ -46,4 +49,14 @@ h1, h2, h3, p { margin: 0; }
 
 .options .filled { border: none; background: var(--foreground); color: var(--paper); }
 
+main { display: grid; grid-template-columns: minmax(0, 1fr); align-items: start; gap: 1.5rem; }
+
+@media (min-width: 62rem) {
+  main { grid-template-columns: 19.5rem minmax(0, 1fr); }
+}
+
 .results { display: grid; grid-template-columns: minmax(0, 1fr); gap: 1rem; }
+
+/* The notice takes no room, so that the results don't jump while a number is being retyped. */
+.stale-notice { position: sticky; top: 1rem; z-index: 5; height: 0; margin-bottom: -1rem; }
+.stale-notice ~ * { opacity: 0.35; }

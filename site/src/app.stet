@@ -1,5 +1,7 @@
 // A calculator of how many doubtful questions to attempt, in an exam with negative marking.
 import site
+import ./state
+import ./views/form { ExamForm }
 import ./views/verdict { Verdict }
 
 // The built page works from any folder of any host.
@@ -19,7 +21,15 @@ view Page() {
       </hgroup>
     </header>
     <main>
+      <ExamForm/>
       <div class="results">
+        if state.is_stale {
+          <div class="stale-notice" role="status">
+            <p class="alert warning">
+              "These results are for your earlier numbers. Correct the marked field to update them."
+            </p>
+          </div>
+        }
         <Verdict/>
       </div>
     </main>

@@ -17,13 +17,13 @@ pub table Field   | label: Str {
 }
 
 // The text is kept as it was typed, so that a number that's half written stays in its field.
-pub data Entries { typed: Map<Field, Text> }
+pub data Entries { texts: Map<Field, Text> }
 
 pub fn Entries.new(pairs: [(Field, Text)]) -> Entries {
-  Entries { typed: Map.of(pairs, pair => pair) }
+  Entries { texts: Map.of(pairs, pair => pair) }
 }
 
-pub fn Entries.text(self, field: Field) -> Text { @typed.get(field) else "" }
+pub fn Entries.text(self, field: Field) -> Text { @texts.get(field) else "" }
 
 // Returns none if any field has a problem.
 pub fn Entries.exam(self) -> Exam? {

@@ -2,7 +2,7 @@ import ./exam { upsc }
 
 fn with_text(field: Field, text: Str) -> Entries {
   var entries = first_visit()
-  entries.typed[field] = text
+  entries.texts[field] = text
   entries
 }
 

@@ -24,6 +24,8 @@ pub const no_guesses = Plan { twos: 0, threes: 0 }
 
 pub fn Plan.guesses(self) -> Int { @twos + @threes }
 
+pub fn Exam.doubtful(self) -> Int { @twos.count + @threes.count }
+
 pub fn Exam.attempted(self, plan: Plan) -> Size { @sure.count + plan.guesses() }
 
 // The accuracy of each question that the plan attempts.
@@ -40,3 +42,6 @@ pub fn Exam.average(self, plan: Plan) -> Fraction {
   hundredfold = @marking.score(right, 100 * @attempted(plan) - right)
   Fraction(hundredfold.numerator, 100 * hundredfold.denominator)
 }
+
+// What she'd score by attempting everything, and getting it all right.
+pub fn Exam.top_score(self) -> Fraction { @marking.score(@sure.count + @doubtful(), 0) }

@@ -29,6 +29,8 @@ pub fn Fraction.lowest_terms(self) -> Fraction {
   Fraction(@numerator / divisor, @denominator / divisor)
 }
 
+pub fn Fraction.rounded_up(self) -> Int { @numerator.ceil_div(@denominator) }
+
 // This is for placing things on a chart. Nothing is decided by it.
 pub fn Fraction.to_float(self) -> F64 { F64(@numerator) / F64(@denominator) }
 

@@ -1,17 +1,19 @@
 // What the page knows. Everything that it shows is worked out from the exam.
 import ./advice { advise }
-import ./exam { Exam, Pile }
-import ./fraction { Fraction }
+import ./entries { Entries, Field, first_visit }
 import ./grid { Grid }
-import ./marking { Marking }
 
-pub var exam = Exam {
-  marking: Marking { marks: Fraction(2), penalty: Fraction(1, 3) },
-  cutoff: Fraction(88),
-  sure: Pile { count: 45, accuracy: 95 },
-  twos: Pile { count: 12, accuracy: 50 },
-  threes: Pile { count: 16, accuracy: 27 },
-}
+pub var typed = first_visit()
 
+// While a field can't be read, this stays at the last exam that could.
+pub var exam = @typed.exam() else panic("the first entries are complete")
+
+pub live is_stale = @typed.exam() is none
 pub live grid = Grid(@exam)
 pub live advice = advise(@grid)
+
+pub fn enter(changes: [(Field, Text)]) {
+  for (field, text) in changes { @typed.texts[field] = text }
+
+  @exam = @typed.exam() else return
+}

@@ -1,10 +1,13 @@
 // The advice, in a candidate's words.
 import ./advice { Advice }
 import ./exam { Exam, Plan, no_guesses }
+import ./fraction { Fraction }
+import ./marking { Marking }
+import ./tally { Percent }
 
 pub fn headline(exam: Exam, advice: Advice) -> Text {
   guesses = advice.recommended.plan.guesses()
-  doubtful = exam.twos.count + exam.threes.count
+  doubtful = exam.doubtful()
   match advice.verdict {
     :already_safe => "No. You’re already through."
     :out_of_reach => "No plan reaches {exam.cutoff.text()}."
@@ -35,7 +38,7 @@ pub fn instruction(exam: Exam, advice: Advice) -> Text {
 
 // Says what playing for the best average would do instead, if there's anything to compare.
 pub fn trade_off(exam: Exam, advice: Advice) -> Text? {
-  if advice.verdict == :out_of_reach or exam.twos.count + exam.threes.count == 0 { return none }
+  if advice.verdict == :out_of_reach or exam.doubtful() == 0 { return none }
   (safe, rich) = (advice.recommended, advice.best_average)
   if safe.plan == rich.plan { return "The same plan has the best average score too." }
   gain = change(safe.average.rounded_text(), rich.average.rounded_text())
@@ -84,4 +87,18 @@ pub fn plan_name(plan: Plan) -> Text {
   } else {
     "{plan.twos} two-option + {plan.threes} three-option"
   }
+}
+
+pub fn guess_worth(marking: Marking, accuracy: Percent) -> Text {
+  from_a_hundred = marking.score(accuracy, 100 - accuracy)
+  if from_a_hundred.numerator == 0 { return "On average, each guess breaks even." }
+  verb = if from_a_hundred.numerator > 0 { "gains" } else { "loses" }
+  amount = Fraction(from_a_hundred.numerator.abs(), 100 * from_a_hundred.denominator)
+  "On average, each guess {verb} {amount.rounded_text()} marks."
+}
+
+pub fn penalty_cost(marking: Marking) -> Text {
+  if marking.penalty.numerator == 0 { return "A wrong answer costs nothing." }
+  cost = marking.score(0, 1).text()
+  "A wrong answer scores {cost}, so a guess breaks even at {marking.break_even().text()}% accuracy."
 }

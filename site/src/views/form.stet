@@ -1,0 +1,120 @@
+// The form. Each key that's typed updates the results, so there's nothing to submit.
+import ../entries { Field }
+import ../state
+import ../wording
+
+pub view ExamForm() {
+  <aside aria-label="Your exam">
+    <section>
+      <h2>"Your questions"</h2>
+      <PileFields title="Sure of" options_left={1} count={:sure} accuracy={:sure_accuracy}>
+        "Use your record in mock tests. Only 100% can guarantee marks."
+      </PileFields>
+      <PileFields title="Down to two" options_left={2} count={:twos} accuracy={:twos_accuracy}>
+        <GuessWorth accuracy={:twos_accuracy}/>
+      </PileFields>
+      <PileFields
+        title="Down to three"
+        options_left={3}
+        count={:threes}
+        accuracy={:threes_accuracy}
+      >
+        <GuessWorth accuracy={:threes_accuracy}/>
+      </PileFields>
+    </section>
+    <section>
+      <h2>"The paper"</h2>
+      <CutoffFields/>
+      <MarkingFields/>
+    </section>
+  </aside>
+}
+
+view PileFields(title: Str, options_left: Int, count: Field, accuracy: Field, children: view()) {
+  <div class="group" role="group" aria-label={title}>
+    <label class="line">
+      <span class="title">
+        <span class="bubbles" aria-hidden="true">
+          for option in 0..4 { <i class.ruled-out={option >= options_left}></i> }
+        </span>
+        {title}
+      </span>
+      <span class="entry"><Entry field={count} keyboard="numeric"/>"Qs"</span>
+    </label>
+    <Problem field={count}/>
+    <div class="line">
+      <label for="field-{accuracy.name}">"Accuracy"</label>
+      <Slider field={accuracy} position={state.typed.accuracy(accuracy) else 0} most={100}/>
+      <span class="entry"><Entry field={accuracy} keyboard="numeric"/>"%"</span>
+    </div>
+    <Problem field={accuracy}/>
+    <small class="hint">children()</small>
+  </div>
+}
+
+view GuessWorth(accuracy: Field) {
+  if state.typed.marking() is some(marking) and state.typed.accuracy(accuracy) is some(percent) {
+    {wording.guess_worth(marking, percent)}
+  }
+}
+
+view CutoffFields() {
+  live position = state.typed.cutoff()?.rounded_up() else 0
+
+  <div class="group">
+    <label class="line">
+      <span class="title">{Field.cutoff.label}</span>
+      <Entry field={:cutoff} keyboard="decimal"/>
+    </label>
+    <Problem field={:cutoff}/>
+    <Slider field={:cutoff} position={@position} most={state.exam.top_score().rounded_up()}/>
+  </div>
+}
+
+view MarkingFields() {
+  <div class="group">
+    // A phone's number pad has no slash, so these two ask for the whole keyboard.
+    <label class="line">{Field.marks.label}<Entry field={:marks} keyboard="text"/></label>
+    <Problem field={:marks}/>
+    <label class="line">
+      "Penalty, as a share of that"<Entry field={:penalty} keyboard="text"/>
+    </label>
+    <Problem field={:penalty}/>
+    if state.typed.marking() is some(marking) {
+      <small class="hint">{wording.penalty_cost(marking)}</small>
+    }
+  </div>
+}
+
+view Entry(field: Field, keyboard: Literal) {
+  live has_problem = state.typed.problem(field) is not none
+
+  <input
+    id="field-{field.name}"
+    class="text"
+    inputmode={keyboard}
+    autocomplete="off"
+    aria-label={field.label}
+    aria-invalid={@has_problem}
+    aria-describedby={if @has_problem { "problem-{field.name}" }}
+    value={state.typed.text(field)}
+    on.input={state.enter([(field, value)])}
+  />
+}
+
+view Slider(field: Field, position: Int, most: Int) {
+  <input
+    type="range"
+    aria-label="{field.label} slider"
+    min="0"
+    max={most}
+    value={position}
+    on.input={state.enter([(field, "{value}")])}
+  />
+}
+
+view Problem(field: Field) {
+  if state.typed.problem(field) is some(problem) {
+    <small class="problem danger" id="problem-{field.name}">{problem}</small>
+  }
+}
