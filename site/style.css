@@ -60,3 +60,24 @@ main { display: grid; grid-template-columns: minmax(0, 1fr); align-items: start;
 /* The notice takes no room, so that the results don't jump while a number is being retyped. */
 .stale-notice { position: sticky; top: 1rem; z-index: 5; height: 0; margin-bottom: -1rem; }
 .stale-notice ~ * { opacity: 0.35; }
+
+.pair { display: grid; grid-template-columns: repeat(auto-fit, minmax(min(26rem, 100%), 1fr)); gap: 0.75rem; }
+
+.panel {
+  display: flex;
+  flex-direction: column;
+  gap: 0.65rem;
+  min-width: 0;
+  padding: 0.9rem clamp(0.7rem, 2vw, 1rem);
+  border: 1px solid var(--border);
+  border-radius: var(--radius);
+  background: var(--card);
+}
+
+.panel > header { display: flex; flex-wrap: wrap; align-items: center; justify-content: space-between; gap: 0.25rem 0.75rem; min-height: 2rem; }
+.panel h2 { font-size: 1.25rem; }
+.note { color: var(--muted-foreground); font-size: 0.82rem; }
+
+.legend { display: flex; flex-wrap: wrap; gap: 0.15rem 0.7rem; margin: 0; padding: 0; font-size: 0.75rem; list-style: none; }
+.legend li { display: flex; align-items: center; gap: 0.25rem; margin: 0; }
+.legend b { color: var(--landmark); }

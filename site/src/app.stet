@@ -2,6 +2,7 @@
 import site
 import ./state
 import ./views/form { ExamForm }
+import ./views/plan_grid { PlanGrid }
 import ./views/verdict { Verdict }
 
 // The built page works from any folder of any host.
@@ -31,6 +32,7 @@ view Page() {
           </div>
         }
         <Verdict/>
+        <div class="pair"><PlanGrid/></div>
       </div>
     </main>
   </div>

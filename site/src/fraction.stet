@@ -31,6 +31,10 @@ pub fn Fraction.lowest_terms(self) -> Fraction {
 
 pub fn Fraction.rounded_up(self) -> Int { @numerator.ceil_div(@denominator) }
 
+pub fn Fraction.nearest_whole(self) -> Fraction {
+  Fraction((2 * @numerator + @denominator).floor_div(2 * @denominator))
+}
+
 // This is for placing things on a chart. Nothing is decided by it.
 pub fn Fraction.to_float(self) -> F64 { F64(@numerator) / F64(@denominator) }
 

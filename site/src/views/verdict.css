@@ -18,6 +18,9 @@ p { font-size: 1.02rem; }
   text-align: start;
 }
 
+.plan:hover { border-color: var(--landmark); }
+.plan[aria-pressed="true"] { border-color: var(--landmark); box-shadow: 0 0 0 1px var(--landmark); }
+
 .name { color: var(--landmark); font-weight: 700; }
 .chance, .average { color: var(--muted-foreground); }
 .chance b { color: var(--foreground); font-size: 1.8rem; line-height: 1.2; letter-spacing: -0.02em; }

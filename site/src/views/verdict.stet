@@ -21,11 +21,16 @@ pub view Verdict() {
 view PlanCard(shown: Landmark) {
   live outlook = shown.outlook(state.advice)
 
-  <div class="plan" data-landmark={shown.name}>
+  <button
+    class="plain plan"
+    data-landmark={shown.name}
+    aria-pressed={@outlook.plan == state.selected.plan}
+    on.click={state.select(:landmark(shown))}
+  >
     <span class="name"><span aria-hidden="true">"{shown.symbol} "</span>{shown.label}</span>
     <span class="chance"><b>{@outlook.chance.text()}</b>" to pass"</span>
     <span class="meter"><span style.width="{100.0 * @outlook.chance.to_float()}%"></span></span>
     <span class="attempts">{wording.plan_name(@outlook.plan)}</span>
     <span class="average">"Average {@outlook.average.rounded_text()}"</span>
-  </div>
+  </button>
 }

@@ -1,0 +1,79 @@
+// The grid as it's drawn, with a figure and a shade for each plan.
+import ./exam { Count, Exam, Plan }
+import ./grid { Grid, Outlook }
+
+pub table Measure | label: Str {
+  chance          | "Chance to pass"
+  average         | "Average score"
+}
+
+// The shade runs from 0 for the worst plan to 1 for the best. A square has a step on an edge if it
+// needs one more right answer than the square across that edge, which has one guess fewer.
+pub data Square { plan: Plan, figure: Text, shade: F64, has_left_step: Bool, has_bottom_step: Bool }
+
+pub data Heatmap { rows: List<List<Square>>, lowest: Text, highest: Text }
+
+pub fn Heatmap.new(grid: Grid, measure: Measure) -> Heatmap {
+  (lowest, highest) = extremes(grid, measure)
+  (low, high) = (measure.amount(lowest), measure.amount(highest))
+  rows = grid.rows.map(row => row.map(outlook => {
+    Plan { twos, threes } = outlook.plan
+    Square {
+      plan: outlook.plan,
+      figure: measure.short_text(outlook),
+      shade: shade_of(measure.amount(outlook), low, high),
+      has_left_step: threes > 0 and is_step(row[threes - 1], outlook),
+      has_bottom_step: twos > 0 and is_step(grid.rows[twos - 1][threes], outlook),
+    }
+  }))
+
+  Heatmap { rows, lowest: measure.text(lowest), highest: measure.text(highest) }
+}
+
+fn extremes(grid: Grid, measure: Measure) -> (Outlook, Outlook) {
+  amounts = grid.rows.flat_map(row => row.map(it => (measure.amount(it), it.plan)))
+  (_, low) = amounts.min_by(it => it.0) else panic("a grid has a plan")
+  (_, high) = amounts.max_by(it => it.0) else panic("a grid has a plan")
+  (grid.rows[low.twos][low.threes], grid.rows[high.twos][high.threes])
+}
+
+// Squaring spends most of the colour on the good plans, which are the ones that she'll compare.
+fn shade_of(amount: F64, low: F64, high: F64) -> F64 {
+  if high <= low { return 0.0 }
+  share = (amount - low) / (high - low)
+  share * share
+}
+
+// Where a plan has too few questions to pass at all, what it needs means nothing.
+fn is_step(from: Outlook, to: Outlook) -> Bool {
+  to.needed > from.needed and not from.chance.is_impossible()
+}
+
+fn Measure.amount(self, outlook: Outlook) -> F64 {
+  if self == :chance { outlook.chance.to_float() } else { outlook.average.to_float() }
+}
+
+fn Measure.text(self, outlook: Outlook) -> Text {
+  if self == :chance { outlook.chance.text() } else { outlook.average.rounded_text() }
+}
+
+fn Measure.short_text(self, outlook: Outlook) -> Text {
+  if self == :chance { outlook.chance.short_text() } else { outlook.average.nearest_whole().text() }
+}
+
+// Returns the plan that a key moves to, which is the same one at the grid's edge. Other keys give
+// none.
+pub fn after_key(exam: Exam, plan: Plan, key: Str) -> Plan? {
+  var twos: Int = plan.twos, threes: Int = plan.threes
+  match key {
+    "ArrowUp" => twos += 1
+    "ArrowDown" => twos -= 1
+    "ArrowLeft" => threes -= 1
+    "ArrowRight" => threes += 1
+    "Home" => threes = 0
+    "End" => threes = exam.threes.count
+    else => return none
+  }
+
+  Plan { twos: twos.clamp(0, exam.twos.count), threes: threes.clamp(0, exam.threes.count) }
+}

@@ -1,0 +1,63 @@
+[data-measure="chance"] { --ink: light-dark(#10b596, #0a8270); }
+[data-measure="average"] { --ink: light-dark(#f5a623, #a16207); }
+
+.axes { display: grid; grid-template: ". across" "up squares" / auto minmax(0, 1fr); gap: 0.1rem; }
+.across, .up { color: var(--muted-foreground); font-size: 0.78rem; text-align: center; }
+.across { grid-area: across; }
+.up { grid-area: up; writing-mode: vertical-rl; rotate: 180deg; line-height: 1; }
+.squares { grid-area: squares; container-type: inline-size; }
+
+table {
+  --square-width: calc((100cqw - 1.5rem) / var(--columns));
+  display: table;
+  width: 100%;
+  overflow: visible;
+  border-collapse: separate;
+  border-spacing: 0;
+  table-layout: fixed;
+}
+
+th, td { padding: 0; border: none; line-height: 1; text-align: center; vertical-align: middle; white-space: nowrap; }
+th { height: auto; background: none; color: var(--muted-foreground); font-size: 0.68rem; font-weight: 400; }
+thead th { height: 1.6rem; padding-bottom: 0.4rem; }
+th.current { color: var(--foreground); font-weight: 700; }
+.corner { width: 1.5rem; }
+
+td {
+  position: relative;
+  height: clamp(1.05rem, 21rem / var(--rows), 3rem);
+  background: color-mix(in oklab, var(--ink) var(--shade), var(--paper));
+  box-shadow: inset 1px 0 var(--left-edge, var(--hairline)), inset 0 -1px var(--bottom-edge, var(--hairline));
+  cursor: pointer;
+  --hairline: light-dark(#fff5, #0003);
+}
+
+td.left-step { --left-edge: var(--foreground); }
+td.bottom-step { --bottom-edge: var(--foreground); }
+td:hover { z-index: 1; outline: 1px solid var(--foreground); }
+td[data-landmark] { z-index: 2; outline: 2px solid var(--landmark); }
+td[aria-selected="true"] { z-index: 2; outline: 2.5px solid var(--foreground); font-weight: 700; }
+
+/* The steep middle term drops the figure altogether once a square is too narrow to read it in. */
+.figure { display: block; font-size: clamp(0px, (var(--square-width) - 16px) * 100, min(0.75rem, var(--square-width) / 2.1)); }
+
+/* Each pin has its own corner, since one plan can be all three landmarks. */
+.pin {
+  position: absolute;
+  display: grid;
+  place-content: center;
+  width: 1.05rem;
+  height: 1.05rem;
+  border-radius: 50%;
+  background: var(--landmark);
+  box-shadow: 0 0 0 1.5px var(--card);
+  color: var(--card);
+  font-size: 0.7rem;
+  pointer-events: none;
+}
+
+.pin[data-landmark="best_chance"] { inset: -0.6rem auto auto -0.6rem; }
+.pin[data-landmark="best_average"] { inset: -0.6rem -0.6rem auto auto; }
+.pin[data-landmark="sure_only"] { inset: auto auto -0.6rem -0.6rem; }
+
+.ramp { width: 3rem; height: 0.55rem; border-radius: 2px; background: linear-gradient(to right in oklab, var(--paper), 70%, var(--ink)); }

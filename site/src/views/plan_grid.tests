@@ -1,0 +1,59 @@
+import test_tabs { BrowserTab, css, open_tab }
+import ./helpers { open_small_exam }
+
+with test_tabs
+
+fn selected_id(tab: BrowserTab) -> Text? { tab.attribute(css("td[aria-selected=true]"), "id") }
+
+test "each square has its plan's chance, or its average" {
+  tab = open_small_exam()
+
+  // One right guess is enough, until she makes all three. The top row has both two-option guesses.
+  expect tab.texts(css("[role=grid] tbody th")) == ["2", "1", "0"]
+  expect tab.texts(css(".figure")) == ["84", "50", "60", "72", "0", "30"]
+  expect tab.texts(css(".range span")) == ["0%", "84.0%"]
+  expect tab.texts(css("td[style*='100%'] .figure")) == ["84"]
+
+  tab.click("Average score")
+  expect tab.texts(css(".figure")) == ["4", "4", "3", "3", "2", "2"]
+  expect tab.texts(css(".range span")) == ["2.00", "4.00"]
+}
+
+test "the pins show where the goals part, and a line shows why" {
+  tab = open_small_exam()
+  expect tab.texts(css("#plan-2-0 .pin")) == ["★"]
+  expect tab.texts(css("#plan-2-1 .pin")) == ["◆"]
+  expect tab.texts(css("#plan-0-0 .pin")) == ["●"]
+  expect tab.texts(css(".left-step .figure")) == ["50"]
+  expect tab.texts(css(".bottom-step .figure")) == ["50"]
+}
+
+test "the keys move the selection, and stop at the edges" {
+  tab = open_small_exam()
+  for (key, id) in [
+    ("up", "plan-2-0"), ("down", "plan-1-0"), ("left", "plan-1-0"), ("right", "plan-1-1"),
+    ("right", "plan-1-1"), ("home", "plan-1-0"), ("up", "plan-2-0"), ("end", "plan-2-1"),
+    ("left", "plan-2-0"),
+  ] {
+    tab.press_in(css("[role=grid]"), key)
+    expect selected_id(tab) == id
+  }
+}
+
+test "a picked card follows its goal as the numbers change" {
+  tab = open_small_exam()
+  tab.click(css(".plan[data-landmark=best_average]"))
+  expect selected_id(tab) == "plan-2-1"
+  expect tab.texts(css(".plan[aria-pressed=true] .name")) == ["◆ Best average"]
+  tab.type("Three-option questions", "4")
+  expect selected_id(tab) == "plan-2-4"
+}
+
+test "a picked square stays, until she no longer has that many questions" {
+  tab = open_small_exam()
+  tab.click(css("#plan-1-1"))
+  tab.type("Expected cutoff", "4")
+  expect selected_id(tab) == "plan-1-1"
+  tab.type("Three-option questions", "0")
+  expect selected_id(tab) == "plan-1-0" and tab.texts(css("#plan-1-0 .pin")) == ["★"]
+}
