@@ -9,8 +9,8 @@
   --paper: light-dark(#faf6ef, #171413);
   --sheet-line: light-dark(#ecc6d5, #4a2c38);
   --sheet-tint: light-dark(#fcebf1, #2e1b23);
-  --pass: light-dark(#13796b, #4cc7b2);
-  --fail: light-dark(#b3a79b, #7a6f66);
+  --pass: light-dark(#0f9d83, #2fbfa5);
+  --fail: light-dark(#c9bfb3, #6b615a);
 }
 
 [data-landmark="sure_only"] { --landmark: light-dark(#4f5d78, #a9b7d3); }
@@ -81,3 +81,11 @@ main { display: grid; grid-template-columns: minmax(0, 1fr); align-items: start;
 .legend { display: flex; flex-wrap: wrap; gap: 0.15rem 0.7rem; margin: 0; padding: 0; font-size: 0.75rem; list-style: none; }
 .legend li { display: flex; align-items: center; gap: 0.25rem; margin: 0; }
 .legend b { color: var(--landmark); }
+.legend .stroke { width: 1rem; border-top: 2.5px solid var(--landmark); }
+
+/* A readout keeps its height as its words change, so that the chart stays under the pointer. */
+.readout { min-height: 2lh; font-size: 0.9rem; }
+
+.overlay, .overlay svg { position: absolute; inset: 0; width: 100%; height: 100%; overflow: visible; pointer-events: none; }
+.overlay polyline { fill: none; stroke: var(--landmark); stroke-width: 2; stroke-linejoin: round; vector-effect: non-scaling-stroke; }
+.overlay .dot { position: absolute; width: 5px; height: 5px; border-radius: 50%; background: var(--landmark); translate: -50% 50%; }

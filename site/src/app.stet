@@ -3,6 +3,7 @@ import site
 import ./state
 import ./views/form { ExamForm }
 import ./views/plan_grid { PlanGrid }
+import ./views/score_spread { ScoreSpread }
 import ./views/verdict { Verdict }
 
 // The built page works from any folder of any host.
@@ -32,7 +33,7 @@ view Page() {
           </div>
         }
         <Verdict/>
-        <div class="pair"><PlanGrid/></div>
+        <div class="pair"><PlanGrid/><ScoreSpread/></div>
       </div>
     </main>
   </div>

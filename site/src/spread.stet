@@ -45,3 +45,8 @@ pub fn outcomes(exam: Exam, plan: Plan) -> List<Outcome> {
   proof counts_every_case(counted.accuracies)
   found
 }
+
+// Leaves out the scores that an accuracy of 0% or 100% makes impossible.
+pub fn possible(exam: Exam, plan: Plan) -> List<Outcome> {
+  outcomes(exam, plan).filter(outcome => not outcome.chance.is_impossible())
+}

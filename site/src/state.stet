@@ -4,6 +4,7 @@ import ./entries { Entries, Field, first_visit }
 import ./exam { Plan }
 import ./grid { Grid, Outlook }
 import ./landmark { Landmark }
+import ./spread { Outcome }
 
 // A landmark's plan moves as the numbers change, and a square's stays where it is.
 pub type Choice = landmark(Landmark) | square(Plan)
@@ -23,6 +24,11 @@ pub live selected: Outlook = match @choice {
   :landmark(chosen) => chosen.outlook(@advice)
   :square(plan) => @grid.get(plan) else @advice.recommended
 }
+
+live landmark_scores = Landmark.all.map(it => spread.possible(@exam, it.outlook(@advice).plan))
+pub live selected_scores = spread.possible(@exam, @selected.plan)
+
+pub fn scores_of(shown: Landmark) -> List<Outcome> { @landmark_scores[Int(shown)] }
 
 pub fn select(chosen: Choice) { @choice = chosen }
 

@@ -2,7 +2,9 @@
 import ./advice { Advice }
 import ./exam { Exam, Plan, no_guesses }
 import ./fraction { Fraction }
+import ./grid { Outlook }
 import ./marking { Marking }
+import ./spread { Outcome }
 import ./tally { Percent }
 
 pub fn headline(exam: Exam, advice: Advice) -> Text {
@@ -101,4 +103,20 @@ pub fn penalty_cost(marking: Marking) -> Text {
   if marking.penalty.numerator == 0 { return "A wrong answer costs nothing." }
   cost = marking.score(0, 1).text()
   "A wrong answer scores {cost}, so a guess breaks even at {marking.break_even().text()}% accuracy."
+}
+
+// Says what a plan asks of her.
+pub fn target(exam: Exam, outlook: Outlook) -> Text {
+  attempted = exam.attempted(outlook.plan)
+  average = outlook.average.rounded_text()
+  if outlook.needed > attempted {
+    return "You attempt {attempted}, which is too few to reach {exam.cutoff.text()}. Your average is {average}."
+  }
+
+  "You attempt {attempted} and need {outlook.needed} right. The chance of that is {outlook.chance.text()}, and your average is {average}."
+}
+
+pub fn outcome(it: Outcome) -> Text {
+  result = if it.clears { "clears the cutoff" } else { "falls short" }
+  "{it.right} right and {it.wrong} wrong make {it.score.text()}, which {result}. The chance of that score is {it.chance.text()}."
 }

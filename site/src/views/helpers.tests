@@ -1,4 +1,4 @@
-import test_tabs { BrowserTab, open_tab }
+import test_tabs { BoundingBox, BrowserTab, open_tab }
 
 // She has 2 marks in hand and needs 3. There are two guesses at 60%, and one at 30%.
 pub fn open_small_exam() -> BrowserTab {
@@ -12,3 +12,8 @@ pub fn open_small_exam() -> BrowserTab {
   tab.type("Expected cutoff", "3")
   tab
 }
+
+pub fn middle(box: BoundingBox) -> F64 { box.x + box.width / 2.0 }
+
+// A line is over a pixel thick, and the browser puts it on a whole pixel.
+pub fn is_near(a: F64, b: F64) -> Bool { (a - b).abs() < 2.0 }

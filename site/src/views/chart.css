@@ -1,0 +1,10 @@
+.chart { position: relative; flex: 1; min-height: 12rem; margin: 0.25rem 0.5rem 1.3rem 2.2rem; font-size: 0.72rem; touch-action: pan-y; user-select: none; }
+
+.level { position: absolute; inset-inline: 0; border-top: 1px solid var(--border); }
+.level span { position: absolute; right: 100%; padding-right: 0.35rem; color: var(--muted-foreground); translate: 0 -50%; }
+.tick { position: absolute; top: 100%; padding-top: 0.2rem; color: var(--muted-foreground); translate: -50%; }
+
+.cutoff { position: absolute; inset-block: 0; border-left: 1.5px dashed var(--foreground); }
+.cutoff span { position: absolute; top: -0.2rem; padding-inline: 0.3rem; background: var(--card); font-weight: 700; white-space: nowrap; }
+.cutoff.late span { right: 2px; }
+.cutoff.beyond { border-color: transparent; }

@@ -1,0 +1,47 @@
+// The frame of a chart that has scores along the bottom, chances up the side, and the cutoff's
+// line.
+import ../axis { Axis, round_step }
+import ../fraction { Fraction }
+import ../state
+
+// `top` is the chance at the top edge. `on.point` gets the score under the pointer, or none once
+// that leaves. A finger leaves as soon as it's lifted, so its last score is kept.
+pub view Chart(label: Str, scores: Axis, top: F64, on.point: F64?, children: view()) {
+  live step = round_step(20.0 * top)
+
+  fn point(event: PointerEvent) {
+    on.point(scores.score_at((100.0 * event.x / event.width).clamp(0.0, 100.0)))
+  }
+
+  <div
+    class="chart"
+    role="img"
+    aria-label={label}
+    on.pointerdown={point(event)}
+    on.pointermove={point(event)}
+    on.pointerleave={if not event.touch { on.point(none) }}
+  >
+    for percent in 0..=100 if percent % @step == 0 and F64(percent) <= 100.0 * top {
+      <div class="level" style.bottom="{F64(percent) / top}%"><span>"{percent}%"</span></div>
+    }
+    for tick in scores.ticks() {
+      <span class="tick" style.left="{scores.position(F64(tick))}%">{Fraction(tick).text()}</span>
+    }
+    children()
+    <CutoffLine position={scores.position(state.exam.cutoff.to_float())}/>
+  </div>
+}
+
+view CutoffLine(position: F64) {
+  <div
+    class="cutoff"
+    class.late={position > 60.0}
+    class.beyond={position > 100.0}
+    style.left="{min(position, 100.0)}%"
+  >
+    <span>
+      "Cutoff {state.exam.cutoff.text()}"
+      if position > 100.0 { " →" }
+    </span>
+  </div>
+}

@@ -1,0 +1,11 @@
+.bar, .swatch { background: var(--fail); }
+.clears { background: var(--pass); }
+
+/* Even the least likely score gets a pixel, to show that it can happen. */
+.bar { position: absolute; bottom: 0; max-width: 2.5rem; min-height: 1px; border-radius: 2px 2px 0 0; translate: -50%; }
+.bar.pointed { outline: 2px solid var(--foreground); }
+.swatch { width: 0.7rem; height: 0.7rem; border-radius: 2px; }
+
+.strip { position: relative; height: 2rem; }
+.window { position: absolute; inset-block: 0; border-radius: 4px 4px 0 0; background: var(--muted); }
+.ends { display: flex; justify-content: space-between; margin-top: 0.2rem; font-size: 0.75rem; }

@@ -1,0 +1,94 @@
+// The spread of scores for the selected plan, close up and over its whole range.
+import ../histogram { Scale }
+import ../landmark { Landmark }
+import ../spread { Outcome }
+import ../state
+import ../wording
+import ./chart { Chart }
+
+// The selected plan is drawn against the best average, or against the best chance if it is that.
+live rival: Landmark? = [Landmark.best_average, :best_chance].first_where(
+  it => it.outlook(state.advice).plan != state.selected.plan
+)
+
+live rival_scores: List<Outcome> = if @rival is some(rival) { state.scores_of(rival) } else { [] }
+live scale = histogram.close_up(state.exam, state.selected_scores + @rival_scores)
+
+pub view ScoreSpread() {
+  var pointed_score: F64? = none
+  live pointed: Outcome? = histogram.nearest(state.selected_scores, try @pointed_score)
+  live summary = wording.target(state.exam, state.selected)
+
+  <section class="panel" id="spread">
+    <header>
+      <h2>"Your possible scores"</h2>
+      <span class="badge">{wording.plan_name(state.selected.plan)}</span>
+    </header>
+    <p class="readout" aria-live="polite">
+      if @pointed is some(outcome) { {wording.outcome(outcome)} } else { {@summary} }
+    </p>
+    <Chart
+      label="The chance of each score"
+      scores={@scale.axis}
+      top={@scale.top}
+      on.point={@pointed_score = value}
+    >
+      <Bars scale={@scale} pointed={@pointed?.right}/>
+      if @rival is some(rival) { <RivalLine rival={rival}/> }
+    </Chart>
+    <ul class="legend">
+      <li><i class="swatch clears"></i>"Clears"</li>
+      <li><i class="swatch"></i>"Falls short"</li>
+      if @rival is some(rival) {
+        <li data-landmark={rival.name}><i class="stroke"></i>"{rival.label}, to compare"</li>
+      }
+    </ul>
+    <WholeRange/>
+  </section>
+}
+
+view Bars(scale: Scale, pointed: Int? = none) {
+  for bar in scale.bars(state.selected_scores) {
+    <div
+      class="bar"
+      class.clears={bar.clears}
+      class.pointed={pointed == bar.right}
+      style.left="{bar.middle}%"
+      style.width="{scale.bar_width}%"
+      style.height="{bar.height.round_to(2)}%"
+    ></div>
+  }
+}
+
+view RivalLine(rival: Landmark) {
+  live tops = @scale.bars(@rival_scores)
+
+  <div class="overlay" data-landmark={rival.name}>
+    <svg viewBox="0 0 100 100" preserveAspectRatio="none" aria-hidden="true">
+      <polyline points={@tops.map(bar => "{bar.middle},{100.0 - bar.height}").join(" ")}/>
+    </svg>
+    for bar in @tops {
+      <i class="dot" style.left="{bar.middle}%" style.bottom="{bar.height.round_to(2)}%"></i>
+    }
+  </div>
+}
+
+view WholeRange() {
+  live whole = histogram.whole_range(state.exam, state.selected_scores)
+  live from = max(@whole.axis.position(@scale.axis.low), 0.0)
+  live to = min(@whole.axis.position(@scale.axis.high), 100.0)
+
+  <div class="whole-range">
+    <div class="strip" aria-hidden="true">
+      <div class="window" style.left="{@from}%" style.right="{100.0 - @to}%"></div>
+      <Bars scale={@whole}/>
+    </div>
+    if state.selected_scores.first() is some(worst) and state.selected_scores.last() is some(best) {
+      <p class="note ends">
+        <span>"At worst {worst.score.text()}"</span>
+        <span>"The whole range"</span>
+        <span>"At best {best.score.text()}"</span>
+      </p>
+    }
+  </div>
+}

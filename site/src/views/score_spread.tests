@@ -1,0 +1,64 @@
+import test_tabs { css }
+import ./helpers { is_near, middle, open_small_exam }
+
+with test_tabs
+
+test "the bars stand at the plan's scores, as high as their chances" {
+  tab = open_small_exam()
+
+  // Two guesses at 60% give 2/3, 3 1/3 or 6, with chances of 16%, 48% and 36%.
+  bars = tab.bounding_boxes(css("#spread .chart .bar"))
+  zero = middle(tab.bounding_box(css("#spread .tick", text: "0")))
+  a_mark = (middle(tab.bounding_box(css("#spread .tick", text: "6"))) - zero) / 6.0
+  base = tab.bounding_box(css("#spread .level", text: "0%")).y
+  a_percent = (base - tab.bounding_box(css("#spread .level", text: "40%")).y) / 40.0
+  expect bars.size == 3
+  for i, (score, percent) in [(0.667, 16.0), (3.333, 48.0), (6.0, 36.0)] {
+    expect is_near(middle(bars[i]), zero + score * a_mark)
+    expect is_near(bars[i].height, percent * a_percent)
+  }
+
+  expect tab.bounding_boxes(css("#spread .chart .bar.clears")) == bars[1..]
+  expect is_near(tab.bounding_box(css("#spread .cutoff")).x, zero + 3.0 * a_mark)
+
+  // The best average adds the guess at 30%.
+  dots = tab.bounding_boxes(css("#spread [data-landmark=best_average] .dot"))
+  expect dots.size == 4
+  for i, (score, percent) in [(0.0, 11.2), (2.667, 38.4), (5.333, 39.6), (8.0, 10.8)] {
+    expect is_near(middle(dots[i]), zero + score * a_mark)
+    expect is_near(dots[i].y + dots[i].height / 2.0, base - percent * a_percent)
+  }
+}
+
+test "the spread follows the square that's picked" {
+  tab = open_small_exam()
+  tab.click(css("#plan-2-1"))
+  expect tab.texts(css("#spread .badge")) == ["2 two-option + 1 three-option"]
+  expect tab.texts(css("#spread .readout"))
+    == ["You attempt 4 and need 3 right. The chance of that is 50.4%, and your average is 4.00."]
+  expect tab.texts(css(".ends span")) == ["At worst 0", "The whole range", "At best 8"]
+  expect tab.count(css(".strip .bar")) == 4
+  expect tab.is_visible("Best chance, to compare")
+
+  tab.click(css("#plan-0-0"))
+  expect tab.texts(css("#spread .readout"))
+    == ["You attempt 1, which is too few to reach 3. Your average is 2.00."]
+}
+
+test "pointing at a bar describes it, until the pointer leaves" {
+  tab = open_small_exam()
+  tab.hover(css("#spread .chart .bar:not(.clears)"))
+  expect tab.texts(css("#spread .readout"))
+    == ["1 right and 2 wrong make 2/3, which falls short. The chance of that score is 16.0%."]
+  tab.hover(css("h1"))
+  expect tab.has_text(css("#spread .readout"), "You attempt 3 and need 2 right.")
+}
+
+test "a score that's exactly the cutoff is drawn as clearing it" {
+  tab = open_small_exam()
+  tab.click(css("#plan-2-0"))
+  tab.type("Expected cutoff", "3 1/3")
+  expect tab.count(css("#spread .chart .bar.clears")) == 2
+  tab.type("Expected cutoff", "3.334")
+  expect tab.count(css("#spread .chart .bar.clears")) == 1
+}
