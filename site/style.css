@@ -89,3 +89,7 @@ main { display: grid; grid-template-columns: minmax(0, 1fr); align-items: start;
 .overlay, .overlay svg { position: absolute; inset: 0; width: 100%; height: 100%; overflow: visible; pointer-events: none; }
 .overlay polyline { fill: none; stroke: var(--landmark); stroke-width: 2; stroke-linejoin: round; vector-effect: non-scaling-stroke; }
 .overlay .dot { position: absolute; width: 5px; height: 5px; border-radius: 50%; background: var(--landmark); translate: -50% 50%; }
+
+.figures th, .figures td { height: auto; padding-block: 0.45rem; }
+.figures th, .figures th * { white-space: normal; }
+.figures tr:has(.expected) { --row-background: var(--sheet-tint); }

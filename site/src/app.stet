@@ -1,6 +1,7 @@
 // A calculator of how many doubtful questions to attempt, in an exam with negative marking.
 import site
 import ./state
+import ./views/cutoff_moves { CutoffMoves }
 import ./views/form { ExamForm }
 import ./views/plan_grid { PlanGrid }
 import ./views/score_spread { ScoreSpread }
@@ -34,6 +35,7 @@ view Page() {
         }
         <Verdict/>
         <div class="pair"><PlanGrid/><ScoreSpread/></div>
+        <CutoffMoves/>
       </div>
     </main>
   </div>

@@ -11,6 +11,8 @@ pub fn Chance.new(take ways: Integer, take out_of: Integer) -> Chance {
   Chance { ways, out_of }
 }
 
+pub fn Chance.impossible() -> Chance { Chance(Integer.from_int(0), Integer.from_int(1)) }
+
 pub spec fn is_less(a: Chance, b: Chance) -> Bool {
   opaque
 

@@ -22,6 +22,13 @@ pub fn Fraction.compare(self, other: Fraction) -> Int {
   if left < right { -1 } else if left == right { 0 } else { 1 }
 }
 
+pub fn Fraction.plus(self, other: Fraction) -> Fraction {
+  Fraction(
+    @numerator * other.denominator + other.numerator * @denominator,
+    @denominator * other.denominator,
+  )
+}
+
 pub fn Fraction.lowest_terms(self) -> Fraction {
   var divisor = @denominator, rest = @numerator.abs()
   while rest > 0 { (divisor, rest) = (rest, divisor % rest) }

@@ -6,7 +6,15 @@ import ./fraction { Fraction }
 import ./marking { is_pass }
 import ./tally { Tally, counts_every_case, ways_below, ways_exactly }
 
-pub data Outcome { key right: Int, wrong: Int, score: Fraction, clears: Bool, chance: Chance }
+// `chance` is that of exactly this score, and `or_better` is that of this score or a higher one.
+pub data Outcome {
+  key right: Int,
+  wrong: Int,
+  score: Fraction,
+  clears: Bool,
+  chance: Chance,
+  or_better: Chance,
+}
 
 // Returns an outcome for each number of right answers, from none to all that are attempted.
 pub fn outcomes(exam: Exam, plan: Plan) -> List<Outcome> {
@@ -26,6 +34,7 @@ pub fn outcomes(exam: Exam, plan: Plan) -> List<Outcome> {
   counted.add_questions(exam.twos.accuracy, plan.twos)
   counted.add_questions(exam.threes.accuracy, plan.threes)
 
+  totals = counted.totals()
   attempted = exam.attempted(plan)
   var found = List<Outcome>()
   for right in 0..attempted + 1 {
@@ -39,6 +48,7 @@ pub fn outcomes(exam: Exam, plan: Plan) -> List<Outcome> {
       score: exam.marking.score(right, wrong),
       clears: exam.marking.clears(right, wrong, exam.cutoff),
       chance: counted.chance_of(right),
+      or_better: totals.chance_of_at_least(right, Tally()),
     })
   }
 
