@@ -93,3 +93,4 @@ main { display: grid; grid-template-columns: minmax(0, 1fr); align-items: start;
 .figures th, .figures td { height: auto; padding-block: 0.45rem; }
 .figures th, .figures th * { white-space: normal; }
 .figures tr:has(.expected) { --row-background: var(--sheet-tint); }
+.figures { --background: var(--card); }

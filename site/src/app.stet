@@ -6,6 +6,7 @@ import ./views/form { ExamForm }
 import ./views/plan_grid { PlanGrid }
 import ./views/score_spread { ScoreSpread }
 import ./views/verdict { Verdict }
+import ./views/workings { Workings }
 
 // The built page works from any folder of any host.
 const config = site.Config { base: "./" }
@@ -36,6 +37,7 @@ view Page() {
         <Verdict/>
         <div class="pair"><PlanGrid/><ScoreSpread/></div>
         <CutoffMoves/>
+        <Workings/>
       </div>
     </main>
   </div>

@@ -1,0 +1,84 @@
+// What the page assumes, and the exact figures behind the selected plan's chart.
+import fields
+import extra/data_table
+import ../state
+import ../wording
+
+data Row { right: Int, wrong: Int, score: Text, chance: Text, or_better: Text, result: Text }
+Row is fields.Fields
+
+pub view Workings() {
+  var shows_figures = false
+
+  <section class="panel" id="workings">
+    <header>
+      <h2>"How it’s worked out"</h2>
+      <button
+        class="small"
+        aria-expanded={@shows_figures}
+        on.click={@shows_figures = not @shows_figures}
+      >
+        if @shows_figures { "Hide the exact figures" } else { "Show the exact figures" }
+      </button>
+    </header>
+    <div class="points">
+      <p class="note">
+        <strong>"Scores are exact. "</strong>
+        "A third stays a third, so 66 2/3 doesn’t clear a cutoff of 66.67. A score that equals the cutoff does."
+      </p>
+      <p class="note">
+        <strong>"Nothing is simulated. "</strong>
+        "Every way that your answers could fall is counted, so the chances total exactly one."
+      </p>
+      <p class="note">
+        <strong>"Your accuracy is taken on trust. "</strong>
+        "Each answer is treated as independent of the others. A hard paper can drag them all down together, so try a lower accuracy too."
+      </p>
+    </div>
+    if @shows_figures {
+      <ExactChance/>
+      <ScoreTable/>
+    }
+  </section>
+}
+
+view ExactChance() {
+  <p>
+    "{wording.plan_name(state.selected.plan)}: the chance of reaching {state.exam.cutoff.text()} is exactly"
+  </p>
+  <p class="exact">
+    <code>"{state.selected.chance.ways}"</code>
+    <span class="sr-only">" out of "</span>
+    <code>"{state.selected.chance.out_of}"</code>
+  </p>
+}
+
+view ScoreTable() {
+  live columns = [
+    data_table.column("right", "Right", sortable: false),
+    data_table.column("wrong", "Wrong", sortable: false),
+    data_table.column("score", "Score", sortable: false, numeric: true),
+    data_table.column("chance", "Chance", sortable: false, numeric: true),
+    data_table.column("or_better", "This or better", sortable: false, numeric: true),
+    data_table.column("result", "Result", sortable: false),
+  ]
+
+  live rows = state.selected_scores.reversed().map(it => Row {
+    right: it.right,
+    wrong: it.wrong,
+    score: it.score.text(),
+    chance: it.chance.text(),
+    or_better: it.or_better.text(),
+    result: if it.clears { "Clears" } else { "Falls short" },
+  })
+
+  live table = data_table.table(@rows, row => "{row.right}", @columns, is_paged: false)
+
+  <data_table.Table
+    table={@table}
+    label="Every possible score"
+    cards={false}
+    class="figures"
+    style.max-height="24rem"
+  />
+}
