@@ -25,13 +25,16 @@ h1, h2, h3, p { margin: 0; }
 
 .masthead {
   display: flex;
+  flex-wrap: wrap;
   align-items: center;
-  gap: 1rem;
+  gap: 0.75rem 1rem;
   margin-bottom: 1.5rem;
   padding-bottom: 1.1rem;
   border-bottom: 2px solid var(--primary-text);
 }
 
+.masthead hgroup { flex: 1 1 16rem; }
+.toolbar { display: flex; flex-wrap: wrap; align-items: center; gap: 0.5rem; font-size: 0.82rem; }
 .masthead h1 { color: var(--primary-text); font-size: 1.7rem; line-height: 1.1; }
 
 .options { display: grid; grid-template-columns: auto auto; gap: 3px; color: var(--primary-text); }

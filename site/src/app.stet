@@ -5,6 +5,7 @@ import ./views/cutoff_moves { CutoffMoves }
 import ./views/form { ExamForm }
 import ./views/plan_grid { PlanGrid }
 import ./views/score_spread { ScoreSpread }
+import ./views/toolbar { Toolbar }
 import ./views/verdict { Verdict }
 import ./views/workings { Workings }
 
@@ -23,6 +24,7 @@ view Page() {
           "How many doubtful questions to attempt under negative marking, for your best chance of clearing the cutoff."
         </p>
       </hgroup>
+      <Toolbar/>
     </header>
     <main>
       <ExamForm/>

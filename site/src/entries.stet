@@ -75,11 +75,3 @@ pub fn Entries.accuracy(self, field: Field) -> Percent? {
 fn most_questions(field: Field) -> Int {
   if field == :sure { max_sure } else { max_doubtful }
 }
-
-// The first visit shows a candidate whose two goals part ways.
-pub fn first_visit() -> Entries {
-  Entries([
-    (:marks, "2"), (:penalty, "1/3"), (:cutoff, "88"), (:sure, "45"), (:sure_accuracy, "95"),
-    (:twos, "12"), (:twos_accuracy, "50"), (:threes, "16"), (:threes_accuracy, "27"),
-  ])
-}

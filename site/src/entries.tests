@@ -1,12 +1,13 @@
 import ./exam { upsc }
+import ./presets { Example }
 
 fn with_text(field: Field, text: Str) -> Entries {
-  var entries = first_visit()
+  var entries = Example.borderline.entries()
   entries.texts[field] = text
   entries
 }
 
-expect first_visit().exam() == upsc((45, 95), (12, 50), (16, 27), 88)
+expect Example.borderline.entries().exam() == upsc((45, 95), (12, 50), (16, 27), 88)
 expect with_text(:twos_accuracy, " 60 % ").exam()?.twos.accuracy == 60
 
 test "each field takes its limits, and nothing beyond them" {

@@ -1,15 +1,16 @@
 // What the page knows. Everything that it shows is worked out from the exam.
 import ./advice { advise }
-import ./entries { Entries, Field, first_visit }
+import ./entries { Entries, Field }
 import ./exam { Plan }
 import ./grid { Grid, Outlook }
 import ./landmark { Landmark }
+import ./presets { Example }
 import ./spread { Outcome }
 
 // A landmark's plan moves as the numbers change, and a square's stays where it is.
 pub type Choice = landmark(Landmark) | square(Plan)
 
-pub var typed = first_visit()
+pub var typed = Example.borderline.entries()
 
 // While a field can't be read, this stays at the last exam that could.
 pub var exam = @typed.exam() else panic("the first entries are complete")
@@ -36,4 +37,11 @@ pub fn enter(changes: [(Field, Text)]) {
   for (field, text) in changes { @typed.texts[field] = text }
 
   @exam = @typed.exam() else return
+}
+
+// Replaces the whole form.
+pub fn show(entries: Entries) {
+  @exam = entries.exam() else return
+  @typed = entries
+  @choice = :landmark(:best_chance)
 }

@@ -35,3 +35,6 @@ small { font-size: 0.78rem; line-height: 1.35; }
   color: var(--primary-text);
   opacity: 0.55;
 }
+
+.segmented { display: flex; width: 100%; margin-bottom: 0.2rem; }
+.segmented button { flex: auto; padding-inline: 0.3rem; }

@@ -1,7 +1,10 @@
 // The form. Each key that's typed updates the results, so there's nothing to submit.
 import ../entries { Field }
+import ../presets { Paper, paper_marked }
 import ../state
 import ../wording
+
+live paper = paper_marked(state.typed.marking())
 
 pub view ExamForm() {
   <aside aria-label="Your exam">
@@ -21,6 +24,7 @@ pub view ExamForm() {
       >
         <GuessWorth accuracy={:threes_accuracy}/>
       </PileFields>
+      <TooManyQuestions/>
     </section>
     <section>
       <h2>"The paper"</h2>
@@ -58,6 +62,17 @@ view GuessWorth(accuracy: Field) {
   }
 }
 
+// This is only a warning, since her exam may be a longer one that's marked the same way.
+view TooManyQuestions() {
+  live total = state.exam.sure.count + state.exam.doubtful()
+
+  if @paper is some(paper) and @total > paper.questions {
+    <small class="group warning">
+      "That’s {@total} questions, and {paper.label} has only {paper.questions}."
+    </small>
+  }
+}
+
 view CutoffFields() {
   live position = state.typed.cutoff()?.rounded_up() else 0
 
@@ -73,6 +88,13 @@ view CutoffFields() {
 
 view MarkingFields() {
   <div class="group">
+    <div class="segmented" role="group" aria-label="Usual marking schemes">
+      for usual in Paper.all {
+        <button class="small" aria-pressed={@paper == usual} on.click={state.enter(usual.texts())}>
+          {usual.label}
+        </button>
+      }
+    </div>
     // A phone's number pad has no slash, so these two ask for the whole keyboard.
     <label class="line">{Field.marks.label}<Entry field={:marks} keyboard="text"/></label>
     <Problem field={:marks}/>

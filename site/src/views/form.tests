@@ -61,3 +61,22 @@ test "no plan is called the best chance when none can pass" {
   tab.type("Expected cutoff", "146.01")
   expect tab.texts(css(".plan .name")) == ["● Sure answers only", "◆ Best average"]
 }
+
+test "a paper's button sets the marking, and is pressed while the marking matches" {
+  tab = open_tab("/")
+  tab.click("UPPSC")
+  expect (tab.value("Marks per question"), tab.value("Penalty")) == ("4/3", "1/3")
+  expect tab.texts(css(".plan .average"))[0] == "Average 56.00"
+  tab.type("Penalty", "0.25")
+  expect tab.count(css("aside [aria-pressed=true]")) == 0
+  tab.type("Marks per question", "2")
+  expect tab.texts(css("aside [aria-pressed=true]")) == ["MPSC"]
+}
+
+test "she's warned if she enters more questions than the paper has" {
+  tab = open_tab("/")
+  tab.type("Sure questions", "73")
+  expect tab.texts(css("aside .warning")) == ["That’s 101 questions, and UPSC GS has only 100."]
+  tab.type("Sure questions", "72")
+  expect tab.count(css("aside .warning")) == 0
+}
