@@ -9,6 +9,9 @@
   --paper: light-dark(#faf6ef, #171413);
   --sheet-line: light-dark(#ecc6d5, #4a2c38);
   --sheet-tint: light-dark(#fcebf1, #2e1b23);
+  --chance-ink: light-dark(#10b596, #0a8270);
+  --average-ink: light-dark(#f5a623, #a16207);
+  --hairline: light-dark(#fff5, #0003);
   --pass: light-dark(#0f9d83, #2fbfa5);
   --fail: light-dark(#c9bfb3, #6b615a);
 }

@@ -1,4 +1,5 @@
 // What's typed in the form, and how it's read as an exam.
+import json { Json }
 import ./exam { Count, Exam, Pile, max_doubtful, max_sure }
 import ./fraction { Fraction }
 import ./marking { Cutoff, Marking, Marks, Penalty }
@@ -18,12 +19,18 @@ pub table Field   | label: Str {
 
 // The text is kept as it was typed, so that a number that's half written stays in its field.
 pub data Entries { texts: Map<Field, Text> }
+pub Entries is Json
 
 pub fn Entries.new(pairs: [(Field, Text)]) -> Entries {
   Entries { texts: Map.of(pairs, pair => pair) }
 }
 
 pub fn Entries.text(self, field: Field) -> Text { @texts.get(field) else "" }
+
+// Writes the entries as the query of a link.
+pub fn Entries.query(self) -> Text {
+  Field.all.map(field => "{field.name}={@text(field).trim().percent_encode()}").join("&")
+}
 
 // Returns none if any field has a problem.
 pub fn Entries.exam(self) -> Exam? {

@@ -1,4 +1,6 @@
 // What the page knows. Everything that it shows is worked out from the exam.
+import router
+import storage
 import ./advice { advise }
 import ./entries { Entries, Field }
 import ./exam { Plan }
@@ -10,12 +12,22 @@ import ./spread { Outcome }
 // A landmark's plan moves as the numbers change, and a square's stays where it is.
 pub type Choice = landmark(Landmark) | square(Plan)
 
-pub var typed = Example.borderline.entries()
+// Only her own edits are saved, so looking at an example or a friend's link loses nothing.
+live store = storage.slot("entries", Entries([]))
+live saved: Entries? = if_complete(@store.value)
+
+pub var typed = if_complete(linked_entries()) else @saved else Example.borderline.entries()
 
 // While a field can't be read, this stays at the last exam that could.
 pub var exam = @typed.exam() else panic("the first entries are complete")
 
+// An example or a link becomes hers as soon as she edits it.
+var has_edited = false
+
 var choice = Choice.landmark(:best_chance)
+
+// Her saved numbers, while the form is showing someone else's.
+pub live set_aside: Entries? = if @has_edited or @saved == @typed { none } else { @saved }
 
 pub live is_stale = @typed.exam() is none
 pub live grid = Grid(@exam)
@@ -34,14 +46,38 @@ pub fn scores_of(shown: Landmark) -> List<Outcome> { @landmark_scores[Int(shown)
 pub fn select(chosen: Choice) { @choice = chosen }
 
 pub fn enter(changes: [(Field, Text)]) {
+  @has_edited = true
   for (field, text) in changes { @typed.texts[field] = text }
 
   @exam = @typed.exam() else return
+}
+
+// This waits until she has finished with a field, or the "1" on the way to "1/3" would be saved.
+pub fn save() {
+  if @is_stale { return }
+  @store.set(@typed)
+  forget_link()
 }
 
 // Replaces the whole form.
 pub fn show(entries: Entries) {
   @exam = entries.exam() else return
   @typed = entries
+  @has_edited = false
   @choice = :landmark(:best_chance)
+  forget_link()
+}
+
+fn if_complete(entries: Entries) -> Entries? {
+  if entries.exam() is none { none } else { entries }
+}
+
+fn linked_entries() -> Entries {
+  Entries(Field.all.map(field => (field, router.query(field.name) else "")))
+}
+
+// If the link stayed in the address, a reload would bring its numbers back in place of the new
+// ones.
+fn forget_link() {
+  if router.query(Field.cutoff.name) is not none { router.replace("?") }
 }

@@ -90,7 +90,14 @@ view MarkingFields() {
   <div class="group">
     <div class="segmented" role="group" aria-label="Usual marking schemes">
       for usual in Paper.all {
-        <button class="small" aria-pressed={@paper == usual} on.click={state.enter(usual.texts())}>
+        <button
+          class="small"
+          aria-pressed={@paper == usual}
+          on.click={
+            state.enter(usual.texts())
+            state.save()
+          }
+        >
           {usual.label}
         </button>
       }
@@ -121,6 +128,7 @@ view Entry(field: Field, keyboard: Literal) {
     aria-describedby={if @has_problem { "problem-{field.name}" }}
     value={state.typed.text(field)}
     on.input={state.enter([(field, value)])}
+    on.change={state.save()}
   />
 }
 
@@ -132,6 +140,7 @@ view Slider(field: Field, position: Int, most: Int) {
     max={most}
     value={position}
     on.input={state.enter([(field, "{value}")])}
+    on.change={state.save()}
   />
 }
 

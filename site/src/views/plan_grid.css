@@ -1,5 +1,5 @@
-[data-measure="chance"] { --ink: light-dark(#10b596, #0a8270); }
-[data-measure="average"] { --ink: light-dark(#f5a623, #a16207); }
+[data-measure="chance"] { --ink: var(--chance-ink); }
+[data-measure="average"] { --ink: var(--average-ink); }
 
 .axes { display: grid; grid-template: ". across" "up squares" / auto minmax(0, 1fr); gap: 0.1rem; }
 .across, .up { color: var(--muted-foreground); font-size: 0.78rem; text-align: center; }
@@ -29,7 +29,6 @@ td {
   background: color-mix(in oklab, var(--ink) var(--shade), var(--paper));
   box-shadow: inset 1px 0 var(--left-edge, var(--hairline)), inset 0 -1px var(--bottom-edge, var(--hairline));
   cursor: pointer;
-  --hairline: light-dark(#fff5, #0003);
 }
 
 td.left-step { --left-edge: var(--foreground); }

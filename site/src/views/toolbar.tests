@@ -17,3 +17,66 @@ test "each example tells its own story, whatever the form held" {
   expect tab.texts(css("#plan-0-0 .pin")) == ["●", "★"]
   expect tab.texts(css(".toolbar [aria-pressed=true]")) == ["Already through"]
 }
+
+test "her numbers outlast a reload, but a half-typed one doesn't" {
+  tab = open_tab("/")
+  tab.type("Expected cutoff", "87.54")
+  tab.type("Penalty", "1/")
+  expect tab.is_disabled("Copy link")
+  tab.reload()
+  expect (tab.value("Expected cutoff"), tab.value("Penalty")) == ("87.54", "1/3")
+}
+
+test "she can go back to her numbers after looking at the examples" {
+  tab = open_tab("/")
+  tab.type("Sure questions", "51")
+  expect not tab.is_visible("My numbers")
+  tab.click("Far behind")
+  tab.click("Already through")
+  tab.click("My numbers")
+  expect (tab.value("Sure questions"), tab.value("Sure accuracy")) == ("51", "95")
+}
+
+test "a link shows a friend the same advice, and leaves the friend's own numbers alone" {
+  tab = open_tab("/")
+  tab.click("CSAT")
+  tab.type("Expected cutoff", "116 2/3")
+  tab.click("Copy link")
+  expect tab.is_visible("Copied a link to these numbers.")
+  query = tab.copied()?.cut('?').1 else panic("a link was copied")
+
+  friend = open_tab("/", browser: "friend")
+  friend.type("Sure questions", "30")
+  friend.press("tab")
+  friend.visit("/?{query}")
+  expect friend.value("Expected cutoff") == "116 2/3"
+  expect friend.texts(css(".words > *")) == tab.texts(css(".words > *"))
+  friend.click("My numbers")
+  friend.reload()
+  expect friend.value("Sure questions") == "30"
+}
+
+test "an edit to a link's numbers isn't undone by a reload" {
+  tab = open_tab("/?{Example.behind.entries().query()}")
+  tab.type("Expected cutoff slider", "75")
+  tab.reload()
+  expect (tab.value("Sure questions"), tab.value("Expected cutoff")) == ("38", "75")
+}
+
+test "a broken link and damaged storage give way to the first example" {
+  tab = open_tab("/")
+  tab.store(:local, "entries", each("nonsense", `{"texts":{"sure":"9999"}}`))
+  tab.visit("/?sure=12&cutoff=1/0")
+  expect tab.texts(css(".toolbar [aria-pressed=true]")) == ["Borderline"]
+}
+
+test "two tabs keep their own forms, and the latest edit is the one that's saved" {
+  (first, second) = (open_tab("/"), open_tab("/"))
+  first.type("Sure questions", "40")
+  first.press("enter")
+  second.type("Expected cutoff", "70")
+  second.press("enter")
+  expect (first.value("Expected cutoff"), second.value("Sure questions")) == ("88", "45")
+  first.reload()
+  expect (first.value("Expected cutoff"), first.value("Sure questions")) == ("70", "45")
+}
