@@ -2,13 +2,14 @@
 import big { Integer }
 
 // Something happens in `ways` of `out_of` equally likely cases.
-pub type Chance { pub readonly ways: Integer, pub readonly out_of: Integer }
+pub type Chance { pub readonly ways: Integer, pub readonly out_of: Integer, nearest_float: F64 }
   claim 0 <= @ways.value() <= @out_of.value() and @out_of.value() > 0
 
 pub fn Chance.new(take ways: Integer, take out_of: Integer) -> Chance {
   proved require 0 <= ways.value() <= out_of.value() and out_of.value() > 0
 
-  Chance { ways, out_of }
+  nearest_float = ways.divide_to_float(out_of) else panic("a chance is from 0 to 1")
+  Chance { ways, out_of, nearest_float }
 }
 
 pub fn Chance.impossible() -> Chance { Chance(Integer.from_int(0), Integer.from_int(1)) }
@@ -40,9 +41,7 @@ pub fn Chance.is_certain(self) -> Bool {
 }
 
 // This is for drawing. No plan is chosen by it.
-pub fn Chance.to_float(self) -> F64 {
-  @ways.divide_to_float(@out_of) else panic("a chance is from 0 to 1")
-}
+pub fn Chance.to_float(self) -> F64 { @nearest_float }
 
 // Returns the nearest whole number of parts in `whole`. A half is rounded up.
 fn Chance.parts_in(self, whole: Int) -> Int {

@@ -26,16 +26,18 @@ spec fn is_true_row(row: [Outlook], twos: Int, exam: Exam) -> Bool {
 }
 
 // There's a row for each number of two-option guesses, and a column for each of three-option ones.
-pub type Grid { pub readonly exam: Exam, pub readonly rows: List<List<Outlook>> }
+pub type Grid { pub readonly exam: Exam, pub readonly rows: List<List<Outlook>>, sure: Tally }
+  claim @sure.accuracies == repeated(@exam.sure.accuracy, @exam.sure.count)
   claim @rows.size == @exam.twos.count + 1
   claim every twos, row in @rows { is_true_row(row, twos, @exam) }
 
 pub fn Grid.new(exam: Exam) -> Grid {
   claim result.exam == exam
 
+  var sure = Tally()
+  sure.add_questions(exam.sure.accuracy, exam.sure.count)
   columns = tally_columns(exam)
-  var counted = Tally(), rows = List<List<Outlook>>()
-  counted.add_questions(exam.sure.accuracy, exam.sure.count)
+  var counted = copy sure, rows = List<List<Outlook>>()
   for twos in 0..exam.twos.count + 1 {
     invariant counted.accuracies
       == repeated(exam.sure.accuracy, exam.sure.count) + repeated(exam.twos.accuracy, twos)
@@ -44,7 +46,7 @@ pub fn Grid.new(exam: Exam) -> Grid {
     counted.add_question(exam.twos.accuracy)
   }
 
-  Grid { exam, rows }
+  Grid { exam, rows, sure }
 }
 
 spec fn are_columns(columns: [Tally], exam: Exam) -> Bool {
@@ -82,6 +84,16 @@ fn work_out_row(exam: Exam, twos: Count, totals: Totals, columns: [Tally]) -> Li
   }
 
   row
+}
+
+// The sure answers are most of the work, so each plan starts from the tally that's kept of them.
+pub fn Grid.tally(self, plan: Plan) -> Tally {
+  claim result.accuracies == @exam.accuracies(plan)
+
+  var counted = @sure
+  counted.add_questions(@exam.twos.accuracy, plan.twos)
+  counted.add_questions(@exam.threes.accuracy, plan.threes)
+  counted
 }
 
 // Returns none if the plan attempts more questions than she has.

@@ -1,8 +1,9 @@
 // Every score that a plan can end with, and the chance of each.
 import big { power }
 import ./chance { Chance }
-import ./exam { Exam, Plan }
+import ./exam { Plan }
 import ./fraction { Fraction }
+import ./grid { Grid }
 import ./marking { is_pass }
 import ./tally { Tally, counts_every_case, ways_below, ways_exactly }
 
@@ -17,23 +18,21 @@ pub data Outcome {
 }
 
 // Returns an outcome for each number of right answers, from none to all that are attempted.
-pub fn outcomes(exam: Exam, plan: Plan) -> List<Outcome> {
-  claim result.size == exam.attempted(plan) + 1
+pub fn outcomes(grid: Grid, plan: Plan) -> List<Outcome> {
+  spec answers = grid.exam.attempted(plan)
+  claim result.size == answers + 1
   claim every right, outcome in result {
-    outcome.chance.ways.value() == ways_exactly(exam.accuracies(plan), right)
-      and outcome.clears == is_pass(exam.marking, right, exam.attempted(plan) - right, exam.cutoff)
+    outcome.chance.ways.value() == ways_exactly(grid.exam.accuracies(plan), right)
+      and outcome.clears == is_pass(grid.exam.marking, right, answers - right, grid.exam.cutoff)
   }
 
   // The chances have one denominator, and their numerators add up to it, so they total one.
-  spec cases = power(100, exam.attempted(plan))
+  spec cases = power(100, answers)
   claim every outcome in result { outcome.chance.out_of.value() == cases }
   claim result.sum(outcome => outcome.chance.ways.value()) == cases
 
-  var counted = Tally()
-  counted.add_questions(exam.sure.accuracy, exam.sure.count)
-  counted.add_questions(exam.twos.accuracy, plan.twos)
-  counted.add_questions(exam.threes.accuracy, plan.threes)
-
+  exam = grid.exam
+  counted = grid.tally(plan)
   totals = counted.totals()
   attempted = exam.attempted(plan)
   var found = List<Outcome>()
@@ -57,6 +56,6 @@ pub fn outcomes(exam: Exam, plan: Plan) -> List<Outcome> {
 }
 
 // Leaves out the scores that an accuracy of 0% or 100% makes impossible.
-pub fn possible(exam: Exam, plan: Plan) -> List<Outcome> {
-  outcomes(exam, plan).filter(outcome => not outcome.chance.is_impossible())
+pub fn possible(grid: Grid, plan: Plan) -> List<Outcome> {
+  outcomes(grid, plan).filter(outcome => not outcome.chance.is_impossible())
 }

@@ -38,8 +38,8 @@ pub live selected: Outlook = match @choice {
   :square(plan) => @grid.get(plan) else @advice.recommended
 }
 
-live landmark_scores = Landmark.all.map(it => spread.possible(@exam, it.outlook(@advice).plan))
-pub live selected_scores = spread.possible(@exam, @selected.plan)
+live landmark_scores = Landmark.all.map(it => spread.possible(@grid, it.outlook(@advice).plan))
+pub live selected_scores = spread.possible(@grid, @selected.plan)
 
 pub fn scores_of(shown: Landmark) -> List<Outcome> { @landmark_scores[Int(shown)] }
 
