@@ -40,6 +40,12 @@ h1, h2, h3, p { margin: 0; }
 .toolbar { display: flex; flex-wrap: wrap; align-items: center; gap: 0.5rem; font-size: 0.82rem; }
 .masthead h1 { color: var(--primary-text); font-size: 1.7rem; line-height: 1.1; }
 
+@media (max-width: 40rem) {
+  .toolbar { justify-content: space-between; gap: 0.4rem 0; width: 100%; }
+  .toolbar button { padding-inline: 0.45rem; }
+  .toolbar .primary { order: 1; }
+}
+
 .options { display: grid; grid-template-columns: auto auto; gap: 3px; color: var(--primary-text); }
 
 .options span {
@@ -61,13 +67,18 @@ main { display: grid; grid-template-columns: minmax(0, 1fr); align-items: start;
   main { grid-template-columns: 19.5rem minmax(0, 1fr); }
 }
 
+@media (min-width: 62rem) and (min-height: 46rem) {
+  .inputs { position: sticky; top: 0.75rem; }
+}
+
 .results { display: grid; grid-template-columns: minmax(0, 1fr); gap: 1rem; }
 
 /* The notice takes no room, so that the results don't jump while a number is being retyped. */
 .stale-notice { position: sticky; top: 1rem; z-index: 5; height: 0; margin-bottom: -1rem; }
 .stale-notice ~ * { opacity: 0.35; }
 
-.pair { display: grid; grid-template-columns: repeat(auto-fit, minmax(min(26rem, 100%), 1fr)); gap: 0.75rem; }
+.pair { display: flex; flex-wrap: wrap; gap: 0.75rem; }
+:where(.pair) > * { flex: 1 1 26rem; min-width: 0; }
 
 .panel {
   display: flex;
@@ -100,3 +111,4 @@ main { display: grid; grid-template-columns: minmax(0, 1fr); align-items: start;
 .figures th, .figures th * { white-space: normal; }
 .figures tr:has(.expected) { --row-background: var(--sheet-tint); }
 .figures { --background: var(--card); }
+.figures thead th { background: var(--card); }

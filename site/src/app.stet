@@ -6,7 +6,7 @@ import ./views/form { ExamForm }
 import ./views/plan_grid { PlanGrid }
 import ./views/score_spread { ScoreSpread }
 import ./views/toolbar { Toolbar }
-import ./views/verdict { Verdict }
+import ./views/verdict { Verdict, VerdictLink }
 import ./views/workings { Workings }
 
 // The built page works from any folder of any host.
@@ -27,7 +27,7 @@ view Page() {
       <Toolbar/>
     </header>
     <main>
-      <ExamForm/>
+      <div class="inputs"><ExamForm/><VerdictLink/></div>
       <div class="results">
         if state.is_stale {
           <div class="stale-notice" role="status">

@@ -1,4 +1,4 @@
-import test_tabs { css, open_tab }
+import test_tabs { becomes_true, css, open_tab }
 
 with test_tabs
 
@@ -14,4 +14,37 @@ test "the first screen answers the question for an example" {
   expect tab.texts(css(".plan .average")) == ["Average 84.00", "Average 92.16", "Average 92.85"]
   expect tab.texts(css(".plan .attempts"))
     == ["No guesses", "12 two-option + 3 three-option", "12 two-option + 16 three-option"]
+}
+
+fn link(marking: Str, sure: (Int, Int), twos: (Int, Int), threes: (Int, Int)) -> Text {
+  "/?{marking}&sure={sure.0}&sure_accuracy={sure.1}&twos={twos.0}&twos_accuracy={twos.1}&threes={threes.0}&threes_accuracy={threes.1}"
+}
+
+test "a blank paper draws every part of the page" {
+  tab = open_tab(link("marks=2&penalty=1/3&cutoff=88", (0, 0), (0, 0), (0, 0)))
+  expect tab.is_visible("No plan reaches 88.")
+  expect tab.texts(css(".figure")) == ["0"]
+  expect tab.texts(css(".cutoff")) == ["Cutoff 88 →", "Cutoff 88 →"]
+  expect tab.count(css("#spread .chart .bar")) == 1
+}
+
+test "the largest exam, with the most awkward fractions, overflows nothing" {
+  set_time_limit(5m)
+  tab = open_tab(link("marks=99.999&penalty=0.997&cutoff=9999.999", (200, 77), (50, 53), (50, 49)))
+  expect tab.count(css(".figure")) == 51 * 51
+  expect tab.texts(css(".plan b")) == ["77.7%", "80.8%", "80.8%"]
+  expect tab.count(css("#cutoff-moves tbody tr")) == 7
+}
+
+test "the page fits a phone, and the form's last button leads to the advice" {
+  tab = open_tab("/")
+  tab.resize(360, 700)
+  expect not tab.overflows_horizontally(css("html"))
+  tab.click("Best chance: 80.8%, with 15 guesses ↓")
+  expect becomes_true(2s, () => 0.0 <= tab.bounding_box(css("#verdict")).y < 100.0)
+}
+
+test "random clicks and typing never break the page" {
+  set_time_limit(2m)
+  open_tab("/").run_random_steps(60)
 }

@@ -21,6 +21,12 @@ pub fn headline(exam: Exam, advice: Advice) -> Text {
   }
 }
 
+pub fn in_brief(advice: Advice) -> Text {
+  guesses = advice.recommended.plan.guesses().with_noun("guess", "guesses")
+  if advice.verdict == :out_of_reach { return "The cutoff is out of reach" }
+  "Best chance: {advice.recommended.chance.text()}, with {guesses}"
+}
+
 // Says what to do, and what she gains by it.
 pub fn instruction(exam: Exam, advice: Advice) -> Text {
   cutoff = exam.cutoff.text()

@@ -1,6 +1,8 @@
 [data-measure="chance"] { --ink: var(--chance-ink); }
 [data-measure="average"] { --ink: var(--average-ink); }
 
+.crowded { flex-basis: 100%; }
+
 .axes { display: grid; grid-template: ". across" "up squares" / auto minmax(0, 1fr); gap: 0.1rem; }
 .across, .up { color: var(--muted-foreground); font-size: 0.78rem; text-align: center; }
 .across { grid-area: across; }

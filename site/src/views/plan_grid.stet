@@ -4,17 +4,18 @@ import ../heatmap { Heatmap, Measure, Square }
 import ../landmark { Landmark }
 import ../state
 
-// Past this many columns, only every fifth has room for its number.
-const most_numbered_columns = 21
+// Past this many columns, the grid takes the whole width, and only every fifth is numbered.
+const most_roomy_columns = 21
 
 var measure = Measure.chance
 
 live map = Heatmap(state.grid, @measure)
 live columns = state.exam.threes.count + 1
+live is_crowded = @columns > most_roomy_columns
 live landmarks = landmark.shown(state.advice).map(it => (it, it.outlook(state.advice).plan))
 
 pub view PlanGrid() {
-  <section class="panel" data-measure={@measure.name}>
+  <section class="panel" class.crowded={@is_crowded} data-measure={@measure.name}>
     <header>
       <h2>"Every plan"</h2>
       <div class="segmented" role="group" aria-label="What the grid shows">
@@ -61,9 +62,7 @@ view Squares() {
         <th class="corner"></th>
         for threes in 0..@columns {
           <th scope="col" class.current={threes == @plan.threes}>
-            <span class.sr-only={@columns > most_numbered_columns and threes % 5 != 0}>
-              "{threes}"
-            </span>
+            <span class.sr-only={@is_crowded and threes % 5 != 0}>"{threes}"</span>
           </th>
         }
       </tr>

@@ -43,7 +43,7 @@ pub view ScoreSpread() {
         <li data-landmark={rival.name}><i class="stroke"></i>"{rival.label}, to compare"</li>
       }
     </ul>
-    <WholeRange/>
+    if state.selected_scores.size > 1 { <WholeRange/> }
   </section>
 }
 

@@ -1,4 +1,4 @@
-.verdict { display: grid; gap: 1rem; }
+.verdict { display: grid; gap: 1rem; scroll-margin-top: 1rem; }
 .words { display: grid; gap: 0.4rem; }
 h2 { font-size: clamp(1.6rem, 2.6vw, 2.2rem); line-height: 1.15; }
 p { font-size: 1.02rem; }
@@ -34,4 +34,10 @@ p { font-size: 1.02rem; }
   .meter { grid-column: 1 / -1; }
   .chance, .average { text-align: end; }
   .chance b { font-size: 1.35rem; }
+}
+
+.verdict-link { position: sticky; bottom: 0.5rem; width: 100%; height: auto; margin-top: 0.75rem; padding: 0.75rem; white-space: normal; }
+
+@media (min-width: 40rem) {
+  .verdict-link { display: none; }
 }

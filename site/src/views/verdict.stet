@@ -18,6 +18,17 @@ pub view Verdict() {
   </section>
 }
 
+// On a phone the form fills the screen, so this keeps the answer in sight while she edits it.
+pub view VerdictLink() {
+  <button
+    class="primary verdict-link"
+    disabled={state.is_stale}
+    on.click={Window.scroll_to("verdict")}
+  >
+    if state.is_stale { "Correct the marked field." } else { "{wording.in_brief(state.advice)} ↓" }
+  </button>
+}
+
 view PlanCard(shown: Landmark) {
   live outlook = shown.outlook(state.advice)
 
