@@ -80,3 +80,11 @@ test "she's warned if she enters more questions than the paper has" {
   tab.type("Sure questions", "72")
   expect tab.count(css("aside .warning")) == 0
 }
+
+test "the cutoff's slider returns to the cutoff after its range has shrunk and grown" {
+  tab = open_tab("/")
+  tab.type("Sure questions", "4")
+  expect tab.value("Expected cutoff slider") == "64"
+  tab.type("Sure questions", "46")
+  expect tab.value("Expected cutoff slider") == "88"
+}
