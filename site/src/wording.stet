@@ -15,6 +15,7 @@ pub fn headline(exam: Exam, advice: Advice) -> Text {
     :out_of_reach => "No plan reaches {exam.cutoff.text()}."
     _ if doubtful == 0 => "There’s nothing to guess."
     _ if guesses == 0 => "No. Stick to your sure answers."
+    _ if advice.sure_only.chance.text() == advice.recommended.chance.text() => "It hardly matters."
     _ if doubtful == 1 => "Yes. Guess your one doubtful question."
     _ if guesses == doubtful => "Yes. Guess every doubtful question."
     else => "Yes, but only {guesses} of your {doubtful} doubtful questions."
@@ -102,7 +103,8 @@ pub fn guess_worth(marking: Marking, accuracy: Percent) -> Text {
   if from_a_hundred.numerator == 0 { return "On average, each guess breaks even." }
   verb = if from_a_hundred.numerator > 0 { "gains" } else { "loses" }
   amount = Fraction(from_a_hundred.numerator.abs(), 100 * from_a_hundred.denominator)
-  "On average, each guess {verb} {amount.rounded_text()} marks."
+  shown = if amount.compare(Fraction(1, 100)) < 0 { "under 0.01" } else { amount.rounded_text() }
+  "On average, each guess {verb} {shown} marks."
 }
 
 pub fn penalty_cost(marking: Marking) -> Text {

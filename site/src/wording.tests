@@ -38,3 +38,7 @@ expect said(upsc((1, 90), (1, 50), (0, 40), 2)) == [
 ]
 
 expect said(upsc((60, 99), (4, 90), (0, 40), 88))[1].ends_with("reaching 88 very slightly.")
+expect said(upsc((60, 99), (4, 90), (0, 40), 88))[0] == "It hardly matters."
+
+expect guess_worth(Marking { marks: Fraction(1), penalty: Fraction(33, 100) }, 25)
+  == "On average, each guess gains under 0.01 marks."
