@@ -34,6 +34,9 @@ pub fn advise(grid: Grid) -> Advice {
     result.recommended.plan == no_guesses and result.verdict == :already_safe
   }
 
+  // She's never told that she's through while she could still fail.
+  claim if result.verdict == :already_safe { grid.rows[0][0].chance.is_certain() }
+
   // No plan has a better chance than the recommended one, or a better average than the other.
   claim every row in grid.rows {
     every other in row {
@@ -66,6 +69,7 @@ pub fn advise(grid: Grid) -> Advice {
 
   // If no plan can pass, her hope is that the cutoff turns out lower, so she should play for marks.
   recommended = if verdict == :out_of_reach { best_average } else { best_chance }
+  proof nothing_is_likelier(grid, best_chance, recommended)
   Advice { verdict, recommended, best_average, sure_only }
 }
 

@@ -30,3 +30,22 @@ proof fn guarantee_is_certain(grid: Grid) {
 
   never_misses(grid.exam.sure.count, grid.rows[0][0].needed)
 }
+
+// If the best plan is hopeless then they all are, so any of them may stand in for it.
+proof fn nothing_is_likelier(grid: Grid, best: Outlook, chosen: Outlook) {
+  require every row in grid.rows {
+    every other in row { is_as_safe(best, other) }
+  }
+
+  require identical(chosen, best) or best.chance.ways.value() == 0
+
+  claim every row in grid.rows {
+    every other in row { not is_less(chosen.chance, other.chance) }
+  }
+
+  if best.chance.ways.value() == 0 {
+    prove every row in grid.rows {
+      every other in row { other.chance.ways.value() == 0 }
+    }
+  }
+}
