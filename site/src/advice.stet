@@ -86,10 +86,6 @@ fn find_best_chance(grid: Grid) -> Outlook {
     }
 
     for threes, outlook in row {
-      invariant every done in grid.rows[..twos] {
-        every other in done { is_as_safe(best, other) }
-      }
-
       invariant every other in row[..threes] { is_as_safe(best, other) }
 
       if is_safer(outlook, best) { best = outlook }

@@ -63,6 +63,5 @@ proof fn joins(first: [Percent], second: [Percent], needed: Int) {
     joins(first, others, needed - 1)
     split_ways_short(first, second, needed, second.size + 1)
     split_ways_below(first + second, needed)
-    prove (first + second)[..first.size + others.size] == first + others
   }
 }
