@@ -47,3 +47,8 @@ test "the cutoff is out of reach just when every plan is hopeless" (small: Small
   is_hopeless = grid.rows.all(row => row.all(outlook => outlook.chance.is_impossible()))
   expect (advise(grid).verdict == :out_of_reach) == is_hopeless
 }
+
+test "between plans with the same chance and as many guesses, the better average is safer" {
+  rows = Grid(upsc((60, 100), (1, 50), (1, 30), 88)).rows
+  expect is_safer(rows[1][0], rows[0][1]) and not is_safer(rows[0][1], rows[1][0])
+}

@@ -48,3 +48,10 @@ test "random clicks and typing never break the page" {
   set_time_limit(2m)
   open_tab("/").run_random_steps(60)
 }
+
+test "each card's meter is filled as far as its chance" {
+  tab = open_tab("/")
+  whole = tab.bounding_boxes(css(".meter"))[0].width
+  filled = tab.bounding_boxes(css(".meter span")).map(box => (100.0 * box.width / whole).round())
+  expect filled == [10.0, 81.0, 71.0]
+}

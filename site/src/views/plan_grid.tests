@@ -10,6 +10,7 @@ test "each square has its plan's chance, or its average" {
 
   // One right guess is enough, until she makes all three. The top row has both two-option guesses.
   expect tab.texts(css("[role=grid] tbody th")) == ["2", "1", "0"]
+  expect tab.texts(css("[role=grid] th[scope=col]")) == ["0", "1"]
   expect tab.texts(css(".figure")) == ["84", "50", "60", "72", "0", "30"]
   expect tab.texts(css(".range span")) == ["0%", "84.0%"]
   expect tab.texts(css("td[style*='100%'] .figure")) == ["84"]
@@ -17,6 +18,7 @@ test "each square has its plan's chance, or its average" {
   tab.click("Average score")
   expect tab.texts(css(".figure")) == ["4", "4", "3", "3", "2", "2"]
   expect tab.texts(css(".range span")) == ["2.00", "4.00"]
+  expect tab.attribute(css("[role=grid] td[style*='100%']"), "id") == "plan-2-1"
 }
 
 test "the pins show where the goals part, and a line shows why" {
@@ -26,6 +28,9 @@ test "the pins show where the goals part, and a line shows why" {
   expect tab.texts(css("#plan-0-0 .pin")) == ["●"]
   expect tab.texts(css(".left-step .figure")) == ["50"]
   expect tab.texts(css(".bottom-step .figure")) == ["50"]
+
+  tab.type("Two-option questions", "3")
+  expect tab.count(css("#plan-3-0.bottom-step:not(.left-step)")) == 1
 }
 
 test "the keys move the selection, and stop at the edges" {

@@ -1,4 +1,4 @@
-import test_tabs { css }
+import test_tabs { css, open_tab }
 import ./helpers { is_near, middle, open_small_exam }
 
 with test_tabs
@@ -61,4 +61,13 @@ test "a score that's exactly the cutoff is drawn as clearing it" {
   expect tab.count(css("#spread .chart .bar.clears")) == 2
   tab.type("Expected cutoff", "3.334")
   expect tab.count(css("#spread .chart .bar.clears")) == 1
+}
+
+test "the strip has every score, and shades just those that the close-up shows" {
+  tab = open_tab("/")
+  shaded = tab.bounding_box(css(".window"))
+  bars = tab.bounding_boxes(css(".strip .bar"))
+  expect bars.size == 61 and tab.count(css(".strip .bar.clears")) == 13
+  expect bars.count(bar => shaded.x <= middle(bar) <= shaded.x + shaded.width)
+    == tab.count(css("#spread .chart .bar"))
 }

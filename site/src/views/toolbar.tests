@@ -80,3 +80,10 @@ test "two tabs keep their own forms, and the latest edit is the one that's saved
   first.reload()
   expect (first.value("Expected cutoff"), first.value("Sure questions")) == ("70", "45")
 }
+
+test "a paper's marking is saved as soon as it's chosen" {
+  tab = open_tab("/")
+  tab.click("CSAT")
+  tab.reload()
+  expect tab.value("Marks per question") == "2.5"
+}
