@@ -43,8 +43,15 @@ pub fn Chance.is_certain(self) -> Bool {
 // This is for drawing. No plan is chosen by it.
 pub fn Chance.to_float(self) -> F64 { @nearest_float }
 
-// Returns the nearest whole number of parts in `whole`. A half is rounded up.
-fn Chance.parts_in(self, whole: Int) -> Int {
+// No whole number of parts in `whole` is nearer to the chance. A half is rounded up.
+pub spec fn Chance.rounds_to(self, parts: Int, whole: Int) -> Bool {
+  (ways, out_of) = (@ways.value(), @out_of.value())
+  (2 * parts - 1) * out_of <= 2 * whole * ways < (2 * parts + 1) * out_of
+}
+
+fn Chance.parts_in(self, whole: Size) -> Int {
+  claim @rounds_to(result, whole) and 0 <= result <= whole
+
   parts = @ways.mul_int(whole).div_rounded(@out_of, :half_up)?.to_int()
   parts else panic("a chance is from 0 to 1")
 }
@@ -53,6 +60,11 @@ fn Chance.parts_in(self, whole: Int) -> Int {
 pub fn Chance.text(self) -> Text {
   claim (result == "100%") == @is_certain()
   claim (result == "0%") == @is_impossible()
+  claim if @rounds_to(0, 1000) and not @is_impossible() { result == "<0.1%" }
+  claim if @rounds_to(1000, 1000) and not @is_certain() { result == ">99.9%" }
+  claim every tenths in 1..1000 {
+    if @rounds_to(tenths, 1000) { result == "{tenths / 10}.{tenths % 10}%" }
+  }
 
   if @is_certain() { return "100%" }
   if @is_impossible() { return "0%" }
@@ -65,6 +77,14 @@ pub fn Chance.text(self) -> Text {
 
 // Writes a whole percentage with no sign, such as "81", to fit a square of the grid.
 pub fn Chance.short_text(self) -> Text {
+  claim (result == "100") == @is_certain()
+  claim (result == "0") == @is_impossible()
+  claim if @rounds_to(0, 100) and not @is_impossible() { result == "<1" }
+  claim if @rounds_to(100, 100) and not @is_certain() { result == ">99" }
+  claim every percent in 1..100 {
+    if @rounds_to(percent, 100) { result == "{percent}" }
+  }
+
   match @parts_in(100) {
     0 if not @is_impossible() => "<1"
     100 if not @is_certain() => ">99"

@@ -11,9 +11,26 @@ pub table Measure | label: Str {
 // needs one more right answer than the square across that edge, which has one guess fewer.
 pub data Square { plan: Plan, figure: Text, shade: F64, has_left_step: Bool, has_bottom_step: Bool }
 
+// Among the chances, only a certain pass says "100", and only an impossible one says "0".
+spec fn Square.shows(self, outlook: Outlook, measure: Measure) -> Bool {
+  @plan == outlook.plan
+    and if measure == :chance {
+      @figure == outlook.chance.short_text()
+        and (@figure == "100") == outlook.chance.is_certain()
+        and (@figure == "0") == outlook.chance.is_impossible()
+    }
+}
+
 pub data Heatmap { rows: List<List<Square>>, lowest: Text, highest: Text }
 
 pub fn Heatmap.new(grid: Grid, measure: Measure) -> Heatmap {
+  // Each plan has a square, in its own place and with its own figure.
+  claim result.rows.size == grid.rows.size
+  claim every twos, row in result.rows {
+    row.size == grid.rows[twos].size
+      and every threes, square in row { square.shows(grid.rows[twos][threes], measure) }
+  }
+
   (lowest, highest) = extremes(grid, measure)
   (low, high) = (measure.amount(lowest), measure.amount(highest))
   rows = grid.rows.map(row => row.map(outlook => {

@@ -62,3 +62,15 @@ test "a picked square stays, until she no longer has that many questions" {
   tab.type("Three-option questions", "0")
   expect selected_id(tab) == "plan-1-0" and tab.texts(css("#plan-1-0 .pin")) == ["★"]
 }
+
+test "a square that's nearly certain or nearly hopeless doesn't say 100 or 0" {
+  tab = open_small_exam()
+  tab.type("Two-option accuracy", "99")
+  tab.type("Three-option accuracy", "100")
+  expect tab.texts(css(".figure")) == [">99", ">99", "99", "100", "0", "100"]
+
+  // Now two of her guesses have to be right.
+  tab.type("Two-option accuracy", "1")
+  tab.type("Expected cutoff", "5")
+  expect tab.texts(css(".figure")) == ["<1", "2", "0", "1", "0", "0"]
+}
