@@ -1,6 +1,7 @@
 // Which plan to recommend, and why.
 import ./chance { is_less }
 import ./exam { Exam, no_guesses }
+import ./fraction { is_below }
 import ./grid { Grid, Outlook }
 import ./marking { is_pass }
 
@@ -9,8 +10,8 @@ part proofs/advice
 pub type Verdict =
   | already_safe  // The sure answers can't fail to pass.
   | out_of_reach  // No plan can pass.
-  | goals_agree   // One plan has both the best chance and the best average.
-  | goals_part
+  | goals_agree   // The recommended plan has the best average too.
+  | goals_part    // Another plan has a better average.
 
 pub data Advice {
   verdict: Verdict,
@@ -28,14 +29,76 @@ spec fn is_guaranteed(exam: Exam) -> Bool {
   }
 }
 
+spec fn is_hopeless(grid: Grid) -> Bool {
+  every row in grid.rows {
+    every outlook in row { outlook.chance.ways.value() == 0 }
+  }
+}
+
+// Equal chances go to the plan with fewer guesses, then to the one with the better average, and
+// last to the one with fewer two-option guesses. So no two plans tie.
+spec fn is_as_safe(a: Outlook, b: Outlook) -> Bool {
+  opaque
+
+  if is_less(a.chance, b.chance) { return false }
+  if is_less(b.chance, a.chance) { return true }
+  if a.plan.guesses() != b.plan.guesses() { return a.plan.guesses() < b.plan.guesses() }
+  if is_below(a.average, b.average) { return false }
+  is_below(b.average, a.average) or a.plan.twos <= b.plan.twos
+}
+
+// Equal averages go to the safer plan.
+spec fn is_as_rich(a: Outlook, b: Outlook) -> Bool {
+  opaque
+
+  is_below(b.average, a.average) or (not is_below(a.average, b.average) and is_as_safe(a, b))
+}
+
+spec fn is_safest(best: Outlook, grid: Grid) -> Bool {
+  every row in grid.rows {
+    every other in row { is_as_safe(best, other) }
+  }
+}
+
+spec fn is_richest(best: Outlook, grid: Grid) -> Bool {
+  every row in grid.rows {
+    every other in row { is_as_rich(best, other) }
+  }
+}
+
 pub fn advise(grid: Grid) -> Advice {
   // If the sure answers guarantee a pass, no guess is recommended.
   claim if is_guaranteed(grid.exam) {
     result.recommended.plan == no_guesses and result.verdict == :already_safe
   }
 
-  // She's never told that she's through while she could still fail.
-  claim if result.verdict == :already_safe { grid.rows[0][0].chance.is_certain() }
+  // She's never told to attempt questions that she doesn't have, or shown another plan's figures.
+  claim grid.has(result.recommended) and grid.has(result.best_average)
+  claim grid.has(result.sure_only) and result.sure_only.plan == no_guesses
+
+  // She's told that she's through just when she can't fail, and to give up hope just when every
+  // plan must.
+  claim (result.verdict == :already_safe) == result.sure_only.chance.is_certain()
+  claim if result.verdict == :already_safe { result.recommended.plan == no_guesses }
+  claim (result.verdict == :out_of_reach) == is_hopeless(grid)
+
+  // Otherwise, the goals part just when the recommended plan gives up some of her average.
+  claim if result.verdict is :goals_agree | :goals_part {
+    (result.verdict == :goals_part)
+      == (result.best_average.average.compare(result.recommended.average) > 0)
+  }
+
+  // The two are different plans only if the second really does average more.
+  claim (result.recommended.plan == result.best_average.plan)
+    == (result.best_average.average.compare(result.recommended.average) == 0)
+
+  // Each wins its ties. If no plan can pass, the best average is recommended.
+  claim is_richest(result.best_average, grid)
+  claim if is_hopeless(grid) {
+    identical(result.recommended, result.best_average)
+  } else {
+    is_safest(result.recommended, grid)
+  }
 
   // No plan has a better chance than the recommended one, or a better average than the other.
   claim every row in grid.rows {
@@ -44,9 +107,6 @@ pub fn advise(grid: Grid) -> Advice {
         and result.best_average.average.compare(other.average) >= 0
     }
   }
-
-  // She's never told to attempt questions that she doesn't have, or shown another plan's figures.
-  claim grid.has(result.recommended) and grid.has(result.best_average)
 
   // If she could pass without guessing, she's told to guess only when that's strictly likelier to.
   claim if result.recommended.plan != no_guesses and not grid.rows[0][0].chance.is_impossible() {
@@ -57,6 +117,8 @@ pub fn advise(grid: Grid) -> Advice {
   best_chance = find_best_chance(grid)
   best_average = find_best_average(grid)
   proof guarantee_is_certain(grid)
+  proof certainty_is_safest(sure_only, best_chance)
+  proof goals_part_over_marks(best_chance, best_average)
   verdict: Verdict = if sure_only.chance.is_certain() {
     :already_safe
   } else if best_chance.chance.is_impossible() {
@@ -74,10 +136,7 @@ pub fn advise(grid: Grid) -> Advice {
 }
 
 fn find_best_chance(grid: Grid) -> Outlook {
-  claim grid.has(result)
-  claim every row in grid.rows {
-    every other in row { is_as_safe(result, other) }
-  }
+  claim grid.has(result) and is_safest(result, grid)
 
   var best = grid.rows[0][0]
   for twos, row in grid.rows {
@@ -96,10 +155,7 @@ fn find_best_chance(grid: Grid) -> Outlook {
 }
 
 fn find_best_average(grid: Grid) -> Outlook {
-  claim grid.has(result)
-  claim every row in grid.rows {
-    every other in row { is_as_rich(result, other) }
-  }
+  claim grid.has(result) and is_richest(result, grid)
 
   var best = grid.rows[0][0]
   for row in grid.rows {
@@ -111,16 +167,23 @@ fn find_best_average(grid: Grid) -> Outlook {
   best
 }
 
-// Equal chances go to the plan with fewer guesses, and then to the one with the better average.
 fn is_safer(a: Outlook, b: Outlook) -> Bool {
   claim if result { is_as_safe(a, b) } else { is_as_safe(b, a) }
 
-  (a.chance.compare(b.chance), b.plan.guesses() - a.plan.guesses(), a.average.compare(b.average))
-    > (0, 0, 0)
+  leads = (
+    a.chance.compare(b.chance),
+    b.plan.guesses() - a.plan.guesses(),
+    a.average.compare(b.average),
+    b.plan.twos - a.plan.twos,
+  )
+
+  leads > (0, 0, 0, 0)
 }
 
 // Equal averages go to the safer plan, so that the two goals don't seem to part over a tie.
 fn is_richer(a: Outlook, b: Outlook) -> Bool {
+  claim if result { is_as_rich(a, b) } else { is_as_rich(b, a) }
+
   order = a.average.compare(b.average)
   order > 0 or (order == 0 and is_safer(a, b))
 }

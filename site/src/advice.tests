@@ -52,3 +52,11 @@ test "between plans with the same chance and as many guesses, the better average
   rows = Grid(upsc((60, 100), (1, 50), (1, 30), 88)).rows
   expect is_safer(rows[1][0], rows[0][1]) and not is_safer(rows[0][1], rows[1][0])
 }
+
+test "of plans that tie in every way, the one with fewer two-option guesses is recommended" {
+  expect summary(upsc((43, 100), (3, 50), (3, 50), 88)) == (:goals_part, plan(2, 3), plan(3, 3))
+}
+
+test "when no plan can pass, guesses that just break even are left blank" {
+  expect summary(upsc((10, 100), (3, 50), (3, 25), 88)) == (:out_of_reach, plan(3, 0), plan(3, 0))
+}

@@ -12,10 +12,16 @@ pub fn Fraction.new(numerator: Int, denominator: Int = 1) -> Fraction {
   Fraction { numerator, denominator }
 }
 
+pub spec fn is_below(a: Fraction, b: Fraction) -> Bool {
+  opaque
+
+  a.numerator * b.denominator < b.numerator * a.denominator
+}
+
 // Returns -1, 0 or 1, as this fraction is less than, equal to or greater than the other.
 pub fn Fraction.compare(self, other: Fraction) -> Int {
-  claim (result < 0) == (@numerator * other.denominator < other.numerator * @denominator)
-  claim (result > 0) == (@numerator * other.denominator > other.numerator * @denominator)
+  claim (result < 0) == is_below(self, other)
+  claim (result > 0) == is_below(other, self)
 
   left = i128(@numerator) * other.denominator
   right = i128(other.numerator) * @denominator
