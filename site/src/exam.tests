@@ -19,3 +19,11 @@ test "the average counts only the guesses that the plan makes" {
   exam = upsc((40, 90), (10, 60), (10, 30), 88)
   expect exam.average(Plan { twos: 5, threes: 2 }).text() == "74 4/15"
 }
+
+test "the average of the largest exam is exact" {
+  // She expects 205 right and 95 wrong, for 99.999 × (205 − 0.997 × 95).
+  marking = Marking { marks: Fraction(99_999, 1000), penalty: Fraction(997, 1000) }
+  exam = Exam { ..upsc((200, 77), (50, 53), (50, 49), 88), marking }
+  average = exam.average(Plan { twos: 50, threes: 50 })
+  expect average.compare(Fraction(11_028_389_715, 1_000_000)) == 0
+}

@@ -16,7 +16,7 @@ spec fn is_true(outlook: Outlook, exam: Exam) -> Bool {
     and outlook.chance.out_of.value() == cases
     and outlook.chance.ways.value()
       == cases - ways_below(exam.accuracies(outlook.plan), outlook.needed)
-    and outlook.average == exam.average(outlook.plan)
+    and exam.is_mean(outlook.average, outlook.plan)
 }
 
 spec fn is_true_row(row: [Outlook], twos: Int, exam: Exam) -> Bool {

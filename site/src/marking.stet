@@ -16,8 +16,23 @@ pub type Cutoff = Fraction
 
 pub data Marking { marks: Marks, penalty: Penalty }
 
+// Claims count a score in parts of a mark, which are small enough for every score to be whole.
+pub spec fn Marking.parts_in_a_mark(self) -> Int { @marks.denominator * @penalty.denominator }
+
+pub spec fn Marking.parts_scored(self, right: Int, wrong: Int) -> Int {
+  won = right * @marks.numerator * @penalty.denominator
+  lost = wrong * @marks.numerator * @penalty.numerator
+  won - lost
+}
+
+pub spec fn Marking.gives(self, score: Fraction, right: Int, wrong: Int) -> Bool {
+  score.numerator == @parts_scored(right, wrong) and score.denominator == @parts_in_a_mark()
+}
+
 // The score is marks × (right − penalty × wrong).
 pub fn Marking.score(self, right: Int, wrong: Int) -> Fraction {
+  claim @gives(result, right, wrong)
+
   Fraction(
     @marks.numerator * (right * @penalty.denominator - wrong * @penalty.numerator),
     @marks.denominator * @penalty.denominator,
@@ -27,10 +42,8 @@ pub fn Marking.score(self, right: Int, wrong: Int) -> Fraction {
 // The rule for passing, with the denominators multiplied out. A score that equals the cutoff
 // passes.
 pub spec fn is_pass(marking: Marking, right: Int, wrong: Int, cutoff: Fraction) -> Bool {
-  (marks, penalty) = (marking.marks, marking.penalty)
-  won = right * marks.numerator * penalty.denominator
-  lost = wrong * marks.numerator * penalty.numerator
-  (won - lost) * cutoff.denominator >= cutoff.numerator * marks.denominator * penalty.denominator
+  marking.parts_scored(right, wrong) * cutoff.denominator
+    >= cutoff.numerator * marking.parts_in_a_mark()
 }
 
 pub fn Marking.clears(self, right: Int, wrong: Int, cutoff: Fraction) -> Bool {

@@ -93,6 +93,26 @@ pub proof fn counts_every_case(accuracies: [Percent]) {
   }
 }
 
+// How many answers are right, in all the cases that `ways_below` counts.
+pub spec fn right_answers_below(accuracies: [Percent], limit: Int) -> Int {
+  if limit <= 0 { return 0 }
+  right = limit - 1
+  right_answers_below(accuracies, right) + right * ways_exactly(accuracies, right)
+}
+
+// The mean number of right answers is the sum of the accuracies.
+pub proof fn counts_right_answers(accuracies: [Percent]) {
+  claim 100 * right_answers_below(accuracies, accuracies.size + 1)
+    == accuracies.sum() * power(100, accuracies.size)
+
+  if accuracies.size > 0 {
+    others = accuracies[..accuracies.size - 1]
+    counts_right_answers(others)
+    counts_every_case(others)
+    split_right_answers(accuracies, accuracies.size + 1)
+  }
+}
+
 // Questions with an accuracy of 100% are never short of being all right.
 pub proof fn never_misses(count: Size, limit: Int) {
   claim if limit <= count { ways_below(repeated(100, count), limit) == 0 }

@@ -12,6 +12,18 @@ proof fn split_ways_below(accuracies: [Percent], limit: Int) {
   if limit > 0 { split_ways_below(accuracies, limit - 1) }
 }
 
+proof fn split_right_answers(accuracies: [Percent], limit: Int) {
+  require accuracies.size > 0
+
+  spec last = accuracies[accuracies.size - 1]
+  spec others = accuracies[..accuracies.size - 1]
+  claim right_answers_below(accuracies, limit)
+    == last * (right_answers_below(others, limit - 1) + ways_below(others, limit - 1))
+      + (100 - last) * right_answers_below(others, limit)
+
+  if limit > 0 { split_right_answers(accuracies, limit - 1) }
+}
+
 proof fn stops_at_every_case(accuracies: [Percent], limit: Int) {
   spec cases = power(100, accuracies.size)
   claim ways_below(accuracies, limit) <= cases
