@@ -1,21 +1,16 @@
 // The average score and the chance of passing, for every plan.
-import big { power }
 import ./chance { Chance }
-import ./exam { Count, Exam, Plan }
+import ./exam { Count, Exam, Plan, enough_right_is_a_pass }
 import ./fraction { Fraction }
 import ./tally { Tally, Totals, repeated, ways_below }
 
 // How a plan is likely to go. `needed` is how many of its answers have to be right.
 pub data Outlook { plan: Plan, needed: Int, chance: Chance, average: Fraction }
 
-// An outlook is true if its chance counts all the cases but those with too few right answers.
 spec fn is_true(outlook: Outlook, exam: Exam) -> Bool {
-  attempted = exam.attempted(outlook.plan)
-  cases = power(100, attempted)
-  outlook.needed == exam.marking.right_needed(attempted, exam.cutoff)
-    and outlook.chance.out_of.value() == cases
-    and outlook.chance.ways.value()
-      == cases - ways_below(exam.accuracies(outlook.plan), outlook.needed)
+  exam.marking.needs(outlook.needed, exam.attempted(outlook.plan), exam.cutoff)
+    and exam.is_chance_of_at_least(outlook.chance, outlook.plan, outlook.needed)
+    and exam.is_chance_of_reaching(outlook.chance, outlook.plan, exam.cutoff)
     and exam.is_mean(outlook.average, outlook.plan)
 }
 
@@ -80,6 +75,7 @@ fn work_out_row(exam: Exam, twos: Count, totals: Totals, columns: [Tally]) -> Li
     plan = Plan { twos, threes }
     needed = exam.marking.right_needed(exam.attempted(plan), exam.cutoff)
     chance = totals.chance_of_at_least(needed, column)
+    proof enough_right_is_a_pass(exam, plan, exam.cutoff, needed, chance)
     row.push(Outlook { plan, needed, chance, average: exam.average(plan) })
   }
 

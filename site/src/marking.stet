@@ -52,16 +52,22 @@ pub fn Marking.clears(self, right: Int, wrong: Int, cutoff: Fraction) -> Bool {
   @score(right, wrong).compare(cutoff) >= 0
 }
 
+pub spec fn Marking.needs(self, needed: Int, attempted: Int, cutoff: Fraction) -> Bool {
+  0 <= needed <= attempted + 1 and every right in 0..=attempted {
+    (right >= needed) == is_pass(self, right, attempted - right, cutoff)
+  }
+}
+
 // Returns the fewest right answers that clear the cutoff when the rest of those attempted are
 // wrong. If no number does, that's one more than were attempted.
 pub fn Marking.right_needed(self, attempted: Size, cutoff: Fraction) -> Int {
-  claim 0 <= result <= attempted + 1
-  claim every right in 0..=attempted {
-    (right >= result) == is_pass(self, right, attempted - right, cutoff)
-  }
+  claim @needs(result, attempted, cutoff)
 
   var low = 0, high = attempted + 1
   while low < high {
+    invariant every right in 0..low { not is_pass(self, right, attempted - right, cutoff) }
+    invariant every right in high..=attempted { is_pass(self, right, attempted - right, cutoff) }
+
     middle = (low + high) / 2
     if @clears(middle, attempted - middle, cutoff) { high = middle } else { low = middle + 1 }
   }

@@ -1,6 +1,6 @@
 part of exam
 
-import ../tally { counts_every_case, counts_right_answers, right_answers_below, ways_below }
+import ../tally { counts_right_answers, right_answers_below }
 
 proof fn adds_accuracies(exam: Exam, plan: Plan) {
   claim exam.accuracies(plan).sum()
@@ -44,4 +44,22 @@ proof fn expected_score_is_mean(exam: Exam, plan: Plan, right: Int, average: Fra
   counts_every_case(accuracies)
   counts_right_answers(accuracies)
   marks_together(exam.marking, accuracies, accuracies.size + 1)
+}
+
+proof fn counts_passes(
+  marking: Marking,
+  accuracies: [Percent],
+  cutoff: Fraction,
+  needed: Int,
+  limit: Int,
+) {
+  require 0 <= needed and 0 <= limit <= accuracies.size + 1
+  require divides_at(marking, accuracies, cutoff, needed)
+
+  claim passes_below(marking, accuracies, cutoff, limit)
+    == ways_below(accuracies, limit) - ways_below(accuracies, min(needed, limit))
+
+  if limit > 0 {
+    counts_passes(marking, accuracies, cutoff, needed, limit - 1)
+  }
 }
