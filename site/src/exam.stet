@@ -97,6 +97,19 @@ pub proof fn enough_right_is_a_pass(
   counts_passes(exam.marking, accuracies, cutoff, needed, accuracies.size + 1)
 }
 
+// If no score that can happen passes, there's no chance.
+pub proof fn nothing_is_a_pass(exam: Exam, plan: Plan, cutoff: Fraction) {
+  spec accuracies = exam.accuracies(plan)
+
+  require divides_at(exam.marking, accuracies, cutoff, accuracies.size + 1)
+
+  claim every chance: Chance {
+    if chance.ways.value() == 0 { exam.is_chance_of_reaching(chance, plan, cutoff) }
+  }
+
+  counts_passes(exam.marking, accuracies, cutoff, accuracies.size + 1, accuracies.size + 1)
+}
+
 // The mean adds up the plan's score in every case, and divides by the number of cases.
 pub spec fn Exam.is_mean(self, mean: Fraction, plan: Plan) -> Bool {
   opaque

@@ -30,7 +30,7 @@ pub fn SmallExam.exam(self) -> Exam {
 }
 
 // The slow model marks each possible answer sheet, a question at a time.
-fn chance_by_marking_every_sheet(exam: Exam, plan: Plan) -> Chance {
+pub fn chance_by_marking_every_sheet(exam: Exam, plan: Plan) -> Chance {
   accuracies = List.filled(exam.sure.count, exam.sure.accuracy)
     + List.filled(plan.twos, exam.twos.accuracy)
     + List.filled(plan.threes, exam.threes.accuracy)

@@ -1,11 +1,13 @@
 // Every score that a plan can end with, and the chance of each.
 import big { power }
 import ./chance { Chance }
-import ./exam { Plan }
-import ./fraction { Fraction }
+import ./exam { Exam, Plan, enough_right_is_a_pass }
+import ./fraction { Fraction, is_below }
 import ./grid { Grid }
 import ./marking { is_pass }
 import ./tally { Tally, counts_every_case, ways_below, ways_exactly }
+
+part proofs/spread
 
 // `chance` is that of exactly this score, and `or_better` is that of this score or a higher one.
 pub data Outcome {
@@ -17,13 +19,53 @@ pub data Outcome {
   or_better: Chance,
 }
 
+spec fn is_true(outcome: Outcome, exam: Exam, plan: Plan) -> Bool {
+  (right, wrong) = (outcome.right, outcome.wrong)
+  right >= 0
+    and wrong >= 0
+    and right + wrong == exam.attempted(plan)
+    and exam.marking.gives(outcome.score, right, wrong)
+    and outcome.clears == is_pass(exam.marking, right, wrong, exam.cutoff)
+    and outcome.chance.ways.value() == ways_exactly(exam.accuracies(plan), right)
+    and outcome.chance.out_of.value() == power(100, exam.attempted(plan))
+    and exam.is_chance_of_at_least(outcome.or_better, plan, right)
+    and exam.is_chance_of_reaching(outcome.or_better, plan, outcome.score)
+}
+
+// The scores that the page draws for a plan.
+pub type Spread {
+  pub readonly exam: Exam,
+  pub readonly plan: Plan,
+  pub readonly outcomes: List<Outcome>,
+}
+  claim every outcome in @outcomes { is_true(outcome, @exam, @plan) }
+  // It has every score that can happen, and no other.
+  claim every outcome in @outcomes { outcome.chance.ways.value() > 0 }
+  claim every right in 0..=@exam.attempted(@plan) {
+    ways_exactly(@exam.accuracies(@plan), right) == 0
+      or any outcome in @outcomes { outcome.right == right }
+  }
+  // Each comes once, from the lowest to the highest.
+  claim is_in_order(@outcomes)
+  // The chances total one.
+  claim @outcomes.sum(outcome => outcome.chance.ways.value()) == power(100, @exam.attempted(@plan))
+
+spec fn is_in_order(listed: [Outcome]) -> Bool {
+  every later in 0..listed.size {
+    every earlier in 0..later { is_worse(listed[earlier], listed[later]) }
+  }
+}
+
+spec fn is_worse(a: Outcome, b: Outcome) -> Bool {
+  a.right < b.right and is_below(a.score, b.score)
+}
+
 // Returns an outcome for each number of right answers, from none to all that are attempted.
-pub fn outcomes(grid: Grid, plan: Plan) -> List<Outcome> {
+fn outcomes(grid: Grid, plan: Plan) -> List<Outcome> {
   spec answers = grid.exam.attempted(plan)
   claim result.size == answers + 1
   claim every right, outcome in result {
-    outcome.chance.ways.value() == ways_exactly(grid.exam.accuracies(plan), right)
-      and outcome.clears == is_pass(grid.exam.marking, right, answers - right, grid.exam.cutoff)
+    outcome.right == right and is_true(outcome, grid.exam, plan)
   }
 
   // The chances have one denominator, and their numerators add up to it, so they total one.
@@ -41,13 +83,16 @@ pub fn outcomes(grid: Grid, plan: Plan) -> List<Outcome> {
       == ways_below(counted.accuracies, right)
 
     wrong = attempted - right
+    score = exam.marking.score(right, wrong)
+    or_better = totals.chance_of_at_least(right, Tally())
+    proof enough_right_is_a_pass(exam, plan, score, right, or_better)
     found.push(Outcome {
       right,
       wrong,
-      score: exam.marking.score(right, wrong),
+      score,
       clears: exam.marking.clears(right, wrong, exam.cutoff),
       chance: counted.chance_of(right),
-      or_better: totals.chance_of_at_least(right, Tally()),
+      or_better,
     })
   }
 
@@ -56,6 +101,11 @@ pub fn outcomes(grid: Grid, plan: Plan) -> List<Outcome> {
 }
 
 // Leaves out the scores that an accuracy of 0% or 100% makes impossible.
-pub fn possible(grid: Grid, plan: Plan) -> List<Outcome> {
-  outcomes(grid, plan).filter(outcome => not outcome.chance.is_impossible())
+pub fn possible(grid: Grid, plan: Plan) -> Spread {
+  claim result.exam == grid.exam and result.plan == plan
+
+  all = outcomes(grid, plan)
+  proof scores_rise(grid.exam, plan, all)
+  kept = all.filter(outcome => not outcome.chance.is_impossible())
+  Spread { exam: grid.exam, plan, outcomes: kept }
 }

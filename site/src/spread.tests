@@ -11,3 +11,12 @@ test "a blank paper is certain to score nothing" {
   [only] = outcomes(Grid(upsc((0, 90), (0, 50), (0, 30), 88)), no_guesses) else panic("there's one")
   expect only.score.text() == "0" and only.chance.is_certain() and not only.clears
 }
+
+test "the scores that can't happen are left out, at both ends" {
+  described = possible(Grid(upsc((2, 100), (1, 60), (2, 0), 3)), Plan {
+    twos: 1,
+    threes: 2,
+  }).outcomes.map(it => "{it.score.text()}: {it.chance.text()}, {it.or_better.text()}")
+
+  expect described == ["2: 40.0%, 100%", "4 2/3: 60.0%, 60.0%"]
+}

@@ -7,7 +7,7 @@ import ./exam { Plan }
 import ./grid { Grid, Outlook }
 import ./landmark { Landmark }
 import ./presets { Example }
-import ./spread { Outcome }
+import ./spread { Outcome, Spread }
 
 // A landmark's plan moves as the numbers change, and a square's stays where it is.
 pub type Choice = landmark(Landmark) | square(Plan)
@@ -38,10 +38,11 @@ pub live selected: Outlook = match @choice {
   :square(plan) => @grid.get(plan) else @advice.recommended
 }
 
-live landmark_scores = Landmark.all.map(it => spread.possible(@grid, it.outlook(@advice).plan))
-pub live selected_scores = spread.possible(@grid, @selected.plan)
+live landmark_spreads = Landmark.all.map(it => spread.possible(@grid, it.outlook(@advice).plan))
+pub live selected_scores = spread.possible(@grid, @selected.plan).outcomes
 
-pub fn scores_of(shown: Landmark) -> List<Outcome> { @landmark_scores[Int(shown)] }
+pub fn spread_of(shown: Landmark) -> Spread { @landmark_spreads[Int(shown)] }
+pub fn scores_of(shown: Landmark) -> List<Outcome> { spread_of(shown).outcomes }
 
 pub fn select(chosen: Choice) { @choice = chosen }
 

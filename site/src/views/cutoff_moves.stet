@@ -56,7 +56,7 @@ view Graph() {
         <li data-landmark={shown.name}>
           <i class="stroke"></i>
           <b role="img" aria-label={shown.label}>{shown.symbol}</b>
-          {chance_of_reaching(state.scores_of(shown), @cutoff).text()}
+          {chance_of_reaching(state.spread_of(shown), @cutoff).text()}
         </li>
       }
     </ul>
@@ -64,7 +64,7 @@ view Graph() {
 }
 
 view Staircase(shown: Landmark) {
-  live corners = what_if.staircase(state.scores_of(shown), @cutoffs)
+  live corners = what_if.staircase(state.spread_of(shown), @cutoffs)
   live points = @corners.map(
     ((
       cutoff,
@@ -80,7 +80,7 @@ view Staircase(shown: Landmark) {
 }
 
 fn row_at(cutoff: Fraction) -> Row {
-  chances = Landmark.all.map(it => chance_of_reaching(state.scores_of(it), cutoff))
+  chances = Landmark.all.map(it => chance_of_reaching(state.spread_of(it), cutoff))
   cells = chances.map(own => Cell {
     chance: own.text(),
     leads: not own.is_impossible() and chances.all(other => own.compare(other) >= 0),
