@@ -18,6 +18,22 @@ test "text that isn't a number is refused" {
 expect parse("99999999999999999999") is none
 expect parse("0.00000000000000000001") is none
 
+type Places = Int where 1 <= it <= 6
+
+test "a decimal is its digits over a power of ten" (wholes: u16, digits: u32, places: Places) {
+  scale = 10.pow(places)
+  decimals = (Int(digits) % scale).zero_pad(places)
+  numerator = "{wholes}{decimals}".to_int() else panic("those are digits")
+  expect parse("{wholes}.{decimals}")?.compare(Fraction(numerator, scale)) == 0
+}
+
+// A marking scheme is recognized by `==`, and the limit on a denominator is for its lowest terms.
+test "equal numbers are read as the same fraction" (above: u8, below: u8, factor: u8) {
+  (denominator, times) = (Int(below) + 1, Int(factor) + 1)
+  value = parse("{above}/{denominator}") else panic("it's a number")
+  expect parse("{times * above}/{times * denominator}") == value
+}
+
 test "no text makes the reader panic" (text: Text) { _ = parse(text) }
 
 expect Fraction(264, 3).text() == "88"
