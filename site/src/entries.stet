@@ -1,7 +1,7 @@
 // What's typed in the form, and how it's read as an exam.
 import json { Json }
 import ./exam { Count, Exam, Pile, max_doubtful, max_sure }
-import ./fraction { Fraction }
+import ./fraction { Fraction, written_value }
 import ./marking { Cutoff, Marking, Marks, Penalty }
 import ./tally { Percent }
 
@@ -32,8 +32,61 @@ pub fn Entries.query(self) -> Text {
   Field.all.map(field => "{field.name}={@text(field).trim().percent_encode()}").join("&")
 }
 
-// Returns none if any field has a problem.
+// Each of the exam's numbers is exactly what's written in its own field.
+pub spec fn Entries.spell(self, exam: Exam) -> Bool {
+  @has_value(:marks, exam.marking.marks)
+    and @has_value(:penalty, exam.marking.penalty)
+    and @has_value(:cutoff, exam.cutoff)
+    and @has_pile(:sure, :sure_accuracy, exam.sure)
+    and @has_pile(:twos, :twos_accuracy, exam.twos)
+    and @has_pile(:threes, :threes_accuracy, exam.threes)
+}
+
+spec fn Entries.written(self, field: Field) -> [u8] {
+  if @texts.get(field) is some(text) { text.bytes } else { [] }
+}
+
+spec fn Entries.has_value(self, field: Field, value: Fraction) -> Bool {
+  written_value(@written(field)) is some((above, below)) and value.is_exactly(above, below)
+}
+
+spec fn Entries.has_pile(self, count: Field, accuracy: Field, pile: Pile) -> Bool {
+  written_count(@written(count)) == some(Int(pile.count))
+    and written_percent(@written(accuracy)) == some(Int(pile.accuracy))
+}
+
+spec fn written_count(text: [u8]) -> Int? { parsed_int(text.trim()) }
+
+spec fn written_percent(text: [u8]) -> Int? {
+  trimmed = text.trim()
+  written_count(if trimmed.ends_with("%") { trimmed[..trimmed.size - 1] } else { text })
+}
+
+// These are the limits that README.md gives.
+spec fn is_within_limits(field: Field, text: [u8]) -> Bool {
+  match field {
+    :marks => is_fraction_up_to(text, 100) and written_value(text) is not some((0, _))
+    :penalty => is_fraction_up_to(text, 1)
+    :cutoff => is_fraction_up_to(text, 10_000)
+    :sure => written_count(text) is some(0..=200)
+    :twos | :threes => written_count(text) is some(0..=50)
+    :sure_accuracy | :twos_accuracy | :threes_accuracy => written_percent(text) is some(0..=100)
+  }
+}
+
+spec fn is_fraction_up_to(text: [u8], most: Int) -> Bool {
+  written_value(text) is some((above, below)) and below <= 1000 and above <= most * below
+}
+
 pub fn Entries.exam(self) -> Exam? {
+  claim if result is some(exam) {
+    @spell(exam) and exam.twos.count <= 50 and exam.threes.count <= 50
+  }
+
+  // It's refused just when some field says what's wrong.
+  claim (result is none) == any field in Field.all { @problem(field) is not none }
+  claim never panics
+
   Exam {
     marking: try @marking(),
     cutoff: try @cutoff(),
@@ -45,6 +98,8 @@ pub fn Entries.exam(self) -> Exam? {
 
 // Says what a field should hold, if it doesn't.
 pub fn Entries.problem(self, field: Field) -> Text? {
+  claim if is_within_limits(field, @written(field)) { result is none }
+
   match field {
     :marks if @marks() is none =>
       "Enter marks above 0 and up to 100, such as 2, 2.5 or 4/3, with at most 3 decimals."
