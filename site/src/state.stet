@@ -8,6 +8,7 @@ import ./grid { Grid, Outlook }
 import ./landmark { Landmark }
 import ./presets { Example }
 import ./spread { Outcome, Spread }
+import ./worksheet { Worksheet }
 
 // A landmark's plan moves as the numbers change, and a square's stays where it is.
 pub type Choice = landmark(Landmark) | square(Plan)
@@ -16,10 +17,13 @@ pub type Choice = landmark(Landmark) | square(Plan)
 live store = storage.slot("entries", Entries([]))
 live saved: Entries? = if_complete(@store.value)
 
-pub var typed = if_complete(linked_entries()) else @saved else Example.borderline.entries()
+var sheet = Worksheet.of(
+  if_complete(linked_entries()) else @saved else Example.borderline.entries()
+) else panic("the first entries are complete")
 
-// While a field can't be read, this stays at the last exam that could.
-pub var exam = @typed.exam() else panic("the first entries are complete")
+pub live typed = @sheet.typed
+pub live exam = @sheet.exam
+pub live is_stale = @sheet.is_stale
 
 // An example or a link becomes hers as soon as she edits it.
 var has_edited = false
@@ -29,7 +33,6 @@ var choice = Choice.landmark(:best_chance)
 // Her saved numbers, while the form is showing someone else's.
 pub live set_aside: Entries? = if @has_edited or @saved == @typed { none } else { @saved }
 
-pub live is_stale = @typed.exam() is none
 pub live grid = Grid(@exam)
 pub live advice = advise(@grid)
 
@@ -41,6 +44,13 @@ pub live selected: Outlook = match @choice {
 live landmark_spreads = Landmark.all.map(it => spread.possible(@grid, it.outlook(@advice).plan))
 pub live selected_scores = spread.possible(@grid, @selected.plan).outcomes
 
+// No proof follows a live value, so the page's tests check these after every event.
+tested claim @is_stale or @typed.exam() == @grid.exam
+
+tested claim every shown in Landmark.all {
+  spread_of(shown).exam == @grid.exam and spread_of(shown).plan == shown.outlook(@advice).plan
+}
+
 pub fn spread_of(shown: Landmark) -> Spread { @landmark_spreads[Int(shown)] }
 pub fn scores_of(shown: Landmark) -> List<Outcome> { spread_of(shown).outcomes }
 
@@ -48,9 +58,7 @@ pub fn select(chosen: Choice) { @choice = chosen }
 
 pub fn enter(changes: [(Field, Text)]) {
   @has_edited = true
-  for (field, text) in changes { @typed.texts[field] = text }
-
-  @exam = @typed.exam() else return
+  for (field, text) in changes { @sheet.enter(field, text) }
 }
 
 // This waits until she has finished with a field, or the "1" on the way to "1/3" would be saved.
@@ -62,8 +70,7 @@ pub fn save() {
 
 // Replaces the whole form.
 pub fn show(entries: Entries) {
-  @exam = entries.exam() else return
-  @typed = entries
+  @sheet = Worksheet.of(entries) else return
   @has_edited = false
   @choice = :landmark(:best_chance)
   forget_link()

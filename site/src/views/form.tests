@@ -1,4 +1,5 @@
-import test_tabs { css, open_tab }
+import test_tabs { BrowserTab, css, open_tab }
+import ../entries { Entries }
 
 with test_tabs
 
@@ -87,4 +88,58 @@ test "the cutoff's slider returns to the cutoff after its range has shrunk and g
   expect tab.value("Expected cutoff slider") == "64"
   tab.type("Sure questions", "46")
   expect tab.value("Expected cutoff slider") == "88"
+}
+
+// Each field has two numbers and a mistake to pick from. A mistake is typed a key at a time, and
+// the fourth text is the last number on the way to it.
+table choices(field: Field) -> [Str; 4] {
+  :marks                    => ["2", "4/3", "101", "10"]
+  :penalty                  => ["1/3", ".25", "1/", "1"]
+  :cutoff                   => ["3", "4 2/3", "4 2", "4"]
+  :sure or :twos or :threes => ["1", " 3", "2.5", "2"]
+  else                      => ["100", "35%", "33.3", "33"]
+}
+
+const first = 0
+const second = 1
+const mistake = 2
+const on_the_way = 3
+
+fn link_to(picks: [Int]) -> Text {
+  entries = Entries(Field.all.map(field => (field, Text(choices(field)[picks[Int(field)]]))))
+  "/?{entries.query()}"
+}
+
+fn results(tab: BrowserTab) -> List<Text> {
+  tab.texts(css(".words > *, .plan, .figure, .readout, .ends span, #cutoff-moves tbody tr"))
+}
+
+test "after each edit, the results are a new tab's for the last form that could be read" {
+  set_time_limit(2m)
+  at = each(0..9)
+  (one, other) = (Field.all[at], Field.all[(at + 1) % Field.all.size])
+  var picks = Field.all.map(_ => first)
+  var readable = link_to(picks)
+  tab = open_tab(readable)
+
+  // She edits a field, makes a mistake in it, carries on with another, and then corrects them both.
+  for (field, pick) in [
+    (one, second),
+    (one, mistake),
+    (other, mistake),
+    (other, second),
+    (one, first),
+  ] {
+    tab.type(field.label, choices(field)[pick])
+    picks[Int(field)] = if pick == mistake { on_the_way } else { pick }
+    if not picks.has(mistake) { readable = link_to(picks) }
+    picks[Int(field)] = pick
+
+    mistakes = picks.count(it => it == mistake)
+    expect tab.count(css(".problem")) == mistakes
+    expect tab.count(css(".stale-notice")) == min(mistakes, 1)
+    fresh = open_tab(readable, browser: "other")
+    expect results(tab) == results(fresh)
+    fresh.close()
+  }
 }
