@@ -1,7 +1,7 @@
 // What's typed in the form, and how it's read as an exam.
 import json { Json }
 import ./exam { Count, Exam, Pile, max_doubtful, max_sure }
-import ./fraction { Fraction, written_value }
+import ./fraction { Fraction, stands_for, written_value }
 import ./marking { Cutoff, Marking, Marks, Penalty }
 import ./tally { Percent }
 
@@ -47,7 +47,7 @@ spec fn Entries.written(self, field: Field) -> [u8] {
 }
 
 spec fn Entries.has_value(self, field: Field, value: Fraction) -> Bool {
-  written_value(@written(field)) is some((above, below)) and value.is_exactly(above, below)
+  stands_for(@written(field), value)
 }
 
 spec fn Entries.has_pile(self, count: Field, accuracy: Field, pile: Pile) -> Bool {

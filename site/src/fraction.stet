@@ -51,6 +51,9 @@ pub fn Fraction.lowest_terms(self) -> Fraction {
 pub fn Fraction.rounded_up(self) -> Int { @numerator.ceil_div(@denominator) }
 
 pub fn Fraction.nearest_whole(self) -> Fraction {
+  claim result.denominator == 1
+  claim -@denominator < 2 * (result.numerator * @denominator - @numerator) <= @denominator
+
   Fraction((2 * @numerator + @denominator).floor_div(2 * @denominator))
 }
 
@@ -59,9 +62,15 @@ pub fn Fraction.to_float(self) -> F64 { F64(@numerator) / F64(@denominator) }
 
 // Writes the exact value, as in "88", "87.54", "−2/3" or "87 1/3".
 pub fn Fraction.text(self) -> Text {
+  // A score that could reach a cutoff is never rounded.
+  claim if 0 <= @numerator < 1_000_000 * @denominator and @denominator < 1_000_000 {
+    stands_for(result, self)
+  }
+
   Fraction { numerator, denominator } = @lowest_terms()
   sign = if numerator < 0 { "−" } else { "" }
   (whole, rest) = (numerator.abs() / denominator, numerator.abs() % denominator)
+  proof each_form_is_exact(self, whole, rest, denominator)
   if rest == 0 { return "{sign}{whole}" }
   if 10 % denominator == 0 { return "{sign}{whole}.{rest * 10 / denominator}" }
   if 100 % denominator == 0 {
@@ -82,6 +91,12 @@ pub fn Fraction.rounded_text(self) -> Text {
 pub spec fn written_value(typed: [u8]) -> (Int, Int)? {
   text = typed.trim()
   if text.has('/') { mixed_value(text) } else { decimal_value(text) }
+}
+
+pub spec fn stands_for(text: [u8], value: Fraction) -> Bool {
+  opaque
+
+  written_value(text) is some((above, below)) and value.is_exactly(above, below)
 }
 
 // "66 2/3" is 66 wholes and 2 thirds, and "2/3" has no wholes.
@@ -136,9 +151,10 @@ pub proof fn fraction_is_itself(wholes: Int, above: Int, below: Int) {
   cut_join("{wholes}", ' ', "{above}")
 }
 
-pub proof fn decimal_is_itself(wholes: Int, hundredths: Int) {
-  require 0 <= wholes < 1_000_000 and 0 <= hundredths < 100
+pub proof fn decimal_is_itself(wholes: Int, tenths: Int, hundredths: Int) {
+  require 0 <= wholes < 1_000_000 and 0 <= tenths < 10 and 0 <= hundredths < 100
 
+  claim written_value("{wholes}.{tenths}") == some((10 * wholes + tenths, 10))
   claim written_value("{wholes}.{hundredths.zero_pad(2)}") == some((100 * wholes + hundredths, 100))
 }
 

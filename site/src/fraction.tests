@@ -51,3 +51,18 @@ test "what's written reads back as the same value" (numerator: u16, denominator:
   value = Fraction(numerator, Int(denominator) + 1)
   expect parse(value.text())?.compare(value) == 0
 }
+
+test "a negative score is written as the positive one is" (numerator: u16, denominator: u16) {
+  (above, below) = (Int(numerator) + 1, Int(denominator) + 1)
+  expect Fraction(-above, below).text() == "−{Fraction(above, below).text()}"
+}
+
+// This is the largest denominator that a score can have, and the only one that can't be typed.
+expect Fraction(87_999_999, 1_000_000).text() == "87 999999/1000000"
+
+test "an average is written to the nearest hundredth" (numerator: i32, denominator: u16) {
+  (above, below) = (Int(numerator), Int(denominator) + 1)
+  digits = Fraction(above, below).rounded_text().replace("−", "-").replace(".", "")
+  hundredths = digits.to_int() else panic("those are digits")
+  expect 2 * (hundredths * below - 100 * above).abs() <= below
+}

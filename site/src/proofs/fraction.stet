@@ -23,3 +23,39 @@ proof fn splits_at_the_slash(above: [u8], below: [u8]) {
 
   cut_join(above, '/', below)
 }
+
+proof fn rescales(value: Fraction, whole: Int, rest: Int, below: Int, scale: Int) {
+  require 0 <= rest < below and scale > 0 and value.is_exactly(whole * below + rest, below)
+
+  spec parts = rest * scale / below
+  claim 0 <= parts < scale
+  claim if scale % below == 0 { value.is_exactly(scale * whole + parts, scale) }
+
+  if scale % below == 0 {
+    prove parts == rest * (scale / below)
+    prove parts * below == rest * scale
+  }
+}
+
+proof fn each_form_is_exact(value: Fraction, whole: Int, rest: Int, below: Int) {
+  require 0 <= rest < below
+
+  spec fits =
+    0 <= whole < 1_000_000 and below < 1_000_000 and value.is_exactly(whole * below + rest, below)
+  claim if fits and rest == 0 { stands_for("{whole}", value) }
+  claim if fits and 10 % below == 0 { stands_for("{whole}.{rest * 10 / below}", value) }
+  claim if fits and 100 % below == 0 {
+    stands_for("{whole}.{(rest * 100 / below).zero_pad(2)}", value)
+  }
+
+  claim if fits and whole == 0 { stands_for("{rest}/{below}", value) }
+  claim if fits { stands_for("{whole} {rest}/{below}", value) }
+
+  if fits {
+    rescales(value, whole, rest, below, 10)
+    rescales(value, whole, rest, below, 100)
+    whole_number_is_itself(whole)
+    decimal_is_itself(whole, rest * 10 / below, rest * 100 / below)
+    fraction_is_itself(whole, rest, below)
+  }
+}
