@@ -93,7 +93,12 @@ pub fn Grid.tally(self, plan: Plan) -> Tally {
 }
 
 // Returns none if the plan attempts more questions than she has.
-pub fn Grid.get(self, plan: Plan) -> read Outlook? { @rows.get(plan.twos)?.get(plan.threes) }
+pub fn Grid.get(self, plan: Plan) -> read Outlook? {
+  claim (result is none) == (plan.twos > @exam.twos.count or plan.threes > @exam.threes.count)
+  claim if result is some(outlook) { outlook.plan == plan and @has(outlook) }
+
+  @rows.get(plan.twos)?.get(plan.threes)
+}
 
 pub spec fn Grid.has(self, outlook: Outlook) -> Bool {
   (twos, threes) = (outlook.plan.twos, outlook.plan.threes)
