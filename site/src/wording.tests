@@ -42,3 +42,30 @@ expect said(upsc((60, 99), (4, 90), (0, 40), 88))[0] == "It hardly matters."
 
 expect guess_worth(Marking { marks: Fraction(1), penalty: Fraction(33, 100) }, 25)
   == "On average, each guess gains under 0.01 marks."
+
+test share {
+  0, 1 => "not the one"
+  1, 1 => "the one"
+  0, 2 => "none of the 2"
+  1, 2 => "1 of the 2"
+  2, 2 => "the two"
+  2, 3 => "2 of the 3"
+  3, 3 => "all 3"
+}
+
+fn briefly(exam: Exam) -> Text { in_brief(advise(Grid(exam))) }
+
+expect briefly(upsc((44, 100), (1, 50), (0, 33), 88)) == "Best chance: 100%, with 0 guesses"
+expect briefly(upsc((43, 100), (1, 50), (0, 33), 88)) == "Best chance: 50.0%, with 1 guess"
+expect briefly(upsc((42, 100), (1, 50), (0, 33), 88)) == "The cutoff is out of reach"
+
+test "a plan that needs every answer right isn't called too few" {
+  grid = Grid(upsc((43, 100), (1, 50), (0, 33), 88))
+  outlook = grid.rows[1][0]
+  expect target(grid.exam, outlook)
+    == "You attempt 44 and need 44 right. The chance of that is 50.0%, and your average is 86.67."
+  expect spread.possible(grid, outlook.plan).outcomes.map(it => outcome(it)) == [
+    "43 right and 1 wrong make 85 1/3, which falls short. The chance of that score is 50.0%.",
+    "44 right and 0 wrong make 88, which clears the cutoff. The chance of that score is 50.0%.",
+  ]
+}

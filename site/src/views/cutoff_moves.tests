@@ -36,3 +36,12 @@ test "pointing at the graph reads off the chances there" {
   tab.hover(css("#cutoff-moves .tick", text: "6"))
   expect tab.texts(css("#cutoff-moves .legend li")) == ["At 6:", "● 0%", "★ 36.0%", "◆ 10.8%"]
 }
+
+test "no plan leads at a cutoff that none can reach" {
+  tab = open_small_exam()
+
+  // The rows run from 5 to 13, and her top score is 8.
+  tab.type("Expected cutoff", "9")
+  expect tab.count(css("#cutoff-moves tbody tr")) == 7
+  expect tab.texts(css(".leader")) == ["50.4%", "10.8%", "10.8%"]
+}

@@ -87,3 +87,12 @@ test "a paper's marking is saved as soon as it's chosen" {
   tab.reload()
   expect tab.value("Marks per question") == "2.5"
 }
+
+test "leaving a field with a mistake in it doesn't lose her saved numbers" {
+  tab = open_tab("/")
+  tab.type("Expected cutoff", "87.54")
+  tab.type("Penalty", "1/")
+  tab.press("tab")
+  tab.reload()
+  expect (tab.value("Expected cutoff"), tab.value("Penalty")) == ("87.54", "1/3")
+}
