@@ -140,6 +140,7 @@ fn find_best_chance(grid: Grid) -> Outlook {
 
   var best = grid.rows[0][0]
   for twos, row in grid.rows {
+    // The best so far is as safe as every plan that has been looked at.
     invariant every done in grid.rows[..twos] {
       every other in done { is_as_safe(best, other) }
     }

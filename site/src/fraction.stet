@@ -148,7 +148,6 @@ pub proof fn fraction_is_itself(wholes: Int, above: Int, below: Int) {
   prints_as_digits(below)
   splits_at_the_slash("{above}", "{below}")
   splits_at_the_slash("{wholes} {above}", "{below}")
-  cut_join("{wholes}", ' ', "{above}")
 }
 
 pub proof fn decimal_is_itself(wholes: Int, tenths: Int, hundredths: Int) {

@@ -34,6 +34,7 @@ pub fn Grid.new(exam: Exam) -> Grid {
   columns = tally_columns(exam)
   var counted = copy sure, rows = List<List<Outlook>>()
   for twos in 0..exam.twos.count + 1 {
+    // The tally has the sure answers, and this row's two-option guesses.
     invariant counted.accuracies
       == repeated(exam.sure.accuracy, exam.sure.count) + repeated(exam.twos.accuracy, twos)
 

@@ -65,6 +65,7 @@ pub fn Marking.right_needed(self, attempted: Size, cutoff: Fraction) -> Int {
 
   var low = 0, high = attempted + 1
   while low < high {
+    // Fewer than `low` right answers fail, and `high` or more pass.
     invariant every right in 0..low { not is_pass(self, right, attempted - right, cutoff) }
     invariant every right in high..=attempted { is_pass(self, right, attempted - right, cutoff) }
 

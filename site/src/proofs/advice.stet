@@ -41,10 +41,4 @@ proof fn nothing_is_likelier(grid: Grid, best: Outlook, chosen: Outlook) {
   claim every row in grid.rows {
     every other in row { not is_less(chosen.chance, other.chance) }
   }
-
-  if best.chance.ways.value() == 0 {
-    prove every row in grid.rows {
-      every other in row { other.chance.ways.value() == 0 }
-    }
-  }
 }

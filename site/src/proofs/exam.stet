@@ -8,6 +8,7 @@ proof fn adds_accuracies(exam: Exam, plan: Plan) {
       + plan.twos * exam.twos.accuracy
       + plan.threes * exam.threes.accuracy
 
+  // Each kind of question adds its count times its accuracy.
   adds_repeats(exam.sure.accuracy, exam.sure.count)
   adds_repeats(exam.twos.accuracy, plan.twos)
   adds_repeats(exam.threes.accuracy, plan.threes)

@@ -20,8 +20,6 @@ proof fn splits_at_the_slash(above: [u8], below: [u8]) {
   spec text = above + ['/'] + below
   claim text.trim() == text and above.trim() == above and text.has('/')
   claim text.cut('/').0 == above and text.cut('/').1 == some(below)
-
-  cut_join(above, '/', below)
 }
 
 proof fn rescales(value: Fraction, whole: Int, rest: Int, below: Int, scale: Int) {
@@ -31,10 +29,7 @@ proof fn rescales(value: Fraction, whole: Int, rest: Int, below: Int, scale: Int
   claim 0 <= parts < scale
   claim if scale % below == 0 { value.is_exactly(scale * whole + parts, scale) }
 
-  if scale % below == 0 {
-    prove parts == rest * (scale / below)
-    prove parts * below == rest * scale
-  }
+  if scale % below == 0 { prove parts == rest * (scale / below) }
 }
 
 proof fn each_form_is_exact(value: Fraction, whole: Int, rest: Int, below: Int) {
