@@ -27,27 +27,53 @@ SPEC.md leaves the rest open, so it was decided here:
 - **The penalty is a share of the question's marks,** as UPSC states it. With 2 marks and a penalty of 1/3, a wrong answer scores −2/3. A typed 0.33 means 33/100.
 - **Sure answers have an accuracy too,** and are always attempted. Below 100% they guarantee no marks, so guesses may still be recommended.
 - A score that equals the cutoff passes. Answers are independent of each other.
-- Equal chances go to the plan with fewer guesses, and then to the better average. Equal averages go to the better chance.
+- Equal chances go to the plan with fewer guesses, then to the better average, and last to fewer two-option guesses. Equal averages go to the better chance, and then follow the same order.
 - If no plan can pass, the page says so, and recommends the best average.
-- It takes up to 200 sure questions and 50 of each doubtful kind, with accuracies in whole percentages. Near those limits an update takes a second or more. Marks go up to 100 and the cutoff to 10,000, and no denominator may be over 1,000.
+- It takes up to 200 sure questions and 50 of each doubtful kind, with accuracies in whole percentages. Near those limits an update takes a second or more. Marks go up to 100 and the cutoff to 10,000, and no denominator may be over 1,000. Each part of a mark, a penalty or a cutoff may have up to six digits.
+- While a field can't be read, a warning shows, and the results stay as they were at the last key that could be. After typing a penalty of "1/", they're for a penalty of 1.
 - The buttons for UPSC and the others only fill in a usual marking scheme. Check it against your own exam's notice.
 
 ## What's proved
 
-These hold for every exam, whenever the calculation finishes. That it finishes without overflow is tested at the limits, and not proved.
+These hold for every input, whenever the calculation finishes. Reading the form is proved never to panic. That the rest finishes without overflow is tested at the limits, and checked as it runs, so an overflow would stop it and not give a wrong figure.
 
-- A number of right and wrong answers counts as a pass just when its exact score is at least the cutoff (marking.stet).
-- The chance of each number of right answers is the exact one, and those chances total exactly one (tally.stet, spread.stet).
-- The grid has every plan, each with its exact chance of passing (grid.stet).
-- The recommended plan is in the grid, and none has a better chance. None has a higher average than the one that's marked as the best average, though working out an average is only tested (advice.stet).
-- If the sure answers guarantee a pass, no guess is recommended. The verdict is "already through" only if they're certain to pass. If they have any chance at all, guesses are recommended only when they strictly improve it (advice.stet).
-- A chance is written as "100%" only if it's certain, and "0%" only if it's impossible (chance.stet). The shorter figures in the grid's squares are only tested.
+**The form** (fraction.stet, entries.stet, worksheet.stet)
+
+- A typed whole number, decimal, fraction or mixed number is read as its exact value, and goes to its own place in the exam.
+- Numbers that are written within the limits above are accepted.
+- The warning is raised just when some field has a problem to show. Whenever it isn't, the exam has exactly the numbers in the form.
+
+**Scores and chances** (marking.stet, tally.stet, exam.stet, grid.stet, spread.stet, what_if.stet)
+
+- A number of right and wrong answers counts as a pass just when its exact score is at least the cutoff.
+- The grid has every plan. Each has its exact chance of passing, the number of right answers that it needs, and an average that's exactly the mean of its scores.
+- A plan's spread has every score that can happen and no other, once each and in order. Each score is exact, as are its chance and the chance of that score or better. The chances total exactly one.
+- A plan's chance at any other cutoff is exact too.
+
+**The advice** (advice.stet)
+
+- The three plans that are compared are in the grid, and "sure answers only" has no guesses.
+- No plan has a better chance than the recommended one, or a higher average than the best average. Ties are broken as the rules above say.
+- If the sure answers guarantee a pass, no guess is recommended. If they have any chance at all, guesses are recommended only when they strictly improve it.
+- The verdict is "already through" just when the sure answers are certain to pass. It's "out of reach" just when no plan can pass, and then the best average is recommended.
+- The recommended plan and the best average are different plans just when the second averages strictly more. Apart from those two verdicts, that's when the goals are said to part.
+
+**The figures** (chance.stet, heatmap.stet, fraction.stet)
+
+- A chance is written as "100%", or "100" in a square of the grid, just when it's certain, and as "0%" or "0" just when it's impossible. Any other is rounded to the nearest figure, or written like "<1" or ">99". Each square has its own plan's chance.
+- A score or a cutoff is written exactly, if it isn't negative and its denominator is under a million. That denominator is reached only when the marks and the penalty both need thousandths.
+
+The proofs take as their definitions how cases are counted (`ways_exactly`), what answers score (`parts_scored`) and what a text stands for (`written_value`). They stop at the values that are handed to the views.
 
 ## What's only tested
 
-Reading what's typed, averages, the scores and rounded figures that are displayed, the other tie-breaks, the chances at other cutoffs, the wording, saving, links and everything that's drawn.
+- That the page joins those parts up: each field edits its own entry, the warning is drawn, and the results are worked out from the current exam. Two tested claims in state.stet are checked after each event in the page tests, and one test compares an edited page with a fresh one.
+- How averages are rounded, and how the other scores are written.
+- Which nearby cutoffs are listed, and which plan is marked as leading at each.
+- The wording, the examples and marking schemes, saving and links.
+- Everything that's drawn. Positions, heights and shades use floating point, and no advice depends on them.
 
-The grid is also compared with a slow model that marks every possible answer sheet. Page tests read back the figures, bars and lines, and compare them with answers that were worked out separately.
+The grid and the chances at nearby cutoffs are also compared with a slow model that marks every possible answer sheet. Page tests read back the figures, bars and lines, and compare them with answers that were worked out separately.
 
 ## The code
 
