@@ -61,7 +61,7 @@ These hold for every input, whenever the calculation finishes. Reading the form 
 **The figures** (chance.stet, heatmap.stet, fraction.stet)
 
 - A chance is written as "100%", or "100" in a square of the grid, just when it's certain, and as "0%" or "0" just when it's impossible. Any other is rounded to the nearest figure, or written like "<1" or ">99". Each square has its own plan's chance.
-- A score or a cutoff is written exactly, if it isn't negative and its denominator is under a million. That denominator is reached only when the marks and the penalty both need thousandths.
+- The expected cutoff is written exactly. So is a score, if it isn't negative and its denominator is under a million. That denominator is reached only when the marks and the penalty both need thousandths.
 
 The proofs take as their definitions how cases are counted (`ways_exactly`), what answers score (`parts_scored`) and what a text stands for (`written_value`). They stop at the values that are handed to the views.
 
@@ -69,7 +69,7 @@ The proofs take as their definitions how cases are counted (`ways_exactly`), wha
 
 - That the page joins those parts up: each field edits its own entry, the warning is drawn, and the results are worked out from the current exam. Two tested claims in state.stet are checked after each event in the page tests, and one test compares an edited page with a fresh one.
 - How averages are rounded, and how the other scores are written.
-- Which nearby cutoffs are listed, and which plan is marked as leading at each.
+- Which nearby cutoffs are listed, how they're written, and which plan is marked as leading at each.
 - The wording, the examples and marking schemes, saving and links.
 - Everything that's drawn. Positions, heights and shades use floating point, and no advice depends on them.
 

@@ -2,7 +2,7 @@
 import ./chance { Chance }
 import ./exam { Count, Exam, Plan, enough_right_is_a_pass }
 import ./fraction { Fraction }
-import ./tally { Tally, Totals, repeated, ways_below }
+import ./tally { Tally, Totals, repeated }
 
 // How a plan is likely to go. `needed` is how many of its answers have to be right.
 pub data Outlook { plan: Plan, needed: Int, chance: Chance, average: Fraction }
