@@ -74,3 +74,19 @@ test "a square that's nearly certain or nearly hopeless doesn't say 100 or 0" {
   tab.type("Expected cutoff", "5")
   expect tab.texts(css(".figure")) == ["<1", "2", "0", "1", "0", "0"]
 }
+
+test "the legend doesn't call every plan certain when some can fail" {
+  tab = open_tab(
+    "/?marks=2&penalty=1/3&cutoff=88&sure=55&sure_accuracy=100&twos=20&twos_accuracy=80&threes=15&threes_accuracy=50"
+  )
+  expect tab.texts(css("#plan-20-15 .figure")) == [">99"]
+  expect tab.texts(css(".range span")) == [">99.9%", "100%"]
+}
+
+test "the legend doesn't call every plan hopeless when some can pass" {
+  tab = open_tab(
+    "/?marks=2&penalty=1/3&cutoff=402&sure=200&sure_accuracy=1&twos=1&twos_accuracy=80&threes=0&threes_accuracy=50"
+  )
+  expect tab.texts(css(".figure")) == ["<1", "0"]
+  expect tab.texts(css(".range span")) == ["0%", "<0.1%"]
+}
