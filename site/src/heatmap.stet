@@ -1,5 +1,7 @@
 // The grid as it's drawn, with a figure and a shade for each plan.
+import ./chance { is_less }
 import ./exam { Count, Exam, Plan }
+import ./fraction { is_below }
 import ./grid { Grid, Outlook }
 
 pub table Measure | label: Str {
@@ -21,6 +23,22 @@ spec fn Square.shows(self, outlook: Outlook, measure: Measure) -> Bool {
     }
 }
 
+spec fn Measure.is_worse(self, a: Outlook, b: Outlook) -> Bool {
+  if self == :chance { is_less(a.chance, b.chance) } else { is_below(a.average, b.average) }
+}
+
+spec fn Measure.is_lowest(self, outlook: Outlook, grid: Grid) -> Bool {
+  grid.has(outlook) and every row in grid.rows {
+    every other in row { not @is_worse(other, outlook) }
+  }
+}
+
+spec fn Measure.is_highest(self, outlook: Outlook, grid: Grid) -> Bool {
+  grid.has(outlook) and every row in grid.rows {
+    every other in row { not @is_worse(outlook, other) }
+  }
+}
+
 pub data Heatmap { rows: List<List<Square>>, lowest: Text, highest: Text }
 
 pub fn Heatmap.new(grid: Grid, measure: Measure) -> Heatmap {
@@ -29,6 +47,15 @@ pub fn Heatmap.new(grid: Grid, measure: Measure) -> Heatmap {
   claim every twos, row in result.rows {
     row.size == grid.rows[twos].size
       and every threes, square in row { square.shows(grid.rows[twos][threes], measure) }
+  }
+
+  // The legend runs from the worst plan's figure to the best's, however close the others are.
+  claim any worst: Outlook {
+    measure.is_lowest(worst, grid) and result.lowest == measure.text(worst)
+  }
+
+  claim any best: Outlook {
+    measure.is_highest(best, grid) and result.highest == measure.text(best)
   }
 
   (lowest, highest) = extremes(grid, measure)
@@ -48,6 +75,8 @@ pub fn Heatmap.new(grid: Grid, measure: Measure) -> Heatmap {
 }
 
 fn extremes(grid: Grid, measure: Measure) -> (Outlook, Outlook) {
+  claim measure.is_lowest(result.0, grid) and measure.is_highest(result.1, grid)
+
   amounts = grid.rows.flat_map(row => row.map(it => (measure.amount(it), it.plan)))
   (_, low) = amounts.min_by(it => it.0) else panic("a grid has a plan")
   (_, high) = amounts.max_by(it => it.0) else panic("a grid has a plan")
