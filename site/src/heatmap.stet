@@ -4,6 +4,8 @@ import ./exam { Count, Exam, Plan }
 import ./fraction { is_below }
 import ./grid { Grid, Outlook }
 
+part proofs/heatmap
+
 pub table Measure | label: Str {
   chance          | "Chance to pass"
   average         | "Average score"
@@ -24,6 +26,8 @@ spec fn Square.shows(self, outlook: Outlook, measure: Measure) -> Bool {
 }
 
 spec fn Measure.is_worse(self, a: Outlook, b: Outlook) -> Bool {
+  opaque
+
   if self == :chance { is_less(a.chance, b.chance) } else { is_below(a.average, b.average) }
 }
 
@@ -77,10 +81,21 @@ pub fn Heatmap.new(grid: Grid, measure: Measure) -> Heatmap {
 fn extremes(grid: Grid, measure: Measure) -> (Outlook, Outlook) {
   claim measure.is_lowest(result.0, grid) and measure.is_highest(result.1, grid)
 
-  amounts = grid.rows.flat_map(row => row.map(it => (measure.amount(it), it.plan)))
-  (_, low) = amounts.min_by(it => it.0) else panic("a grid has a plan")
-  (_, high) = amounts.max_by(it => it.0) else panic("a grid has a plan")
-  (grid.rows[low.twos][low.threes], grid.rows[high.twos][high.threes])
+  var lowest = grid.rows[0][0], highest = grid.rows[0][0]
+  for row in grid.rows {
+    for outlook in row {
+      if measure.compare(outlook, lowest) < 0 { lowest = outlook }
+      if measure.compare(outlook, highest) > 0 { highest = outlook }
+    }
+  }
+
+  (lowest, highest)
+}
+
+fn Measure.compare(self, a: Outlook, b: Outlook) -> Int {
+  claim (result < 0) == @is_worse(a, b) and (result > 0) == @is_worse(b, a)
+
+  if self == :chance { a.chance.compare(b.chance) } else { a.average.compare(b.average) }
 }
 
 // Squaring spends most of the colour on the good plans, which are the ones that she'll compare.
@@ -95,6 +110,7 @@ fn is_step(from: Outlook, to: Outlook) -> Bool {
   to.needed > from.needed and not from.chance.is_impossible()
 }
 
+// This is only for shading, since a float can't tell a certainty from a near one.
 fn Measure.amount(self, outlook: Outlook) -> F64 {
   if self == :chance { outlook.chance.to_float() } else { outlook.average.to_float() }
 }
