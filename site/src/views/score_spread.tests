@@ -71,3 +71,12 @@ test "the strip has every score, and shades just those that the close-up shows" 
   expect bars.count(bar => shaded.x <= middle(bar) <= shaded.x + shaded.width)
     == tab.count(css("#spread .chart .bar"))
 }
+
+test "a square that's picked after a tap on the chart gives its chance of passing" {
+  tab = open_small_exam()
+  tab.tap(css("#spread .chart"))
+  expect tab.has_text(css("#spread .readout"), "The chance of that score is")
+  tab.tap(css("#plan-2-1"))
+  expect tab.texts(css("#spread .readout"))
+    == ["You attempt 4 and need 3 right. The chance of that is 50.4%, and your average is 4.00."]
+}
