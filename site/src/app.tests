@@ -1,4 +1,4 @@
-import test_tabs { becomes_true, css, open_tab }
+import test_tabs { BrowserTab, becomes_true, css, open_tab }
 
 with test_tabs
 
@@ -54,4 +54,29 @@ test "each card's meter is filled as far as its chance" {
   whole = tab.bounding_boxes(css(".meter"))[0].width
   filled = tab.bounding_boxes(css(".meter span")).map(box => (100.0 * box.width / whole).round())
   expect filled == [10.0, 81.0, 71.0]
+}
+
+type Change = pick_square | pick_card | move_cutoff | open_example
+
+fn make(tab: BrowserTab, change: Change) {
+  match change {
+    :pick_square => tab.tap(css("#plan-3-3"))
+    :pick_card => tab.tap(css(".plan[data-landmark=best_average]"))
+    :move_cutoff => tab.type("Expected cutoff slider", "91")
+    :open_example => tab.tap("Far behind")
+  }
+}
+
+fn readouts(tab: BrowserTab) -> List<Text> { tab.texts(css(".readout, .legend")) }
+
+test "a tap on a chart leaves no trace once the plan or the numbers change" {
+  set_time_limit(2m)
+  (touched, untouched) = (open_tab("/"), open_tab("/", browser: "other"))
+  touched.tap(css(each("#spread .chart", "#cutoff-moves .chart")))
+  expect readouts(touched) != readouts(untouched)
+
+  change = Change.all[each(0..4)]
+  make(touched, change)
+  make(untouched, change)
+  expect readouts(touched) == readouts(untouched)
 }
