@@ -5,9 +5,16 @@ import ../fraction { Fraction }
 import ../state
 
 // `top` is the chance at the top edge. `on.point` gets the score under the pointer, or none once
-// that leaves. A finger leaves as soon as it's lifted, so its last score is kept.
+// that leaves. A finger leaves as soon as it's lifted, so its last score is kept until the plan or
+// the numbers change.
 pub view Chart(label: Str, scores: Axis, top: F64, on.point: F64?, children: view()) {
   live step = round_step(20.0 * top)
+
+  task forget_point {
+    restart on state.exam, state.selected.plan
+
+    on.point(none)
+  }
 
   fn point(event: PointerEvent) {
     on.point(scores.score_at((100.0 * event.x / event.width).clamp(0.0, 100.0)))
