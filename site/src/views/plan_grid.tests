@@ -90,3 +90,14 @@ test "the legend doesn't call every plan hopeless when some can pass" {
   expect tab.texts(css(".figure")) == ["<1", "0"]
   expect tab.texts(css(".range span")) == ["0%", "<0.1%"]
 }
+
+test "the keys keep the picked square in sight, in a grid that's taller than the window" {
+  tab = open_small_exam()
+  tab.resize(1280, 400)
+  tab.type("Two-option questions", "30")
+  tab.click(css("#plan-30-0"))
+  for _ in 0..30 { tab.press("down") }
+
+  square = tab.bounding_box(css("#plan-0-0[aria-selected=true]"))
+  expect 0.0 < square.y + square.height / 2.0 < 400.0
+}
