@@ -52,7 +52,7 @@ view Squares() {
     role="grid"
     tabindex="0"
     aria-label="{@measure.label}, by two-option guesses in rows and three-option guesses in columns"
-    aria-activedescendant="plan-{@plan.twos}-{@plan.threes}"
+    aria-activedescendant={square_id(@plan)}
     style.--columns={@columns}
     style.--rows={@map.rows.size}
     on.keydown={move_selection(event)}
@@ -85,13 +85,16 @@ fn move_selection(event: KeyEvent) {
   plan = heatmap.after_key(state.exam, state.selected.plan, event.key) else return
   event.prevent_default()
   state.select(:square(plan))
+  Window.scroll_into_view(square_id(plan))
 }
+
+fn square_id(plan: Plan) -> HtmlName { "plan-{plan.twos}-{plan.threes}" }
 
 view PlanSquare(square: Square, is_selected: Bool) {
   live pins = @landmarks.filter(it => it.1 == square.plan).map(it => it.0)
 
   <td
-    id="plan-{square.plan.twos}-{square.plan.threes}"
+    id={square_id(square.plan)}
     aria-selected={is_selected}
     role="gridcell"
     data-landmark={@pins.first()?.name}
