@@ -90,6 +90,14 @@ test "the cutoff's slider returns to the cutoff after its range has shrunk and g
   expect tab.value("Expected cutoff slider") == "88"
 }
 
+test "the cutoff's slider stops at the highest cutoff that's accepted" {
+  tab = open_tab("/")
+  tab.type("Marks per question", "100")
+  tab.type("Sure questions", "80")
+  tab.press_in("Expected cutoff slider", "end")
+  expect tab.value("Expected cutoff") == "10000"
+}
+
 // Each field has two numbers and a mistake to pick from. A mistake is typed a key at a time, and
 // the fourth text is the last number on the way to it.
 table choices(field: Field) -> [Str; 4] {
