@@ -98,6 +98,22 @@ test "the cutoff's slider stops at the highest cutoff that's accepted" {
   expect tab.value("Expected cutoff") == "10000"
 }
 
+test "both ends of every slider are accepted, in the lowest and highest scoring exams" {
+  set_time_limit(2m)
+  scoring = each("marks=0.001&sure=0", "marks=100&sure=200")
+  tab = open_tab(
+    "/?{scoring}&penalty=1&cutoff=1&sure_accuracy=50&twos=1&twos_accuracy=50&threes=1&threes_accuracy=50"
+  )
+  sliders = Field.all.map(it => "{it.label} slider").filter(it => tab.is_visible(it))
+  expect sliders.size == tab.count(css("[type=range]"))
+  for slider in sliders {
+    for key in ["home", "end"] {
+      tab.press_in(slider, key)
+      expect tab.texts(css(".problem")) == []
+    }
+  }
+}
+
 // Each field has two numbers and a mistake to pick from. A mistake is typed a key at a time, and
 // the fourth text is the last number on the way to it.
 table choices(field: Field) -> [Str; 4] {
