@@ -11,8 +11,10 @@ pub type Marks = Fraction
 pub type Penalty = Fraction
   where it.denominator <= finest_denominator and 0 <= it.numerator <= it.denominator
 
+pub const max_cutoff = 10_000
+
 pub type Cutoff = Fraction
-  where it.denominator <= finest_denominator and 0 <= it.numerator <= 10_000 * it.denominator
+  where it.denominator <= finest_denominator and 0 <= it.numerator <= max_cutoff * it.denominator
 
 pub data Marking { marks: Marks, penalty: Penalty }
 

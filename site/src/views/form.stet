@@ -1,5 +1,6 @@
 // The form. Each key that's typed updates the results, so there's nothing to submit.
 import ../entries { Field }
+import ../marking { max_cutoff }
 import ../presets { Paper, paper_marked }
 import ../state
 import ../wording
@@ -75,6 +76,7 @@ view TooManyQuestions() {
 
 view CutoffFields() {
   live position = state.typed.cutoff()?.rounded_up() else 0
+  live most = min(state.exam.top_score().rounded_up(), max_cutoff)
 
   <div class="group">
     <label class="line">
@@ -82,7 +84,7 @@ view CutoffFields() {
       <Entry field={:cutoff} keyboard="decimal"/>
     </label>
     <Problem field={:cutoff}/>
-    <Slider field={:cutoff} position={@position} most={state.exam.top_score().rounded_up()}/>
+    <Slider field={:cutoff} position={@position} most={@most}/>
   </div>
 }
 
