@@ -57,6 +57,14 @@ test "a half-filled form says so, and keeps what was typed" {
   expect tab.is_visible("No. You’re already through.")
 }
 
+test "a mistake gives the results for her earlier number, and not for its own first key" {
+  tab = open_tab("/")
+  earlier = tab.texts(css(".plan b"))
+  tab.type("Penalty", "1/")
+  expect tab.has_text(css(".stale-notice"), "earlier numbers")
+  expect tab.texts(css(".plan b")) == earlier
+}
+
 test "no plan is called the best chance when none can pass" {
   tab = open_tab("/")
   tab.type("Expected cutoff", "146.01")
