@@ -123,19 +123,18 @@ test "both ends of every slider are accepted, in the lowest and highest scoring 
 }
 
 // Each field has two numbers and a mistake to pick from. A mistake is typed a key at a time, and
-// the fourth text is the last number on the way to it.
-table choices(field: Field) -> [Str; 4] {
-  :marks                    => ["2", "4/3", "101", "10"]
-  :penalty                  => ["1/3", ".25", "1/", "1"]
-  :cutoff                   => ["3", "4 2/3", "4 2", "4"]
-  :sure or :twos or :threes => ["1", " 3", "2.5", "2"]
-  else                      => ["100", "35%", "33.3", "33"]
+// passes through another number on the way.
+table choices(field: Field) -> [Str; 3] {
+  :marks                    => ["2", "4/3", "101"]
+  :penalty                  => ["1/3", ".25", "1/"]
+  :cutoff                   => ["3", "4 2/3", "4 2"]
+  :sure or :twos or :threes => ["1", " 3", "2.5"]
+  else                      => ["100", "35%", "33.3"]
 }
 
 const first = 0
 const second = 1
 const mistake = 2
-const on_the_way = 3
 
 fn link_to(picks: [Int]) -> Text {
   entries = Entries(Field.all.map(field => (field, Text(choices(field)[picks[Int(field)]]))))
@@ -146,13 +145,13 @@ fn results(tab: BrowserTab) -> List<Text> {
   tab.texts(css(".words > *, .plan, .figure, .readout, .ends span, #cutoff-moves tbody tr"))
 }
 
-test "after each edit, the results are a new tab's for the last form that could be read" {
+test "after each edit, the results are a new tab's for each field's last good number" {
   set_time_limit(2m)
   at = each(0..9)
   (one, other) = (Field.all[at], Field.all[(at + 1) % Field.all.size])
   var picks = Field.all.map(_ => first)
-  var readable = link_to(picks)
-  tab = open_tab(readable)
+  var last_good = copy picks
+  tab = open_tab(link_to(picks))
 
   // She edits a field, makes a mistake in it, carries on with another, and then corrects them both.
   for (field, pick) in [
@@ -163,14 +162,15 @@ test "after each edit, the results are a new tab's for the last form that could 
     (one, first),
   ] {
     tab.type(field.label, choices(field)[pick])
-    picks[Int(field)] = if pick == mistake { on_the_way } else { pick }
-    if not picks.has(mistake) { readable = link_to(picks) }
     picks[Int(field)] = pick
+    if pick != mistake { last_good[Int(field)] = pick }
 
     mistakes = picks.count(it => it == mistake)
     expect tab.count(css(".problem")) == mistakes
     expect tab.count(css(".stale-notice")) == min(mistakes, 1)
-    fresh = open_tab(readable, browser: "other")
+    fresh = open_tab(link_to(last_good), browser: "other")
+    expect results(tab) == results(fresh)
+    tab.press("tab")
     expect results(tab) == results(fresh)
     fresh.close()
   }
