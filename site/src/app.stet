@@ -32,7 +32,7 @@ view Page() {
         if state.is_stale {
           <div class="stale-notice" role="status">
             <p class="alert warning">
-              "These results are for your earlier numbers. Correct the marked field to update them."
+              "Where a field is marked, these results use your earlier numbers. Correct it to update them."
             </p>
           </div>
         }

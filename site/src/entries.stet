@@ -42,6 +42,15 @@ pub spec fn Entries.spell(self, exam: Exam) -> Bool {
     and @has_pile(:threes, :threes_accuracy, exam.threes)
 }
 
+pub proof fn same_texts_spell_alike(a: Entries, b: Entries, exam: Exam) {
+  spec are_same = every field in Field.all { a.text(field) == b.text(field) }
+  claim if are_same and a.spell(exam) { b.spell(exam) }
+
+  prove every field in Field.all {
+    if a.text(field) == b.text(field) { a.written(field) == b.written(field) }
+  }
+}
+
 spec fn Entries.written(self, field: Field) -> [u8] {
   if @texts.get(field) is some(text) { text.bytes } else { [] }
 }

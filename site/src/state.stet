@@ -46,6 +46,7 @@ pub live selected_scores = spread.possible(@grid, @selected.plan).outcomes
 
 // No proof follows a live value, so the page's tests check these after every event.
 tested claim @is_stale or @typed.exam() == @grid.exam
+tested claim @sheet.used.exam() == @grid.exam
 
 tested claim every shown in Landmark.all {
   spread_of(shown).exam == @grid.exam and spread_of(shown).plan == shown.outlook(@advice).plan
@@ -63,6 +64,7 @@ pub fn enter(changes: [(Field, Text)]) {
 
 // This waits until she has finished with a field, or the "1" on the way to "1/3" would be saved.
 pub fn save() {
+  @sheet.settle()
   if @is_stale { return }
   @store.set(@typed)
   forget_link()
