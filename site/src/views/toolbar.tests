@@ -96,3 +96,19 @@ test "leaving a field with a mistake in it doesn't lose her saved numbers" {
   tab.reload()
   expect (tab.value("Expected cutoff"), tab.value("Penalty")) == ("87.54", "1/3")
 }
+
+test "the number that she typed last is kept, though she never left its field" {
+  tab = open_tab("/")
+  tab.type("Expected cutoff", "97")
+  tab.reload()
+  expect tab.value("Expected cutoff") == "97"
+}
+
+test "a mistake in one field doesn't stop the others from being kept" {
+  tab = open_tab("/")
+  tab.type("Three-option accuracy", "33.3")
+  tab.type("Sure questions", "51")
+  tab.click("Far behind")
+  tab.reload()
+  expect (tab.value("Sure questions"), tab.value("Three-option accuracy")) == ("51", "27")
+}
