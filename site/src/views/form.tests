@@ -145,7 +145,7 @@ fn results(tab: BrowserTab) -> List<Text> {
   tab.texts(css(".words > *, .plan, .figure, .readout, .ends span, #cutoff-moves tbody tr"))
 }
 
-test "after each edit, the results are a new tab's for each field's last good number" {
+test "after each edit, what's shown and what's saved are for each field's last good number" {
   set_time_limit(2m)
   at = each(0..9)
   (one, other) = (Field.all[at], Field.all[(at + 1) % Field.all.size])
@@ -170,6 +170,12 @@ test "after each edit, the results are a new tab's for each field's last good nu
     expect tab.count(css(".stale-notice")) == min(mistakes, 1)
     fresh = open_tab(link_to(last_good), browser: "other")
     expect results(tab) == results(fresh)
+
+    // She could close the page now, without leaving the field, and come back to the same.
+    reopened = open_tab("/")
+    expect results(reopened) == results(fresh)
+    reopened.close()
+
     tab.press("tab")
     expect results(tab) == results(fresh)
     fresh.close()
