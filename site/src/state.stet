@@ -60,15 +60,13 @@ pub fn select(chosen: Choice) { @choice = chosen }
 pub fn enter(changes: [(Field, Text)]) {
   @has_edited = true
   for (field, text) in changes { @sheet.enter(field, text) }
-}
 
-// This waits until she has finished with a field, or the "1" on the way to "1/3" would be saved.
-pub fn save() {
-  @sheet.settle()
-  if @is_stale { return }
-  @store.set(@typed)
+  @store.set(@sheet.used)
   forget_link()
 }
+
+// Call this when she has finished with a field, so that a later mistake there falls back on it.
+pub fn settle() { @sheet.settle() }
 
 // Replaces the whole form.
 pub fn show(entries: Entries) {

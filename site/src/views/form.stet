@@ -97,7 +97,7 @@ view MarkingFields() {
           aria-pressed={@paper == usual}
           on.click={
             state.enter(usual.texts())
-            state.save()
+            state.settle()
           }
         >
           {usual.label}
@@ -130,7 +130,7 @@ view Entry(field: Field, keyboard: Literal) {
     aria-describedby={if @has_problem { "problem-{field.name}" }}
     value={state.typed.text(field)}
     on.input={state.enter([(field, value)])}
-    on.change={state.save()}
+    on.change={state.settle()}
   />
 }
 
@@ -142,7 +142,7 @@ view Slider(field: Field, position: Int, most: Int) {
     max={most}
     value={position}
     on.input={state.enter([(field, "{value}")])}
-    on.change={state.save()}
+    on.change={state.settle()}
   />
 }
 
