@@ -112,3 +112,33 @@ test "a mistake in one field doesn't stop the others from being kept" {
   tab.reload()
   expect (tab.value("Sure questions"), tab.value("Three-option accuracy")) == ("51", "27")
 }
+
+test "a press or a slip that changes no number leaves her own numbers on offer" {
+  tab = open_tab("/")
+  tab.type("Sure questions", "51")
+  tab.click("Far behind")
+  if each(true, false) { tab.click("UPSC GS") } else { tab.type("Penalty", "x") }
+  tab.click("My numbers")
+  expect tab.value("Sure questions") == "51"
+}
+
+test "trying another cutoff on a friend's link doesn't destroy her own numbers" {
+  tab = open_tab("/")
+  tab.type("Sure questions", "51")
+  tab.visit("/?{Example.behind.entries().query()}")
+  tab.type("Expected cutoff slider", "75")
+  tab.reload()
+  tab.click("Earlier numbers")
+  expect (tab.value("Sure questions"), tab.value("Expected cutoff")) == ("51", "88")
+}
+
+test "an edit in a tab that was left open doesn't destroy what she entered in another" {
+  (forgotten, other) = (open_tab("/"), open_tab("/", browser: "other"))
+  other.type("Sure questions", "51")
+
+  // A phone freezes a tab that's in the background, which then doesn't hear of the save.
+  forgotten.store(:local, "entries", other.stored(:local, "entries"), is_heard: each(true, false))
+  forgotten.type("Expected cutoff", "70")
+  forgotten.click("Earlier numbers")
+  expect (forgotten.value("Sure questions"), forgotten.value("Expected cutoff")) == ("51", "88")
+}
