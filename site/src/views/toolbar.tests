@@ -1,4 +1,5 @@
-import test_tabs { css, open_tab }
+import test_tabs { BrowserTab, css, open_tab }
+import ../entries { Field }
 
 with test_tabs
 
@@ -141,4 +142,50 @@ test "an edit in a tab that was left open doesn't destroy what she entered in an
   forgotten.type("Expected cutoff", "70")
   forgotten.click("Earlier numbers")
   expect (forgotten.value("Sure questions"), forgotten.value("Expected cutoff")) == ("51", "88")
+}
+
+type Step = stay | open_example(Example) | open_link | reload | my_numbers | earlier_numbers
+
+// Each step is taken in one of two tabs, and may be followed by an edit there.
+data Visit { is_in_second_tab: Bool, step: Step, then_edits: Bool }
+type Visits = List<Visit> where it.size <= 6
+
+fn numbers(tab: BrowserTab) -> Text { Field.all.map(it => tab.value(it.label)).join(" ") }
+
+// Returns each set of numbers that a new tab can get to, apart from the examples.
+fn numbers_on_offer() -> List<Text> {
+  tab = open_tab("/")
+  var found: List<Text> = [numbers(tab)]
+  while tab.is_visible("Earlier numbers") {
+    tab.click("Earlier numbers")
+    expect not found.has(numbers(tab))
+    found.push(numbers(tab))
+  }
+
+  found
+}
+
+test "each set of numbers that she made stays on offer, until she edits that set" (visits: Visits) {
+  set_time_limit(2m)
+  tabs = [open_tab("/"), open_tab("/")]
+  tabs[0].type("Sure questions", "5")
+  var hers: List<Text> = [numbers(tabs[0])]
+  for at, visit in visits {
+    tab = tabs[if visit.is_in_second_tab { 1 } else { 0 }]
+    match visit.step {
+      :stay => {}
+      :open_example(example) => tab.click(example.label)
+      :open_link => tab.visit("/?{Example.behind.entries().query()}")
+      :reload => tab.reload()
+      :my_numbers => if tab.is_visible("My numbers") { tab.click("My numbers") }
+      :earlier_numbers => if tab.is_visible("Earlier numbers") { tab.click("Earlier numbers") }
+    }
+
+    if not visit.then_edits { continue }
+    edited = numbers(tab)
+    tab.type("Expected cutoff", "{10 + at}")
+    hers = [numbers(tab)] + hers.filter(it => it != edited)
+  }
+
+  expect numbers_on_offer() == hers
 }
