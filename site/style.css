@@ -43,7 +43,8 @@ h1, h2, h3, p { margin: 0; }
 @media (max-width: 40rem) {
   .toolbar { justify-content: space-between; gap: 0.4rem 0; width: 100%; }
   .toolbar button { padding-inline: 0.45rem; }
-  .toolbar .primary { order: 1; }
+  .toolbar .earlier { order: 1; }
+  .toolbar .primary { order: 2; }
 }
 
 .options { display: grid; grid-template-columns: auto auto; gap: 3px; color: var(--primary-text); }

@@ -5,6 +5,7 @@ import ./advice { advise }
 import ./entries { Entries, Field }
 import ./exam { Plan }
 import ./grid { Grid, Outlook }
+import ./keeping
 import ./landmark { Landmark }
 import ./presets { Example }
 import ./spread { Outcome, Spread }
@@ -17,6 +18,9 @@ pub type Choice = landmark(Landmark) | square(Plan)
 live store = storage.slot("entries", Entries([]))
 live saved: Entries? = if_complete(@store.value)
 
+// The numbers that were saved before she edited an example, a link or another tab's form.
+live earlier = storage.slot("earlier", List<Entries>())
+
 var sheet = Worksheet.of(
   if_complete(linked_entries()) else @saved else Example.borderline.entries()
 ) else panic("the first entries are complete")
@@ -25,13 +29,12 @@ pub live typed = @sheet.typed
 pub live exam = @sheet.exam
 pub live is_stale = @sheet.is_stale
 
-// An example or a link becomes hers as soon as she edits it.
-var has_edited = false
-
 var choice = Choice.landmark(:best_chance)
 
-// Her saved numbers, while the form is showing someone else's.
-pub live set_aside: Entries? = if @has_edited or @saved == @typed { none } else { @saved }
+// Her saved numbers, while the form is showing others.
+pub live set_aside: Entries? = if @saved == @sheet.used { none } else { @saved }
+
+pub live older = keeping.next_older(@saved, @earlier.value.filter_map(if_complete), @sheet.used)
 
 pub live grid = Grid(@exam)
 pub live advice = advise(@grid)
@@ -58,8 +61,21 @@ pub fn scores_of(shown: Landmark) -> List<Outcome> { spread_of(shown).outcomes }
 pub fn select(chosen: Choice) { @choice = chosen }
 
 pub fn enter(changes: [(Field, Text)]) {
-  @has_edited = true
+  edited = @sheet.used
   for (field, text) in changes { @sheet.enter(field, text) }
+
+  if @sheet.used != edited { save_in_place_of(edited) }
+}
+
+fn save_in_place_of(edited: Entries) {
+  // A tab that was in the background may not have heard of another's save.
+  @store.read_again()
+  if @saved is some(latest) and latest != edited {
+    @earlier.change(it => it = keeping.make_room(latest, it, edited))
+
+    // She's told that the save failed, and keeps what she had.
+    if @earlier.has_failed { return }
+  }
 
   @store.set(@sheet.used)
   forget_link()
@@ -71,7 +87,6 @@ pub fn settle() { @sheet.settle() }
 // Replaces the whole form.
 pub fn show(entries: Entries) {
   @sheet = Worksheet.of(entries) else return
-  @has_edited = false
   @choice = :landmark(:best_chance)
   forget_link()
 }

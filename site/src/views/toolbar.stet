@@ -23,6 +23,11 @@ pub view Toolbar() {
         <Icon name={icons.undo_2}/>"My numbers"
       </button>
     }
+    if state.older is some(older) {
+      <button class="small earlier" on.click={state.show(older)}>
+        <Icon name={icons.history}/>"Earlier numbers"
+      </button>
+    }
     <span class="muted wide-only" id="examples">"Examples"</span>
     <div class="segmented" role="group" aria-labelledby="examples">
       for example in Example.all {

@@ -1,4 +1,4 @@
-import test_tabs { BrowserTab, css, open_tab }
+import test_tabs { BrowserTab, css, open_tab, role }
 import ../entries { Field }
 
 with test_tabs
@@ -188,4 +188,15 @@ test "each set of numbers that she made stays on offer, until she edits that set
   }
 
   expect numbers_on_offer() == hers
+}
+
+test "if there's no room to keep her numbers, an edited example doesn't replace them" {
+  tab = open_tab("/")
+  tab.type("Sure questions", "51")
+  tab.set_storage_full(true)
+  tab.click("Far behind")
+  tab.type("Expected cutoff", "70")
+  expect tab.has_text(role(:alert), "couldn't be saved")
+  tab.click("My numbers")
+  expect tab.value("Sure questions") == "51"
 }
