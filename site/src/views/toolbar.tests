@@ -150,7 +150,12 @@ type Step = stay | open_example(Example) | open_link | reload | my_numbers | ear
 data Visit { is_in_second_tab: Bool, step: Step, then_edits: Bool }
 type Visits = List<Visit> where it.size <= 6
 
-fn numbers(tab: BrowserTab) -> Text { Field.all.map(it => tab.value(it.label)).join(" ") }
+// With no doubtful questions, there's little to work out or draw.
+const small_link = "/?marks=2&penalty=1/3&cutoff=3&sure=1&sure_accuracy=90&twos=0&twos_accuracy=50&threes=0&threes_accuracy=30"
+
+fn numbers(tab: BrowserTab) -> Text {
+  Field.all.map(it => tab.value(css("#field-{it.name}"))).join(" ")
+}
 
 // Returns each set of numbers that a new tab can get to, apart from the examples.
 fn numbers_on_offer() -> List<Text> {
@@ -167,15 +172,15 @@ fn numbers_on_offer() -> List<Text> {
 
 test "each set of numbers that she made stays on offer, until she edits that set" (visits: Visits) {
   set_time_limit(2m)
-  tabs = [open_tab("/"), open_tab("/")]
-  tabs[0].type("Sure questions", "5")
+  tabs = [open_tab(small_link), open_tab(small_link)]
+  tabs[0].type("Sure questions", "2")
   var hers: List<Text> = [numbers(tabs[0])]
   for at, visit in visits {
     tab = tabs[if visit.is_in_second_tab { 1 } else { 0 }]
     match visit.step {
       :stay => {}
       :open_example(example) => tab.click(example.label)
-      :open_link => tab.visit("/?{Example.behind.entries().query()}")
+      :open_link => tab.visit(small_link)
       :reload => tab.reload()
       :my_numbers => if tab.is_visible("My numbers") { tab.click("My numbers") }
       :earlier_numbers => if tab.is_visible("Earlier numbers") { tab.click("Earlier numbers") }
