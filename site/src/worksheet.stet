@@ -44,6 +44,8 @@ pub fn Worksheet.enter(edit self, field: Field, text: Text) {
   @used.texts[field] = if @typed.problem(field) is none { text } else { @settled.text(field) }
   @is_stale = @typed.exam() is none
   @exam = @used.exam() else panic("each field that's used can be read")
+
+  // No other field has gained or lost a problem. So if none has one, what's used is what's typed.
   prove every other: Field {
     other == field or (@typed.problem(other) is none) == ((old @typed).problem(other) is none)
   }
@@ -52,7 +54,6 @@ pub fn Worksheet.enter(edit self, field: Field, text: Text) {
     @typed.problem(other) is not none or @used.text(other) == @typed.text(other)
   }
 
-  prove @is_stale or every other in Field.all { @used.text(other) == @typed.text(other) }
   proof same_texts_spell_alike(@used, @typed, @exam)
 }
 
