@@ -22,6 +22,10 @@ pub type Worksheet {
     @used.text(field)
       == if @typed.problem(field) is none { @typed.text(field) } else { @settled.text(field) }
   }
+  // There's always a number to use, and one to fall back on.
+  claim every field: Field {
+    @used.problem(field) is none and @settled.problem(field) is none
+  }
 
 // Returns none if any field has a problem, since there's no earlier number to use.
 pub fn Worksheet.of(typed: Entries) -> Worksheet? {
@@ -39,10 +43,15 @@ pub fn Worksheet.enter(edit self, field: Field, text: Text) {
   }
 
   claim identical(@settled, old @settled)
+  claim never panics
 
   @typed.texts[field] = text
   @used.texts[field] = if @typed.problem(field) is none { text } else { @settled.text(field) }
   @is_stale = @typed.exam() is none
+
+  // A field's problem depends on its own text alone, and each text that's used had none.
+  prove @used.problem(field) is none
+  prove every other: Field { other == field or @used.problem(other) is none }
   @exam = @used.exam() else panic("each field that's used can be read")
 
   // No other field has gained or lost a problem. So if none has one, what's used is what's typed.
