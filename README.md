@@ -9,7 +9,7 @@ Enter how many questions you're sure of, how many you've narrowed to two or thre
 - the spread of scores for any plan that you pick there, by a click or the arrow keys;
 - how the plans hold up if the cutoff moves.
 
-Your numbers are kept in your browser, and **Copy link** shares them. An example or a friend's link replaces them only if you edit it.
+Your numbers are kept in your browser as you type, and **Copy link** shares them. If you edit an example, a friend's link or another tab's form, that becomes your numbers, and **Earlier numbers** steps back through those that it replaced.
 
 It's written in Stet, whose pages are experimental, and has been tried only in Chromium. These need Node 22.15 or later:
 
@@ -17,6 +17,13 @@ It's written in Stet, whose pages are experimental, and has been tried only in C
     stet prove --thorough             # proves its claims
     stet test --thorough --scripts    # runs its tests
     stet release                      # writes the site to site/dist
+
+## Questions for the owner
+
+- **Should a sure answer count as certain?** Here it has an accuracy, 95% at first. So with 60 sure answers at 99% and a cutoff of 88, guesses can still be recommended, under "It hardly matters". Counting them as certain would recommend none, but overstate her chance.
+- **Does the commission round its penalty?** Here a third is exact, so a score of 66 2/3 misses a cutoff of 66.67. If a published cutoff is itself a rounded score, she has to type the fraction, and the number pad that a phone shows for that field has no slash. It could ask for the whole keyboard, as the penalty does.
+- **Should a damaged link say so?** It now opens her own numbers, or the first example, with no notice.
+- **Should she be able to delete her earlier numbers?** They're all kept, at about 200 bytes a set, until she clears the site's data.
 
 ## Its rules
 
@@ -29,8 +36,8 @@ SPEC.md leaves the rest open, so it was decided here:
 - A score that equals the cutoff passes. Answers are independent of each other.
 - Equal chances go to the plan with fewer guesses, then to the better average, and last to fewer two-option guesses. Equal averages go to the better chance, and then follow the same order.
 - If no plan can pass, the page says so, and recommends the best average.
-- It takes up to 200 sure questions and 50 of each doubtful kind, with accuracies in whole percentages. Near those limits an update takes a second or more. Marks go up to 100 and the cutoff to 10,000, and no denominator may be over 1,000. Each part of a mark, a penalty or a cutoff may have up to six digits.
-- While a field can't be read, a warning shows, and the results stay as they were at the last key that could be. After typing a penalty of "1/", they're for a penalty of 1.
+- It takes up to 200 sure questions and 50 of each doubtful kind, with accuracies in whole percentages. Near those limits each key takes about two seconds on a desktop, against a tenth of one for a usual paper. Marks go up to 100 and the cutoff to 10,000, and no denominator may be over 1,000. Each part of a mark, a penalty or a cutoff may have up to six digits.
+- While a field can't be read, a warning shows, and that field counts as the last number that she finished typing there. The other fields still update the results, and are saved.
 - The buttons for UPSC and the others only fill in a usual marking scheme. Check it against your own exam's notice.
 
 ## What's proved
@@ -41,7 +48,7 @@ These hold for every input, whenever the calculation finishes. Reading the form 
 
 - A typed whole number, decimal, fraction or mixed number is read as its exact value, and goes to its own place in the exam.
 - Numbers that are written within the limits above are accepted.
-- The warning is raised just when some field has a problem to show. Whenever it isn't, the exam has exactly the numbers in the form.
+- The warning is raised just when some field has a problem to show. Whenever it isn't, the exam has exactly the numbers in the form. When it is, the exam has each number that can be read, and the last settled one for the rest.
 
 **Scores and chances** (marking.stet, tally.stet, exam.stet, grid.stet, spread.stet, what_if.stet)
 
@@ -61,16 +68,22 @@ These hold for every input, whenever the calculation finishes. Reading the form 
 **The figures** (chance.stet, heatmap.stet, fraction.stet)
 
 - A chance is written as "100%", or "100" in a square of the grid, just when it's certain, and as "0%" or "0" just when it's impossible. Any other is rounded to the nearest figure, or written like "<1" or ">99". Each square has its own plan's chance.
+- The grid's legend runs from the worst plan's figure to the best's, by exact comparison.
 - The expected cutoff is written exactly. So is a score, if it isn't negative and its denominator is under a million. That denominator is reached only when the marks and the penalty both need thousandths.
+
+**Her earlier numbers** (keeping.stet)
+
+- When saved numbers are moved to the list of earlier ones, they come first in it, and it loses no other set but the one that she's editing. When to move them, and getting them back, are only tested.
 
 The proofs take as their definitions how cases are counted (`ways_exactly`), what answers score (`parts_scored`) and what a text stands for (`written_value`). They stop at the values that are handed to the views.
 
 ## What's only tested
 
-- That the page joins those parts up: each field edits its own entry, the warning is drawn, and the results are worked out from the current exam. Two tested claims in state.stet are checked after each event in the page tests, and one test compares an edited page with a fresh one.
+- That the page joins those parts up: each field edits its own entry and is settled when she leaves it, the warning is drawn, each label such as "Best chance" has its own plan, and the results are worked out from the current exam. Three tested claims in state.stet are checked after each event in the page tests, and one test compares an edited page with a fresh one.
 - How averages are rounded, and how the other scores are written.
 - Which nearby cutoffs are listed, how they're written, and which plan is marked as leading at each.
-- The wording, the examples and marking schemes, saving and links.
+- The wording, the examples, links, and recognizing a marking scheme, which needs fractions in their lowest terms.
+- Saving. One test draws sessions in two tabs, and checks that she can get back each set of numbers that she made.
 - Everything that's drawn. Positions, heights and shades use floating point, and no advice depends on them.
 
 The grid and the chances at nearby cutoffs are also compared with a slow model that marks every possible answer sheet. Page tests read back the figures, bars and lines, and compare them with answers that were worked out separately.
