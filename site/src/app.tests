@@ -80,3 +80,53 @@ test "a tap on a chart leaves no trace once the plan or the numbers change" {
   make(untouched, change)
   expect readouts(touched) == readouts(untouched)
 }
+
+const good_link = "/?marks=2&penalty=1/3&cutoff=95&sure=50&sure_accuracy=90&twos=20&twos_accuracy=55&threes=10&threes_accuracy=35"
+
+const notice_of_example = "That link couldn’t be read, so this is an example."
+const notice_of_own_numbers = "That link couldn’t be read, so these are your own numbers."
+
+fn notices(tab: BrowserTab) -> List<Text> { tab.texts(css(".link-notice")) }
+fn example_shown(tab: BrowserTab) -> List<Text> { tab.texts(css(".toolbar [aria-pressed=true]")) }
+
+test "a link with a full stop after it says that an example is shown, until she chooses another" {
+  tab = open_tab("{good_link}.")
+  expect example_shown(tab) == ["Borderline"]
+  expect notices(tab) == [notice_of_example]
+  tab.click("Far behind")
+  expect notices(tab) == []
+  tab.reload()
+  expect notices(tab) == []
+}
+
+test "a link that's cut short says that her own numbers are shown, until she changes one" {
+  tab = open_tab("/")
+  tab.type("Sure questions", "51")
+  tab.visit("/?marks=2&pen")
+  expect tab.value("Sure questions") == "51"
+  expect notices(tab) == [notice_of_own_numbers]
+  tab.type("Sure questions", "52")
+  expect notices(tab) == []
+  tab.reload()
+  expect tab.value("Sure questions") == "52" and notices(tab) == []
+}
+
+test "other parameters don't damage a link, or make one" {
+  tab = open_tab("{good_link}&utm_source=chat")
+  expect notices(tab) == []
+  expect tab.texts(css(".plan[data-landmark=best_chance] :is(b, .attempts)"))
+    == ["88.2%", "20 two-option + 7 three-option"]
+
+  tab.visit("/?utm_source=chat")
+  expect example_shown(tab) == ["Borderline"] and notices(tab) == []
+}
+
+test "a damaged link's notice is in sight without scrolling, on a phone either way up" {
+  (width, height) = each((320, 480), (568, 280), (1280, 720))
+  tab = open_tab("/?marks=2&pen")
+  tab.resize(width, height)
+  expect notices(tab) == [notice_of_example]
+  notice = tab.bounding_box(css(".link-notice"))
+  expect 0.0 <= notice.y and notice.y + notice.height <= F64(height)
+  expect not tab.overflows_horizontally(css("html"))
+}
