@@ -1,4 +1,5 @@
 import test_tabs { BrowserTab, becomes_true, css, open_tab }
+import ./entries { Field }
 
 with test_tabs
 
@@ -129,4 +130,68 @@ test "a damaged link's notice is in sight without scrolling, on a phone either w
   notice = tab.bounding_box(css(".link-notice"))
   expect 0.0 <= notice.y and notice.y + notice.height <= F64(height)
   expect not tab.overflows_horizontally(css("html"))
+}
+
+// These exams are small, so there's little to work out or draw. They differ in every field.
+const own_numbers: List<Text> = ["2", "1/3", "3", "2", "90", "0", "50", "0", "30"]
+const linked_numbers: List<Text> = ["2.5", "1/4", "10", "4", "95", "1", "55", "1", "35"]
+
+fn parameters(numbers: [Text]) -> List<Text> { Field.all.map(it => "{it.name}={numbers[Int(it)]}") }
+
+fn numbers_shown(tab: BrowserTab) -> List<Text> { Field.all.map(it => tab.value(it.label)) }
+
+fn all_saved(tab: BrowserTab) -> List<(Text, Text?)> {
+  tab.stored_keys(:local).map(key => (key, tab.stored(:local, key)))
+}
+
+fn open_with_own_numbers() -> BrowserTab {
+  tab = open_tab("/?{parameters(own_numbers).join("&").replace("cutoff=3", "cutoff=1")}")
+  tab.type("Expected cutoff", "3")
+  tab
+}
+
+test "whichever field of a link is damaged, she's told until she edits, and nothing is saved" {
+  set_time_limit(2m)
+  field = Field.all[each(0..9)]
+  name = field.name
+  others = parameters(linked_numbers).filter(it => not it.starts_with("{name}=")).join("&")
+  query = each(
+    others,
+    "{others}&{name}=",
+    "{others}&{name}=1).",
+    "{others}&{name}=99999",
+    "{others}&{name}=1%2",
+    "{name}=1",
+    "utm_source=chat&{name}",
+  )
+
+  tab = open_with_own_numbers()
+  saved = all_saved(tab)
+  tab.visit("/?{query}")
+  expect numbers_shown(tab) == own_numbers and notices(tab) == [notice_of_own_numbers]
+  expect all_saved(tab) == saved
+
+  tab.type(field.label, "1")
+  expect notices(tab) == []
+  tab.reload()
+  expect tab.value(field.label) == "1" and notices(tab) == []
+}
+
+test "wherever a link is cut, it opens its own numbers or says that it couldn't" {
+  set_time_limit(2m)
+  query = parameters(linked_numbers).join("&")
+  tab = open_with_own_numbers()
+  saved = all_saved(tab)
+  for kept in "marks".size..=query.size {
+    tab.visit("/?{query.first_bytes(kept)}")
+    if kept < query.size - 1 {
+      expect numbers_shown(tab) == own_numbers and notices(tab) == [notice_of_own_numbers]
+    } else {
+      // A link that's cut inside its last number looks whole, as README.md says.
+      last: Text = if kept == query.size { "35" } else { "3" }
+      expect numbers_shown(tab) == linked_numbers[..8] + [last] and notices(tab) == []
+    }
+
+    expect all_saved(tab) == saved
+  }
 }
