@@ -22,12 +22,17 @@ It's written in Stet, whose pages are experimental, and has been tried only in C
 
 - **Should a sure answer count as certain?** Here it has an accuracy, 95% at first. So with 60 sure answers at 99% and a cutoff of 88, guesses can still be recommended, under "It hardly matters". Counting them as certain would recommend none, but overstate her chance.
 - **Does the commission round its penalty?** Here a third is exact, so a score of 66 2/3 misses a cutoff of 66.67. If a published cutoff is itself a rounded score, she has to type the fraction, and the number pad that a phone shows for that field has no slash. It could ask for the whole keyboard, as the penalty does.
-- **Should a damaged link say so?** It now opens her own numbers, or the first example, with no notice.
 - **Should she be able to delete her earlier numbers?** They're all kept, at about 200 bytes a set, until she clears the site's data.
 
 ## Its rules
 
 Scores are exact fractions. Chances are counted, with no random trials, and total one. If the sure answers guarantee a pass, no guess is recommended.
+
+A link opens its own numbers, or says that it couldn't. Opening one never changes what she has saved.
+
+- A link is damaged if it names any of the form's fields, and one or more is missing or can't be read. Other parameters count for nothing.
+- A damaged link opens her own numbers, or the first example if she has none, under a notice that says which. She sees it without scrolling, on a phone too. It goes once she changes a number or chooses a set, and a reload doesn't then bring it back. A slip that only marks a field leaves it there.
+- **A link that's cut inside its last number can look whole.** If `threes_accuracy=35` loses its 5, the link opens with an accuracy of 3%, and no notice.
 
 SPEC.md leaves the rest open, so it was decided here:
 
@@ -71,6 +76,10 @@ These hold for every input, whenever the calculation finishes. Reading the form 
 - The grid's legend runs from the worst plan's figure to the best's, by exact comparison.
 - The expected cutoff is written exactly. So is a score, if it isn't negative and its denominator is under a million. That denominator is reached only when the marks and the penalty both need thousandths.
 
+**Links** (opening.stet)
+
+- Given the fields that a link names, the page opens with just those numbers, or raises a notice. It raises one only if some field is missing or can't be read, and is right about whether her own numbers or the example stand in. Finding the fields in the address, showing the notice and taking it away are only tested.
+
 **Her earlier numbers** (keeping.stet)
 
 - When saved numbers are moved to the list of earlier ones, they come first in it, and it loses no other set but the one that she's editing. When to move them, and getting them back, are only tested.
@@ -82,8 +91,8 @@ The proofs take as their definitions how cases are counted (`ways_exactly`), wha
 - That the page joins those parts up: each field edits its own entry and is settled when she leaves it, the warning is drawn, each label such as "Best chance" has its own plan, and the results are worked out from the current exam. Three tested claims in state.stet are checked after each event in the page tests, and one test compares an edited page with a fresh one.
 - How averages are rounded, and how the other scores are written.
 - Which nearby cutoffs are listed, how they're written, and which plan is marked as leading at each.
-- The wording, the examples, links, and recognizing a marking scheme, which needs fractions in their lowest terms.
-- Saving. One test draws sessions in two tabs, and checks that she can get back each set of numbers that she made.
+- The wording, the examples, writing links, and recognizing a marking scheme, which needs fractions in their lowest terms.
+- Saving. One test draws sessions in two tabs, and checks that she can get back each set of numbers that she made. Two others damage each field of a link and cut it at each character, and check that she's told and that nothing is saved.
 - Everything that's drawn. Positions, heights and shades use floating point, and no advice depends on them.
 
 The grid and the chances at nearby cutoffs are also compared with a slow model that marks every possible answer sheet. Page tests read back the figures, bars and lines, and compare them with answers that were worked out separately.

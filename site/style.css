@@ -62,6 +62,8 @@ h1, h2, h3, p { margin: 0; }
 
 .options .filled { border: none; background: var(--foreground); color: var(--paper); }
 
+.link-notice { margin-bottom: 1.5rem; }
+
 main { display: grid; grid-template-columns: minmax(0, 1fr); align-items: start; gap: 1.5rem; }
 
 @media (min-width: 62rem) {

@@ -26,6 +26,14 @@ view Page() {
       </hgroup>
       <Toolbar/>
     </header>
+    if state.stand_in is some(stand_in) {
+      <p class="alert warning link-notice" role="alert">
+        match stand_in {
+          :own_numbers => "That link couldn’t be read, so these are your own numbers."
+          :example => "That link couldn’t be read, so this is an example."
+        }
+      </p>
+    }
     <main>
       <div class="inputs"><ExamForm/><VerdictLink/></div>
       <div class="results">

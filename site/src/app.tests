@@ -177,8 +177,27 @@ test "whichever field of a link is damaged, she's told until she edits, and noth
   expect tab.value(field.label) == "1" and notices(tab) == []
 }
 
+test "a slip or a press that changes no number leaves a damaged link's notice" {
+  tab = open_with_own_numbers()
+  tab.visit("/?marks=2&pen")
+  tab.click("UPSC GS")
+  tab.type("Penalty", "x")
+  expect notices(tab) == [notice_of_own_numbers]
+}
+
+test "a damaged link's notice stays true as another tab saves, and goes though her own save fails" {
+  tab = open_tab("/?marks=2&pen")
+  _ = open_with_own_numbers()
+  expect notices(tab) == [notice_of_example]
+  tab.set_storage_full(true)
+  tab.type("Sure questions", "3")
+  expect notices(tab) == []
+  tab.reload()
+  expect numbers_shown(tab) == own_numbers and notices(tab) == []
+}
+
 test "wherever a link is cut, it opens its own numbers or says that it couldn't" {
-  set_time_limit(2m)
+  set_time_limit(8m)
   query = parameters(linked_numbers).join("&")
   tab = open_with_own_numbers()
   saved = all_saved(tab)

@@ -7,7 +7,7 @@ import ./exam { Plan }
 import ./grid { Grid, Outlook }
 import ./keeping
 import ./landmark { Landmark }
-import ./presets { Example }
+import ./opening { Opening }
 import ./spread { Outcome, Spread }
 import ./worksheet { Worksheet }
 
@@ -21,9 +21,11 @@ live saved: Entries? = if_complete(@store.value)
 // The numbers that were saved before she edited an example, a link or another tab's form.
 live earlier = storage.slot("earlier", List<Entries>())
 
-var sheet = Worksheet.of(
-  if_complete(linked_entries()) else @saved else Example.borderline.entries()
-) else panic("the first entries are complete")
+var opened = Opening(linked_entries(), @saved)
+var sheet = Worksheet.of(@opened.entries) else panic("the first entries are complete")
+
+// What the form has in place of a damaged link's numbers, until she changes or replaces them.
+pub live stand_in = @opened.stand_in
 
 pub live typed = @sheet.typed
 pub live exam = @sheet.exam
@@ -64,7 +66,11 @@ pub fn enter(changes: [(Field, Text)]) {
   edited = @sheet.used
   for (field, text) in changes { @sheet.enter(field, text) }
 
-  if @sheet.used != edited { save_in_place_of(edited) }
+  if @sheet.used == edited { return }
+
+  // A damaged link's notice goes even if the save fails.
+  if @stand_in is not none { forget_link() }
+  save_in_place_of(edited)
 }
 
 fn save_in_place_of(edited: Entries) {
@@ -96,11 +102,11 @@ fn if_complete(entries: Entries) -> Entries? {
 }
 
 fn linked_entries() -> Entries {
-  Entries(Field.all.map(field => (field, router.query(field.name) else "")))
+  Entries(Field.all.filter_map(field => (field, try router.query(field.name))))
 }
 
-// If the link stayed in the address, a reload would bring its numbers back in place of the new
-// ones.
+// If the link stayed in the address, a reload would bring back its numbers or its notice.
 fn forget_link() {
-  if router.query(Field.cutoff.name) is not none { router.replace("?") }
+  @opened.stand_in = none
+  if not linked_entries().texts.is_empty() { router.replace("?") }
 }
