@@ -29,6 +29,13 @@ test "a blank paper draws every part of the page" {
   expect tab.count(css("#spread .chart .bar")) == 1
 }
 
+test "the page calls a chance of under 1% a long shot, and still gives the best plan" {
+  tab = open_tab(link("marks=2&penalty=1/3&cutoff=88", (20, 90), (20, 55), (15, 35)))
+  expect tab.texts(css(".words h2")) == ["Reaching 88 is a long shot."]
+  expect tab.texts(css(".plan[data-landmark=best_chance] :is(b, .attempts)"))
+    == ["<0.1%", "20 two-option + 15 three-option"]
+}
+
 test "the largest exam, with the most awkward fractions, overflows nothing" {
   set_time_limit(5m)
   tab = open_tab(link("marks=99.999&penalty=0.997&cutoff=9999.999", (200, 77), (50, 53), (50, 49)))

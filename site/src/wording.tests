@@ -69,3 +69,19 @@ test "a plan that needs every answer right isn't called too few" {
     "44 right and 0 wrong make 88, which clears the cutoff. The chance of that score is 50.0%.",
   ]
 }
+
+test "a hopeless exam is called a long shot, and keeps its plan" {
+  expect said(upsc((20, 90), (20, 55), (15, 35), 88)) == [
+    "Reaching 88 is a long shot.",
+    "Attempt all 20 you’ve narrowed to two options, and all 15 you’ve narrowed to three options. That lifts your chance of reaching 88 from 0% to <0.1%.",
+    "The same plan has the best average score too.",
+  ]
+}
+
+test "a long shot is under 1% exactly, however its chance is written" {
+  (under, exactly) = (upsc((0, 95), (1, 9), (1, 11), 4), upsc((0, 95), (1, 10), (1, 10), 4))
+  expect briefly(under) == "Best chance: 1.0%, with 2 guesses"
+    and briefly(exactly) == briefly(under)
+  expect said(under)[0] == "Reaching 4 is a long shot."
+  expect said(exactly)[0] == "Yes. Guess every doubtful question."
+}
