@@ -8,6 +8,16 @@ import ./spread { Outcome }
 import ./tally { Percent }
 
 pub fn headline(exam: Exam, advice: Advice) -> Text {
+  // She's told that it's a long shot just when her best chance is above zero and below 1%.
+  spec best = advice.recommended.chance
+  claim (result == "Reaching {exam.cutoff.text()} is a long shot.")
+    == (0 < 100 * best.ways.value() < best.out_of.value())
+
+  // Whatever the wording, she's never told "Yes" on such a chance.
+  claim if result.starts_with("Yes") and not best.is_impossible() {
+    100 * best.ways.value() >= best.out_of.value()
+  }
+
   guesses = advice.recommended.plan.guesses()
   doubtful = exam.doubtful()
   match advice.verdict {
