@@ -41,6 +41,7 @@ SPEC.md leaves the rest open, so it was decided here:
 - A score that equals the cutoff passes. Answers are independent of each other.
 - Equal chances go to the plan with fewer guesses, then to the better average, and last to fewer two-option guesses. Equal averages go to the better chance, and then follow the same order.
 - If no plan can pass, the page says so, and recommends the best average.
+- If the best chance is above zero and below 1%, compared exactly, the headline is "Reaching 88 is a long shot.", with her own cutoff. That holds even with nothing to guess, and for 0.99%, which is written "1.0%". The plan and the sentences under the headline are as for any other chance.
 - It takes up to 200 sure questions and 50 of each doubtful kind, with accuracies in whole percentages. Near those limits each key takes about two seconds on a desktop, against a tenth of one for a usual paper. Marks go up to 100 and the cutoff to 10,000, and no denominator may be over 1,000. Each part of a mark, a penalty or a cutoff may have up to six digits.
 - While a field can't be read, a warning shows, and that field counts as the last number that she finished typing there. The other fields still update the results, and are saved.
 - The buttons for UPSC and the others only fill in a usual marking scheme. Check it against your own exam's notice.
@@ -62,13 +63,14 @@ These hold for every input, whenever the calculation finishes. Reading the form 
 - A plan's spread has every score that can happen and no other, once each and in order. Each score is exact, as are its chance and the chance of that score or better. The chances total exactly one.
 - A plan's chance at any other cutoff is exact too.
 
-**The advice** (advice.stet)
+**The advice** (advice.stet, wording.stet)
 
 - The three plans that are compared are in the grid, and "sure answers only" has no guesses.
 - No plan has a better chance than the recommended one, or a higher average than the best average. Ties are broken as the rules above say.
 - If the sure answers guarantee a pass, no guess is recommended. If they have any chance at all, guesses are recommended only when they strictly improve it.
 - The verdict is "already through" just when the sure answers are certain to pass. It's "out of reach" just when no plan can pass, and then the best average is recommended.
 - The recommended plan and the best average are different plans just when the second averages strictly more. Apart from those two verdicts, that's when the goals are said to part.
+- The headline calls her cutoff a long shot just when the recommended plan's chance is above zero and below 1%. So it never says "Yes" to such a chance.
 
 **The figures** (chance.stet, heatmap.stet, fraction.stet)
 
@@ -91,7 +93,7 @@ The proofs take as their definitions how cases are counted (`ways_exactly`), wha
 - That the page joins those parts up: each field edits its own entry and is settled when she leaves it, the warning is drawn, each label such as "Best chance" has its own plan, and the results are worked out from the current exam. Three tested claims in state.stet are checked after each event in the page tests, and one test compares an edited page with a fresh one.
 - How averages are rounded, and how the other scores are written.
 - Which nearby cutoffs are listed, how they're written, and which plan is marked as leading at each.
-- The wording, the examples, writing links, and recognizing a marking scheme, which needs fractions in their lowest terms.
+- The rest of the wording, the examples, writing links, and recognizing a marking scheme, which needs fractions in their lowest terms.
 - Saving. One test draws sessions in two tabs, and checks that she can get back each set of numbers that she made. Two others damage each field of a link and cut it at each character, and check that she's told and that nothing is saved.
 - Everything that's drawn. Positions, heights and shades use floating point, and no advice depends on them.
 

@@ -40,6 +40,11 @@ pub fn Chance.is_certain(self) -> Bool {
   @ways.compare(@out_of) == 0
 }
 
+// It can happen, but less than one time in a hundred.
+pub fn Chance.is_long_shot(self) -> Bool {
+  not @is_impossible() and @ways.mul_int(100).compare(@out_of) < 0
+}
+
 // This is for drawing. No plan is chosen by it.
 pub fn Chance.to_float(self) -> F64 { @nearest_float }
 

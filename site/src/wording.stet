@@ -21,6 +21,7 @@ pub fn headline(exam: Exam, advice: Advice) -> Text {
   guesses = advice.recommended.plan.guesses()
   doubtful = exam.doubtful()
   match advice.verdict {
+    _ if advice.recommended.chance.is_long_shot() => "Reaching {exam.cutoff.text()} is a long shot."
     :already_safe => "No. You’re already through."
     :out_of_reach => "No plan reaches {exam.cutoff.text()}."
     _ if doubtful == 0 => "There’s nothing to guess."

@@ -85,3 +85,9 @@ test "a long shot is under 1% exactly, however its chance is written" {
   expect said(under)[0] == "Reaching 4 is a long shot."
   expect said(exactly)[0] == "Yes. Guess every doubtful question."
 }
+
+test "a long shot is one even if no guess helps, and names her own cutoff" {
+  (twos, accuracy) = each((0, 50), (1, 0), (1, 1))
+  exam = Exam { ..upsc((7, 50), (twos, accuracy), (0, 33), 0), cutoff: Fraction(38, 3) }
+  expect said(exam)[0] == "Reaching 12 2/3 is a long shot."
+}
