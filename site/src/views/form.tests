@@ -181,3 +181,17 @@ test "after each edit, what's shown and what's saved are for each field's last g
     fresh.close()
   }
 }
+
+fn best_plan(tab: BrowserTab) -> List<Text> {
+  tab.texts(css(".plan[data-landmark=best_chance] :is(b, .attempts)"))
+}
+
+test "the cutoff asks for the penalty's keyboard, and means exactly what's typed" {
+  set_time_limit(2m)
+  tab = open_tab("/")
+  expect tab.attribute("Expected cutoff", "inputmode") == tab.attribute("Penalty", "inputmode")
+  tab.type("Expected cutoff", "86 2/3")
+  expect best_plan(tab) == ["86.3%", "12 two-option + 1 three-option"]
+  tab.type("Expected cutoff", "86.67")
+  expect best_plan(tab) == ["84.1%", "12 two-option + 0 three-option"]
+}
