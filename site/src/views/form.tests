@@ -195,3 +195,12 @@ test "the cutoff asks for the penalty's keyboard, and means exactly what's typed
   tab.type("Expected cutoff", "86.67")
   expect best_plan(tab) == ["84.1%", "12 two-option + 0 three-option"]
 }
+
+test "just the fields that take a fraction ask for the whole keyboard" {
+  tab = open_tab(link_to(Field.all.map(_ => first)))
+  for field in Field.all {
+    takes_fraction = Entries([(field, "2/3")]).problem(field) is none
+    expect (field, tab.attribute(field.label, "inputmode"))
+      == (field, if takes_fraction { "text" } else { "numeric" })
+  }
+}
