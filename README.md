@@ -21,7 +21,7 @@ It's written in Stet, whose pages are experimental, and has been tried only in C
 ## Questions for the owner
 
 - **Should a sure answer count as certain?** Here it has an accuracy, 95% at first. So with 60 sure answers at 99% and a cutoff of 88, guesses can still be recommended, under "It hardly matters". Counting them as certain would recommend none, but overstate her chance.
-- **Does the commission round its penalty?** Here a third is exact, so a score of 66 2/3 misses a cutoff of 66.67. If a published cutoff is itself a rounded score, she has to type the fraction, and the number pad that a phone shows for that field has no slash. It could ask for the whole keyboard, as the penalty does.
+- **Does the commission round its penalty?** Here a third is exact, so a score of 66 2/3 misses a cutoff of 66.67. If a published cutoff is itself a rounded score, she has to type the fraction.
 - **Should she be able to delete her earlier numbers?** They're all kept, at about 200 bytes a set, until she clears the site's data.
 
 ## Its rules
@@ -43,6 +43,7 @@ SPEC.md leaves the rest open, so it was decided here:
 - If no plan can pass, the page says so, and recommends the best average.
 - If the best chance is above zero and below 1%, compared exactly, the headline is "Reaching 88 is a long shot.", with her own cutoff. That holds even with nothing to guess, and for 0.99%, which is written "1.0%". The plan and the sentences under the headline are as for any other chance.
 - It takes up to 200 sure questions and 50 of each doubtful kind, with accuracies in whole percentages. Near those limits each key takes about two seconds on a desktop, against a tenth of one for a usual paper. Marks go up to 100 and the cutoff to 10,000, and no denominator may be over 1,000. Each part of a mark, a penalty or a cutoff may have up to six digits.
+- The cutoff, the marks and the penalty can be fractions, so on a phone their fields ask for the whole keyboard.
 - While a field can't be read, a warning shows, and that field counts as the last number that she finished typing there. The other fields still update the results, and are saved.
 - The buttons for UPSC and the others only fill in a usual marking scheme. Check it against your own exam's notice.
 

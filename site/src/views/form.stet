@@ -81,7 +81,7 @@ view CutoffFields() {
   <div class="group">
     <label class="line">
       <span class="title">{Field.cutoff.label}</span>
-      <Entry field={:cutoff} keyboard="decimal"/>
+      <Entry field={:cutoff} keyboard="text"/>
     </label>
     <Problem field={:cutoff}/>
     <Slider field={:cutoff} position={@position} most={@most}/>
@@ -104,7 +104,6 @@ view MarkingFields() {
         </button>
       }
     </div>
-    // A phone's number pad has no slash, so these two ask for the whole keyboard.
     <label class="line">{Field.marks.label}<Entry field={:marks} keyboard="text"/></label>
     <Problem field={:marks}/>
     <label class="line">
@@ -117,6 +116,7 @@ view MarkingFields() {
   </div>
 }
 
+// A phone's number pad has no slash, so a field that takes a fraction asks for the "text" keyboard.
 view Entry(field: Field, keyboard: Literal) {
   live has_problem = state.typed.problem(field) is not none
 
