@@ -44,7 +44,7 @@ SPEC.md leaves the rest open, so it was decided here:
 - If the best chance is above zero and below 1%, compared exactly, the headline is "Reaching 88 is a long shot.", with her own cutoff. That holds even with nothing to guess, and for 0.99%, which is written "1.0%". The plan and the sentences under the headline are as for any other chance.
 - It takes up to 200 sure questions and 50 of each doubtful kind, with accuracies in whole percentages. Near those limits each key takes about two seconds on a desktop, against a tenth of one for a usual paper. Marks go up to 100 and the cutoff to 10,000, and no denominator may be over 1,000. Each part of a mark, a penalty or a cutoff may have up to six digits.
 - The cutoff, the marks and the penalty can be fractions, so on a phone their fields ask for the whole keyboard.
-- While a field can't be read, a warning shows, and that field counts as the last number that she finished typing there. The other fields still update the results, and are saved.
+- While a field can't be read, a warning shows, and that field counts as the last number that she finished there, whether she typed it, slid to it or chose a marking scheme. The other fields still update the results, and are saved.
 - The buttons for UPSC and the others only fill in a usual marking scheme. Check it against your own exam's notice.
 
 ## What's proved
@@ -91,7 +91,7 @@ The proofs take as their definitions how cases are counted (`ways_exactly`), wha
 
 ## What's only tested
 
-- That the page joins those parts up: each field edits its own entry and is settled when she leaves it, the warning is drawn, each label such as "Best chance" has its own plan, and the results are worked out from the current exam. Three tested claims in state.stet are checked after each event in the page tests, and one test compares an edited page with a fresh one.
+- That the page joins those parts up: each field edits its own entry and is settled when she leaves it, lets go of its slider or presses a marking scheme, the warning is drawn, each label such as "Best chance" has its own plan, and the results are worked out from the current exam. Three tested claims in state.stet are checked after each event in the page tests, and one test compares an edited page with a fresh one.
 - How averages are rounded, and how the other scores are written.
 - Which nearby cutoffs are listed, how they're written, and which plan is marked as leading at each.
 - The rest of the wording, the examples, writing links, and recognizing a marking scheme, which needs fractions in their lowest terms.

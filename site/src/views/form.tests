@@ -204,3 +204,38 @@ test "just the fields that take a fraction ask for the whole keyboard" {
       == (field, if takes_fraction { "text" } else { "numeric" })
   }
 }
+
+test "a mistake after sliding the cutoff falls back on where she slid it" {
+  tab = open_tab("/")
+  tab.type("Expected cutoff slider", "92")
+  tab.type("Expected cutoff", "x")
+  expect tab.has_text(css(".stale-notice"), "earlier numbers")
+  expect best_plan(tab)[0] == "61.0%"
+}
+
+test "a mistake after choosing a marking scheme falls back on that scheme" {
+  tab = open_tab("/")
+  tab.click("MPSC")
+  tab.type("Penalty", "1/")
+  expect tab.has_text(css(".stale-notice"), "earlier numbers")
+  expect best_plan(tab)[0] == "89.9%"
+}
+
+test "a mistake falls back on the number that she finished, whichever slider or button set it" {
+  tab = open_tab(link_to(Field.all.map(_ => second)))
+  unedited = results(tab)
+  (field, button) = each(
+    (Field.cutoff, ""),
+    (Field.sure_accuracy, ""),
+    (Field.twos_accuracy, ""),
+    (Field.threes_accuracy, ""),
+    (Field.marks, "CSAT"),
+    (Field.penalty, "CSAT"),
+  )
+
+  if button.is_empty() { tab.type("{field.label} slider", "7") } else { tab.click(button) }
+  finished = results(tab)
+  tab.type(field.label, "x")
+  expect tab.count(css(".stale-notice")) == 1
+  expect results(tab) == finished and finished != unedited
+}
