@@ -1,4 +1,4 @@
-import test_tabs { BrowserTab, css, open_tab }
+import test_tabs { BoundingBox, BrowserTab, css, open_tab }
 import ./helpers { open_small_exam }
 
 with test_tabs
@@ -100,4 +100,22 @@ test "the keys keep the picked square in sight, in a grid that's taller than the
 
   square = tab.bounding_box(css("#plan-0-0[aria-selected=true]"))
   expect 0.0 < square.y + square.height / 2.0 < 400.0
+}
+
+// A pin has a ring around it, which its box leaves out.
+fn pins(tab: BrowserTab) -> List<BoundingBox> {
+  tab.bounding_boxes(css(".pin")).map(it => BoundingBox {
+    x: it.x - 1.5,
+    y: it.y - 1.5,
+    width: it.width + 3.0,
+    height: it.height + 3.0,
+  })
+}
+
+test "on the first screen, the star leaves the figure to its left in sight" {
+  tab = open_tab("/")
+  tab.resize(1280, 900)
+  expect tab.texts(css("#plan-12-2 .figure, #plan-12-3 .pin")) == ["78", "★"]
+  figure = tab.bounding_box(css("#plan-12-2 .figure"))
+  expect pins(tab).filter(pin => pin.overlaps(figure)) == []
 }
