@@ -70,7 +70,7 @@ view Squares() {
     <tbody>
       for twos, row in reverse @map.rows key twos {
         <tr>
-          <th scope="row" class.current={twos == @plan.twos}>"{twos}"</th>
+          <th scope="row" class.current={twos == @plan.twos}><span>"{twos}"</span></th>
           for square in row key square.plan.threes {
             <PlanSquare square={square} is_selected={square.plan == @plan}/>
           }

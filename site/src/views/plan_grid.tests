@@ -119,3 +119,30 @@ test "on the first screen, the star leaves the figure to its left in sight" {
   figure = tab.bounding_box(css("#plan-12-2 .figure"))
   expect pins(tab).filter(pin => pin.overlaps(figure)) == []
 }
+
+test "no pin covers a figure, an axis's number or another pin, in any grid at any width" {
+  set_time_limit(5m)
+  (cutoff, sure, twos, threes, star) = each(
+    ("88", 45, (12, 50), (16, 27), "12-3"),      // The first screen.
+    ("86 2/3", 45, (12, 50), (16, 24), "12-1"),  // The diamond is just left of the star.
+    ("88", 44, (24, 20), (1, 30), "7-1"),        // The star is among short rows.
+    ("88", 45, (30, 20), (12, 21), "0-3"),       // Every pin is in the bottom row.
+    ("2", 1, (0, 50), (0, 30), "0-0"),           // Every pin is on the only square.
+    ("2", 1, (50, 10), (50, 10), "0-0"),         // The squares are at their smallest.
+  )
+
+  tab = open_tab(
+    "/?marks=2&penalty=1/3&cutoff={cutoff.percent_encode()}&sure={sure}&sure_accuracy=95&twos={twos.0}&twos_accuracy={twos.1}&threes={threes.0}&threes_accuracy={threes.1}"
+  )
+  expect tab.texts(css("#plan-{star} .pin")).has("★")
+  for width in [320, 360, 412, 768, 1024, 1280, 1920] {
+    tab.resize(width, 900)
+    figures = tab.bounding_boxes(css(".figure, [role=grid] th span:not(.sr-only), .range span"))
+    shown = pins(tab)
+    expect shown.size == 3 and not tab.overflows_horizontally(css("html"))
+    for pin in shown {
+      expect (width, figures.filter(it => it.height > 0.0 and it.overlaps(pin))) == (width, [])
+      expect (width, shown.count(it => it.overlaps(pin))) == (width, 1)
+    }
+  }
+}
