@@ -45,6 +45,7 @@ SPEC.md leaves the rest open, so it was decided here:
 - It takes up to 200 sure questions and 50 of each doubtful kind, with accuracies in whole percentages. Near those limits each key takes about two seconds on a desktop, against a tenth of one for a usual paper. Marks go up to 100 and the cutoff to 10,000, and no denominator may be over 1,000. Each part of a mark, a penalty or a cutoff may have up to six digits.
 - The cutoff, the marks and the penalty can be fractions, so on a phone their fields ask for the whole keyboard.
 - While a field can't be read, a warning shows, and that field counts as the last number that she finished there, whether she typed it, slid to it or chose a marking scheme. The other fields still update the results, and are saved.
+- No pin in the grid covers a figure, a row's or a column's number, or another pin, on a wide screen or a phone. Short rows are made taller beside a pin, to leave room for it.
 - The buttons for UPSC and the others only fill in a usual marking scheme. Check it against your own exam's notice.
 
 ## What's proved
@@ -96,7 +97,7 @@ The proofs take as their definitions how cases are counted (`ways_exactly`), wha
 - Which nearby cutoffs are listed, how they're written, and which plan is marked as leading at each.
 - The rest of the wording, the examples, writing links, and recognizing a marking scheme, which needs fractions in their lowest terms.
 - Saving. One test draws sessions in two tabs, and checks that she can get back each set of numbers that she made. Two others damage each field of a link and cut it at each character, and check that she's told and that nothing is saved.
-- Everything that's drawn. Positions, heights and shades use floating point, and no advice depends on them.
+- Everything that's drawn. Positions, heights and shades use floating point, and no advice depends on them. The pins are measured in Chromium, in seven grids at widths from 320 to 1,920 pixels.
 
 The grid and the chances at nearby cutoffs are also compared with a slow model that marks every possible answer sheet. Page tests read back the figures, bars and lines, and compare them with answers that were worked out separately.
 

@@ -11,6 +11,9 @@
 
 table {
   --square-width: calc((100cqw - 1.5rem) / var(--columns));
+  --largest-figure: 0.75rem;
+  --pin-size: 1.05rem;
+  --pin-reach: calc(var(--pin-size) / 2 + 2px);
   display: table;
   width: 100%;
   overflow: visible;
@@ -21,13 +24,14 @@ table {
 
 th, td { padding: 0; border: none; line-height: 1; text-align: center; vertical-align: middle; white-space: nowrap; }
 th { height: auto; background: none; color: var(--muted-foreground); font-size: 0.68rem; font-weight: 400; }
-thead th { height: 1.6rem; padding-bottom: 0.4rem; }
+th span { display: block; }
+thead th { height: 1.6rem; padding-bottom: var(--pin-reach); }
 th.current { color: var(--foreground); font-weight: 700; }
 .corner { width: 1.5rem; }
 
 td {
   position: relative;
-  height: clamp(1.05rem, 21rem / var(--rows), 3rem);
+  height: clamp(var(--least-height, 1.05rem), 21rem / var(--rows), 3rem);
   background: color-mix(in oklab, var(--ink) var(--shade), var(--paper));
   box-shadow: inset 1px 0 var(--left-edge, var(--hairline)), inset 0 -1px var(--bottom-edge, var(--hairline));
   cursor: pointer;
@@ -40,15 +44,18 @@ td[data-landmark] { z-index: 2; outline: 2px solid var(--landmark); }
 td[aria-selected="true"] { z-index: 2; outline: 2.5px solid var(--foreground); font-weight: 700; }
 
 /* The steep middle term drops the figure altogether once a square is too narrow to read it in. */
-.figure { display: block; font-size: clamp(0px, (var(--square-width) - 16px) * 100, min(0.75rem, var(--square-width) / 2.1)); }
+.figure { display: block; font-size: clamp(0px, (var(--square-width) - 16px) * 100, min(var(--largest-figure), var(--square-width) / 2.1)); }
 
-/* Each pin has its own corner, since one plan can be all three landmarks. */
+/* Each pin has its own corner, since one plan can be all three landmarks. The two on top move
+   outward if the square is too narrow for both. */
 .pin {
+  --corner: calc(var(--pin-size) / -2);
+  --side: min(var(--corner), 50% - var(--pin-size) - 2px);
   position: absolute;
   display: grid;
   place-content: center;
-  width: 1.05rem;
-  height: 1.05rem;
+  width: var(--pin-size);
+  height: var(--pin-size);
   border-radius: 50%;
   background: var(--landmark);
   box-shadow: 0 0 0 1.5px var(--card);
@@ -57,8 +64,17 @@ td[aria-selected="true"] { z-index: 2; outline: 2.5px solid var(--foreground); f
   pointer-events: none;
 }
 
-.pin[data-landmark="best_chance"] { inset: -0.6rem auto auto -0.6rem; }
-.pin[data-landmark="best_average"] { inset: -0.6rem -0.6rem auto auto; }
-.pin[data-landmark="sure_only"] { inset: auto auto -0.6rem -0.6rem; }
+.pin[data-landmark="best_chance"] { inset: var(--corner) auto auto var(--side); }
+.pin[data-landmark="best_average"] { inset: var(--corner) var(--side) auto auto; }
+.pin[data-landmark="sure_only"] { inset: auto auto var(--corner) var(--corner); }
+
+/* Where the star is to the right of the diamond, they swap corners, or they could meet. */
+td:has([data-landmark="best_average"]) ~ td [data-landmark="best_chance"] { left: auto; right: var(--side); }
+td:has(~ [data-landmark="best_chance"]) [data-landmark="best_average"] { left: var(--side); right: auto; }
+
+/* A pin sits on the line between two rows, and both are tall enough to keep their figures clear of it. */
+tr:has(.pin), tr:has(+ tr .pin:not([data-landmark="sure_only"])) {
+  --least-height: calc(var(--largest-figure) + 2 * var(--pin-reach));
+}
 
 .ramp { width: 3rem; height: 0.55rem; border-radius: 2px; background: linear-gradient(to right in oklab, var(--paper), 70%, var(--ink)); }

@@ -123,12 +123,13 @@ test "on the first screen, the star leaves the figure to its left in sight" {
 test "no pin covers a figure, an axis's number or another pin, in any grid at any width" {
   set_time_limit(5m)
   (cutoff, sure, twos, threes, star) = each(
-    ("88", 45, (12, 50), (16, 27), "12-3"),      // The first screen.
+    ("88", 45, (12, 50), (16, 27), "12-3"),  // The first screen.
     ("86 2/3", 45, (12, 50), (16, 24), "12-1"),  // The diamond is just left of the star.
-    ("88", 44, (24, 20), (1, 30), "7-1"),        // The star is among short rows.
-    ("88", 45, (30, 20), (12, 21), "0-3"),       // Every pin is in the bottom row.
-    ("2", 1, (0, 50), (0, 30), "0-0"),           // Every pin is on the only square.
-    ("2", 1, (50, 10), (50, 10), "0-0"),         // The squares are at their smallest.
+    ("88", 44, (24, 20), (1, 30), "7-1"),  // The star is among short rows.
+    ("88", 45, (30, 20), (12, 21), "0-3"),  // Every pin is in the bottom row.
+    ("2", 1, (0, 50), (0, 30), "0-0"),  // Every pin is on the only square.
+    ("60", 1, (1, 90), (50, 60), "1-50"),  // Two pins share a narrow square at the right edge.
+    ("2", 1, (50, 10), (50, 10), "0-0"),  // The squares are at their smallest.
   )
 
   tab = open_tab(
