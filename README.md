@@ -18,12 +18,6 @@ It's written in Stet, whose pages are experimental, and has been tried only in C
     stet test --thorough --scripts    # runs its tests
     stet release                      # writes the site to site/dist
 
-## Questions for the owner
-
-- **Should a sure answer count as certain?** Here it has an accuracy, 95% at first. So with 60 sure answers at 99% and a cutoff of 88, guesses can still be recommended, under "It hardly matters". Counting them as certain would recommend none, but overstate her chance.
-- **Does the commission round its penalty?** Here a third is exact, so a score of 66 2/3 misses a cutoff of 66.67. If a published cutoff is itself a rounded score, she has to type the fraction.
-- **Should she be able to delete her earlier numbers?** They're all kept, at about 200 bytes a set, until she clears the site's data.
-
 ## Its rules
 
 Scores are exact fractions. Chances are counted, with no random trials, and total one. If the sure answers guarantee a pass, no guess is recommended.
@@ -32,12 +26,14 @@ A link opens its own numbers, or says that it couldn't. Opening one never change
 
 - A link is damaged if it names any of the form's fields, and one or more is missing or can't be read. Other parameters count for nothing.
 - A damaged link opens her own numbers, or the first example if she has none, under a notice that says which. She sees it without scrolling, on a phone too. It goes once she changes a number or chooses a set, and a reload doesn't then bring it back. A slip that only marks a field leaves it there.
-- **A link that's cut inside its last number can look whole.** If `threes_accuracy=35` loses its 5, the link opens with an accuracy of 3%, and no notice.
+- **A link that's cut inside its last number can look whole.** If `threes_accuracy=35` loses its 5, the link opens with an accuracy of 3%, and no notice. One that's cut before the end of its first field's name counts as no link at all.
 
-SPEC.md leaves the rest open, so it was decided here:
+SPEC.md leaves the rest open, and it's settled as follows:
 
 - **The penalty is a share of the question's marks,** as UPSC states it. With 2 marks and a penalty of 1/3, a wrong answer scores −2/3. A typed 0.33 means 33/100.
-- **Sure answers have an accuracy too,** and are always attempted. Below 100% they guarantee no marks, so guesses may still be recommended.
+- **Sure answers keep their accuracy,** and are always attempted. Only what's certain is a guarantee. Below 100% they guarantee no marks, so guesses may still be recommended.
+- **A cutoff means exactly what's typed,** so a score of 66 2/3 misses 66.67. If a published cutoff is a rounded score, she has to type the fraction.
+- **Earlier numbers stay,** with no way to delete them on the page. They take about 200 bytes a set.
 - A score that equals the cutoff passes. Answers are independent of each other.
 - Equal chances go to the plan with fewer guesses, then to the better average, and last to fewer two-option guesses. Equal averages go to the better chance, and then follow the same order.
 - If no plan can pass, the page says so, and recommends the best average.
