@@ -2,7 +2,7 @@
 
 A calculator for exams with negative marking. It finds how many doubtful questions to attempt, for the best chance of clearing a cutoff. It runs in the browser, with no server.
 
-Enter how many questions you're sure of, how many you've narrowed to two or three options, your accuracy on each kind, and the cutoff that you expect. The page then shows:
+Enter how many questions you're sure of, how many you've narrowed to two or three options, your accuracy on each kind, and the cutoff that you expect, give or take a few marks if you like. The page then shows:
 
 - what to attempt, and what playing for the best average would cost you;
 - a grid of every plan, with ★ on the best chance and ◆ on the best average;
@@ -22,9 +22,28 @@ It's written in Stet, whose pages are experimental, and has been tried only in C
 
 Scores are exact fractions. Chances are counted, with no random trials, and total one. If the sure answers guarantee a pass, no guess is recommended.
 
+**Give or take** turns the expected cutoff into a range, so 88 give or take 5 is 83 to 93. It's from 0 to 100 marks, and is written as a cutoff is. These must always hold:
+
+- With a range, a plan's chance is exactly the average of its chances over that range. So it's never above its chance at the bottom, or below its chance at the top.
+- If the sure answers guarantee the top of the range, no guess is recommended.
+- With 0 there's no range, and every score, chance and recommended plan is for the exact cutoff.
+
+When there's a range:
+
+- The real cutoff is equally likely to be anywhere in it, not only at whole marks, whatever she scores. The range isn't trimmed, even below zero.
+- A score at or above the top "Clears", and one at or below the bottom "Falls short". One in between "May clear", and clears the share of the range that lies below it. A plan's chance adds up each score's chance times its share. That's the chance everywhere on the page, and it decides ★.
+- She's "already through" just when her sure answers are certain to reach the top. If they're certain only of less, guesses are recommended where they strictly improve her chance.
+- If every plan's chance is zero, the headline is "No plan scores above 83.", and the best average is recommended. A long shot is "Reaching a cutoff of 83 to 93 is a long shot."
+- The ends are written exactly, so 88 give or take 2.001 starts at 85 999/1000.
+- Each card also gives its plan's chance at each end, and the selected plan's sentence says how many right answers reach each. There an end is an exact cutoff, so a score that equals the bottom reaches it.
+- Both charts draw the range as a band. It's drawn whole if her top score reaches its bottom. Otherwise its label points off the chart, as an unreachable cutoff's does.
+- The grid has no staircases. "If the cutoff moves" is still for exact cutoffs, and its table also has both ends, even one that's below zero.
+- A key takes at most twice as long as it does with 0, however wide the range is.
+
 A link opens its own numbers, or says that it couldn't. Opening one never changes what she has saved.
 
 - A link is damaged if it names any of the form's fields, and one or more is missing or can't be read. Other parameters count for nothing.
+- Only `give_or_take` may be missing, since older links don't have it. Those links, and numbers that were saved before there was a range, open with 0 and no notice. A copied link has it before the questions, so a cut that loses the range damages the link.
 - A damaged link opens her own numbers, or the first example if she has none, under a notice that says which. She sees it without scrolling, on a phone too. It goes once she changes a number or chooses a set, and a reload doesn't then bring it back. A slip that only marks a field leaves it there.
 - **A link that's cut inside its last number can look whole.** If `threes_accuracy=35` loses its 5, the link opens with an accuracy of 3%, and no notice. One that's cut before the end of its first field's name counts as no link at all.
 
@@ -38,8 +57,8 @@ SPEC.md leaves the rest open, and it's settled as follows:
 - Equal chances go to the plan with fewer guesses, then to the better average, and last to fewer two-option guesses. Equal averages go to the better chance, and then follow the same order.
 - If no plan can pass, the page says so, and recommends the best average.
 - If the best chance is above zero and below 1%, compared exactly, the headline is "Reaching 88 is a long shot.", with her own cutoff. That holds even with nothing to guess, and for 0.99%, which is written "1.0%". The plan and the sentences under the headline are as for any other chance.
-- It takes up to 200 sure questions and 50 of each doubtful kind, with accuracies in whole percentages. Near those limits each key takes about two seconds on a desktop, against a tenth of one for a usual paper. Marks go up to 100 and the cutoff to 10,000, and no denominator may be over 1,000. Each part of a mark, a penalty or a cutoff may have up to six digits.
-- The cutoff, the marks and the penalty can be fractions, so on a phone their fields ask for the whole keyboard.
+- It takes up to 200 sure questions and 50 of each doubtful kind, with accuracies in whole percentages. Near those limits each key takes about two seconds on a desktop, against a tenth of one for a usual paper. Marks go up to 100 and the cutoff to 10,000, and no denominator may be over 1,000. Each part of a mark, a penalty, a cutoff or its give or take may have up to six digits.
+- The cutoff, its give or take, the marks and the penalty can be fractions, so on a phone their fields ask for the whole keyboard.
 - While a field can't be read, a warning shows, and that field counts as the last number that she finished there, whether she typed it, slid to it or chose a marking scheme. The other fields still update the results, and are saved.
 - No pin in the grid covers a figure, a row's or a column's number, or another pin, on a wide screen or a phone. Short rows are made taller beside a pin, to leave room for it.
 - The buttons for UPSC and the others only fill in a usual marking scheme. Check it against your own exam's notice.
