@@ -163,3 +163,46 @@ pub fn Totals.chance_of_at_least(self, needed: Int, others: Tally) -> Chance {
   cases = @cases.mul(others.cases)
   Chance(cases.sub(short), cases)
 }
+
+// How many more right answers it would take to have `needed`, added up over every case.
+pub spec fn answers_short(accuracies: [Percent], needed: Int) -> Int {
+  if needed <= 0 { return 0 }
+  answers_short(accuracies, needed - 1) + ways_below(accuracies, needed)
+}
+
+// `answers_short` for a run of targets, from `first` up. Adding a question takes only small
+// products, and costs the run its first target.
+pub type Shortfalls { pub readonly accuracies: List<Percent>, first: Int, short: List<Integer> }
+  claim every at, short in @short { short.value() == answers_short(@accuracies, @first + at) }
+
+pub fn Totals.shortfalls(self, first: Int, last: Int) -> Shortfalls {
+  claim result.accuracies == @accuracies
+
+  var short = List<Integer>(), total = Integer.from_int(0)
+  for needed in min(first, 0)..last + 1 {
+    total = total.add(@below[needed.clamp(0, @below.size - 1)])
+    if needed >= first { short.push(total) }
+  }
+
+  Shortfalls { accuracies: @accuracies, first, short }
+}
+
+pub fn Shortfalls.add_question(edit self, accuracy: Percent) {
+  claim @accuracies == old @accuracies + [accuracy]
+
+  var short = List<Integer>()
+  for at in 1..@short.size {
+    short.push(@short[at - 1].mul_int(accuracy).add(@short[at].mul_int(100 - accuracy)))
+  }
+
+  @accuracies.push(accuracy)
+  @first += 1
+  @short = short
+}
+
+// The target has to be in the run.
+pub fn Shortfalls.of(self, needed: Int) -> read Integer {
+  claim result.value() == answers_short(@accuracies, needed)
+
+  @short[needed - @first]
+}
