@@ -20,12 +20,14 @@ pub data Advice {
   sure_only: Outlook,
 }
 
-// She passes even if she gets wrong every sure answer that she possibly could.
+// She reaches the highest that the cutoff could be, even if she gets wrong every sure answer that
+// she possibly could.
 spec fn is_guaranteed(exam: Exam) -> Bool {
+  highest = if exam.range() is some(range) { range.top } else { exam.cutoff }
   if exam.sure.accuracy == 100 {
-    is_pass(exam.marking, exam.sure.count, 0, exam.cutoff)
+    is_pass(exam.marking, exam.sure.count, 0, highest)
   } else {
-    is_pass(exam.marking, 0, exam.sure.count, exam.cutoff)
+    is_pass(exam.marking, 0, exam.sure.count, highest)
   }
 }
 

@@ -1,4 +1,4 @@
-import ./exam { Plan, upsc }
+import ./exam { Plan, ranged, two_guesses, upsc }
 import ./grid { SmallExam }
 
 fn plan(twos: exam.Count, threes: exam.Count) -> Plan { Plan { twos, threes } }
@@ -59,4 +59,22 @@ test "of plans that tie in every way, the one with fewer two-option guesses is r
 
 test "when no plan can pass, guesses that just break even are left blank" {
   expect summary(upsc((10, 100), (3, 50), (3, 25), 88)) == (:out_of_reach, plan(3, 0), plan(3, 0))
+}
+
+test "she's through only if her sure answers are certain to reach the top of her range" {
+  through = upsc((45, 100), (12, 50), (16, 30), 88)
+  expect summary(ranged(through, 2)) == (:already_safe, plan(0, 0), plan(12, 16))
+  expect summary(ranged(through, 2001, 1000)) == (:goals_part, plan(0, 0), plan(12, 16))
+  expect summary(ranged(through, 5)) == (:goals_part, plan(12, 0), plan(12, 16))
+}
+
+test "a range is out of reach if no plan scores above its bottom" {
+  expect summary(ranged(two_guesses(5), 1)) == (:out_of_reach, plan(1, 1), plan(1, 1))
+  expect summary(ranged(two_guesses(5), 11, 10)) == (:goals_agree, plan(1, 1), plan(1, 1))
+}
+
+test "equal chances over a range go to the plan with fewer guesses" {
+  // Every score is inside the range, and the three-option guess just breaks even.
+  expect summary(ranged(upsc((0, 95), (1, 50), (1, 25), 2), 10))
+    == (:goals_agree, plan(1, 0), plan(1, 0))
 }

@@ -25,6 +25,7 @@ pub fn Chance.compare(self, other: Chance) -> Int {
   claim (result < 0) == is_less(self, other)
   claim (result > 0) == is_less(other, self)
 
+  if @out_of.compare(other.out_of) == 0 { return @ways.compare(other.ways) }
   @ways.mul(other.out_of).compare(other.ways.mul(@out_of))
 }
 

@@ -2,7 +2,8 @@
 import big { power }
 import ./chance { Chance }
 import ./fraction { Fraction }
-import ./marking { Cutoff, Marking, is_pass }
+import ./marking { Cutoff, GiveOrTake, Marking, is_pass }
+import ./range { Range }
 import ./tally { Percent, counts_every_case, repeated, ways_below, ways_exactly }
 
 part proofs/exam
@@ -19,7 +20,14 @@ pub type Count = Int where 0 <= it <= max_sure
 pub data Pile { count: Count, accuracy: Percent }
 
 // `twos` are the questions that she has narrowed to two options, and `threes` to three.
-pub data Exam { marking: Marking, cutoff: Cutoff, sure: Pile, twos: Pile, threes: Pile }
+pub data Exam {
+  marking: Marking,
+  cutoff: Cutoff,
+  give_or_take: GiveOrTake = Fraction(0),
+  sure: Pile,
+  twos: Pile,
+  threes: Pile,
+}
 
 // How many doubtful questions of each kind to attempt. The sure ones are always attempted.
 pub data Plan { twos: Count, threes: Count }
@@ -27,6 +35,8 @@ pub data Plan { twos: Count, threes: Count }
 pub const no_guesses = Plan { twos: 0, threes: 0 }
 
 pub fn Plan.guesses(self) -> Int { @twos + @threes }
+
+pub fn Exam.range(self) -> Range? { range.around(@cutoff, @give_or_take) }
 
 pub fn Exam.doubtful(self) -> Int { @twos.count + @threes.count }
 
@@ -62,6 +72,16 @@ spec fn passes_below(marking: Marking, accuracies: [Percent], cutoff: Fraction, 
   passes = is_pass(marking, right, accuracies.size - right, cutoff)
   passes_below(marking, accuracies, cutoff, right)
     + if passes { ways_exactly(accuracies, right) } else { 0 }
+}
+
+// The chance over a range adds up each score's chance, times the share of the range that it clears.
+pub spec fn Exam.is_chance_over(self, chance: Chance, plan: Plan, range: Range) -> Bool {
+  opaque
+
+  accuracies = @accuracies(plan)
+  cleared = range.cleared_below(@marking, accuracies, accuracies.size + 1)
+  chance.ways.value() * range.steps(@marking) * power(100, accuracies.size)
+    == cleared * chance.out_of.value()
 }
 
 // Of the numbers of right answers that can happen, those from `needed` up pass, and no others.

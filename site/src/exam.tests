@@ -27,3 +27,17 @@ test "the average of the largest exam is exact" {
   average = exam.average(Plan { twos: 50, threes: 50 })
   expect average.compare(Fraction(11_028_389_715, 1_000_000)) == 0
 }
+
+// One two-option question at 50%, one three-option at 30%, and no sure ones.
+pub fn two_guesses(cutoff: Int) -> Exam { upsc((0, 95), (1, 50), (1, 30), cutoff) }
+
+pub fn ranged(exam: Exam, numerator: Int, denominator: Int = 1) -> Exam {
+  Exam { ..exam, give_or_take: Fraction(numerator, denominator) }
+}
+
+test "a range's ends are exact, and aren't trimmed at zero" {
+  expect two_guesses(88).range() is none
+  expect ranged(two_guesses(88), 5).range()?.text() == "83 to 93"
+  expect ranged(two_guesses(88), 2001, 1000).range()?.text() == "85 999/1000 to 90 1/1000"
+  expect ranged(two_guesses(1), 7, 3).range()?.text() == "−1 1/3 to 3 1/3"
+}

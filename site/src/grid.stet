@@ -1,17 +1,25 @@
 // The average score and the chance of passing, for every plan.
+import big { Integer }
 import ./chance { Chance }
 import ./exam { Count, Exam, Plan, enough_right_is_a_pass }
 import ./fraction { Fraction }
+import ./range { Climb, Range }
 import ./tally { Tally, Totals, repeated }
 
-// How a plan is likely to go. `needed` is how many of its answers have to be right.
-pub data Outlook { plan: Plan, needed: Int, chance: Chance, average: Fraction }
+// How a plan is likely to go. `needed` is how many of its answers have to be right. It's none
+// for a range of cutoffs, where no one number decides.
+pub data Outlook { plan: Plan, needed: Int?, chance: Chance, average: Fraction }
 
 spec fn is_true(outlook: Outlook, exam: Exam) -> Bool {
-  exam.marking.needs(outlook.needed, exam.attempted(outlook.plan), exam.cutoff)
-    and exam.is_chance_of_at_least(outlook.chance, outlook.plan, outlook.needed)
-    and exam.is_chance_of_reaching(outlook.chance, outlook.plan, exam.cutoff)
-    and exam.is_mean(outlook.average, outlook.plan)
+  exam.is_mean(outlook.average, outlook.plan)
+    and if exam.range() is some(range) {
+      outlook.needed is none and exam.is_chance_over(outlook.chance, outlook.plan, range)
+    } else {
+      outlook.needed is some(needed)
+        and exam.marking.needs(needed, exam.attempted(outlook.plan), exam.cutoff)
+        and exam.is_chance_of_at_least(outlook.chance, outlook.plan, needed)
+        and exam.is_chance_of_reaching(outlook.chance, outlook.plan, exam.cutoff)
+    }
 }
 
 spec fn is_true_row(row: [Outlook], twos: Int, exam: Exam) -> Bool {
@@ -38,7 +46,14 @@ pub fn Grid.new(exam: Exam) -> Grid {
     invariant counted.accuracies
       == repeated(exam.sure.accuracy, exam.sure.count) + repeated(exam.twos.accuracy, twos)
 
-    rows.push(work_out_row(exam, twos, counted.totals(), columns))
+    rows.push(
+      if exam.range() is some(range) {
+        work_out_row_over(range, exam, twos, counted.totals())
+      } else {
+        work_out_row(exam, twos, counted.totals(), columns)
+      }
+    )
+
     counted.add_question(exam.twos.accuracy)
   }
 
@@ -68,7 +83,7 @@ fn tally_columns(exam: Exam) -> List<Tally> {
 
 fn work_out_row(exam: Exam, twos: Count, totals: Totals, columns: [Tally]) -> List<Outlook> {
   proved require totals.accuracies == exam.accuracies(Plan { twos, threes: 0 })
-  proved require are_columns(columns, exam)
+  proved require are_columns(columns, exam) and exam.range() is none
   claim is_true_row(result, twos, exam)
 
   var row = List<Outlook>()
@@ -78,6 +93,27 @@ fn work_out_row(exam: Exam, twos: Count, totals: Totals, columns: [Tally]) -> Li
     chance = totals.chance_of_at_least(needed, column)
     proof enough_right_is_a_pass(exam, plan, exam.cutoff, needed, chance)
     row.push(Outlook { plan, needed, chance, average: exam.average(plan) })
+  }
+
+  row
+}
+
+fn work_out_row_over(range: Range, exam: Exam, twos: Count, totals: Totals) -> List<Outlook> {
+  proved require totals.accuracies == exam.accuracies(Plan { twos, threes: 0 })
+  proved require exam.range() == range
+  claim is_true_row(result, twos, exam)
+
+  // A question that's left blank is counted as 100 cases too. Then every plan's chance is out of
+  // the same number, which makes them quick to compare.
+  hundred = Integer.from_int(100)
+  out_of = hundred.pow(exam.sure.count + exam.doubtful()).mul_int(range.width(exam.marking))
+  var climb = Climb(range, exam.marking, totals, exam.threes.count), row = List<Outlook>()
+  for threes in 0..exam.threes.count + 1 {
+    plan = Plan { twos, threes }
+    missed = climb.steps_missed().mul(hundred.pow(exam.doubtful() - plan.guesses()))
+    chance = Chance(out_of.sub(missed), out_of)
+    row.push(Outlook { plan, needed: none, chance, average: exam.average(plan) })
+    climb.add_question(exam.threes.accuracy)
   }
 
   row

@@ -1,11 +1,11 @@
 import ./chance { chance_of }
-import ./exam { Pile, upsc }
+import ./exam { Pile, ranged, two_guesses, upsc }
 import ./marking { Marking }
 import ./tally { Percent }
 
 type Few = Int where 0 <= it <= 3
 type Small = Int where 1 <= it <= 4
-type Twelfths = Int where 0 <= it <= 72
+pub type Twelfths = Int where 0 <= it <= 72
 
 // An exam that's small enough to try every answer sheet. Its cutoff is often exactly a score.
 pub data SmallExam {
@@ -29,18 +29,22 @@ pub fn SmallExam.exam(self) -> Exam {
   }
 }
 
-// The slow model marks each possible answer sheet, a question at a time.
+// The slow model marks each possible answer sheet, a question at a time. With a range, a sheet
+// passes for the share of it that's below its score.
 pub fn chance_by_marking_every_sheet(exam: Exam, plan: Plan) -> Chance {
   accuracies = List.filled(exam.sure.count, exam.sure.accuracy)
     + List.filled(plan.twos, exam.twos.accuracy)
     + List.filled(plan.threes, exam.threes.accuracy)
   (marks, penalty) = (exam.marking.marks, exam.marking.penalty)
   units_in_a_mark = marks.denominator * penalty.denominator * exam.cutoff.denominator
+    * exam.give_or_take.denominator
   gain = units_in_a_mark * marks.numerator / marks.denominator
   loss = gain * penalty.numerator / penalty.denominator
   cutoff = units_in_a_mark * exam.cutoff.numerator / exam.cutoff.denominator
+  reach = units_in_a_mark * exam.give_or_take.numerator / exam.give_or_take.denominator
+  whole = if reach == 0 { 1 } else { 2 * reach }
 
-  var passing = 0
+  var passing = Integer.from_int(0)
   for sheet in 0..(1 << accuracies.size) {
     var score = 0, ways = 1
     for question, accuracy in accuracies {
@@ -49,10 +53,11 @@ pub fn chance_by_marking_every_sheet(exam: Exam, plan: Plan) -> Chance {
       ways *= if is_right { accuracy } else { 100 - accuracy }
     }
 
-    if score >= cutoff { passing += ways }
+    share = if score >= cutoff + reach { whole } else { max(score - (cutoff - reach), 0) }
+    passing = passing.add(Integer.from_int(ways).mul_int(share))
   }
 
-  chance_of(passing, 100.pow(accuracies.size))
+  Chance(passing, Integer.from_int(100.pow(accuracies.size)).mul_int(whole))
 }
 
 test "each chance is what marking every answer sheet gives" (small: SmallExam) {
@@ -62,6 +67,29 @@ test "each chance is what marking every answer sheet gives" (small: SmallExam) {
       expect outlook.chance.compare(chance_by_marking_every_sheet(exam, outlook.plan)) == 0
     }
   }
+}
+
+test "so is each chance over a range" (small: SmallExam, reach: Twelfths) {
+  exam = ranged(small.exam(), reach + 1, each(1, 12))
+  for row in Grid(exam).rows {
+    for outlook in row {
+      expect outlook.chance.compare(chance_by_marking_every_sheet(exam, outlook.plan)) == 0
+    }
+  }
+}
+
+test "a chance over a range is exact" {
+  (cutoff, reach, plan, ways, out_of) = each(
+    (2, (1, 1), Plan { twos: 1, threes: 0 }, 1, 4),
+    (2, (1, 1), Plan { twos: 1, threes: 1 }, 7, 30),
+    (5, (1, 1), Plan { twos: 1, threes: 1 }, 0, 1),
+    (5, (11, 10), Plan { twos: 1, threes: 1 }, 3, 440),
+    (1, (2, 1), Plan { twos: 0, threes: 0 }, 1, 4),
+    (1, (2, 1), Plan { twos: 1, threes: 1 }, 53, 120),
+  )
+
+  grid = Grid(ranged(two_guesses(cutoff), reach.0, reach.1))
+  expect grid.get(plan)?.chance.compare(chance_of(ways, out_of)) == 0
 }
 
 test "a guess that takes another right answer lowers the chance" {

@@ -107,7 +107,8 @@ fn shade_of(amount: F64, low: F64, high: F64) -> F64 {
 
 // Where a plan has too few questions to pass at all, what it needs means nothing.
 fn is_step(from: Outlook, to: Outlook) -> Bool {
-  to.needed > from.needed and not from.chance.is_impossible()
+  (some(before), some(after)) = (from.needed, to.needed) else return false
+  after > before and not from.chance.is_impossible()
 }
 
 // This is only for shading, since a float can't tell a certainty from a near one.

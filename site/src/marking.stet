@@ -16,6 +16,11 @@ pub const max_cutoff = 10_000
 pub type Cutoff = Fraction
   where it.denominator <= finest_denominator and 0 <= it.numerator <= max_cutoff * it.denominator
 
+pub const max_give_or_take = 100
+
+// How many marks the real cutoff may be from the expected one, either way.
+pub type GiveOrTake = Cutoff where it.numerator <= max_give_or_take * it.denominator
+
 pub data Marking { marks: Marks, penalty: Penalty }
 
 // Claims count a score in parts of a mark, which are small enough for every score to be whole.

@@ -170,10 +170,17 @@ pub spec fn answers_short(accuracies: [Percent], needed: Int) -> Int {
   answers_short(accuracies, needed - 1) + ways_below(accuracies, needed)
 }
 
-// `answers_short` for a run of targets, from `first` up. Adding a question takes only small
-// products, and costs the run its first target.
-pub type Shortfalls { pub readonly accuracies: List<Percent>, first: Int, short: List<Integer> }
-  claim every at, short in @short { short.value() == answers_short(@accuracies, @first + at) }
+// `answers_short` for a run of targets, from `first` up, each divided by `scale`. Adding a question
+// takes only small products, and costs the run its first target.
+pub type Shortfalls {
+  pub readonly accuracies: List<Percent>,
+  first: Int,
+  short: List<Integer>,
+  scale: Integer,
+}
+  claim every at, short in @short {
+    short.value() * @scale.value() == answers_short(@accuracies, @first + at)
+  }
 
 pub fn Totals.shortfalls(self, first: Int, last: Int) -> Shortfalls {
   claim result.accuracies == @accuracies
@@ -184,25 +191,32 @@ pub fn Totals.shortfalls(self, first: Int, last: Int) -> Shortfalls {
     if needed >= first { short.push(total) }
   }
 
-  Shortfalls { accuracies: @accuracies, first, short }
+  Shortfalls { accuracies: @accuracies, first, short, scale: Integer.from_int(1) }
 }
 
 pub fn Shortfalls.add_question(edit self, accuracy: Percent) {
   claim @accuracies == old @accuracies + [accuracy]
 
-  var short = List<Integer>()
-  for at in 1..@short.size {
-    short.push(@short[at - 1].mul_int(accuracy).add(@short[at].mul_int(100 - accuracy)))
+  // If the answer is certain either way, each count is just 100 times an old one. An exact cutoff
+  // is very quick for such questions, and a range has to keep up with it.
+  if accuracy is 0 | 100 {
+    @scale = @scale.mul_int(100)
+  } else {
+    var short = List<Integer>()
+    for at in 1..@short.size {
+      short.push(@short[at - 1].mul_int(accuracy).add(@short[at].mul_int(100 - accuracy)))
+    }
+
+    @short = short
   }
 
+  if accuracy > 0 { @first += 1 }
   @accuracies.push(accuracy)
-  @first += 1
-  @short = short
 }
 
 // The target has to be in the run.
-pub fn Shortfalls.of(self, needed: Int) -> read Integer {
+pub fn Shortfalls.of(self, needed: Int) -> Integer {
   claim result.value() == answers_short(@accuracies, needed)
 
-  @short[needed - @first]
+  @short[needed - @first].mul(@scale)
 }

@@ -21,3 +21,13 @@ test "a run of shortfalls goes below zero and past the last answer, and follows 
   expect [0, 1, 2, 3].map(it => "{run.of(it)}") == ["0", "2800", "11000", "21000"]
   expect "{tally.totals().shortfalls(2, 2).of(2)}" == "140"
 }
+
+test "an answer that's certain either way only moves and scales a run of shortfalls" {
+  var tally = Tally()
+  tally.add_question(60)
+  var run = tally.totals().shortfalls(0, 3)
+  run.add_question(0)
+  expect [1, 2, 3].map(it => "{run.of(it)}") == ["4000", "14000", "24000"]
+  run.add_question(100)
+  expect [2, 3].map(it => "{run.of(it)}") == ["400000", "1400000"]
+}

@@ -128,11 +128,28 @@ pub fn penalty_cost(marking: Marking) -> Text {
 pub fn target(exam: Exam, outlook: Outlook) -> Text {
   attempted = exam.attempted(outlook.plan)
   average = outlook.average.rounded_text()
-  if outlook.needed > attempted {
-    return "You attempt {attempted}, which is too few to reach {exam.cutoff.text()}. Your average is {average}."
+  prospects = "is {outlook.chance.text()}, and your average is {average}."
+  range = exam.range() else {
+    needed = outlook.needed else panic("an exact cutoff takes some number of right answers")
+    if needed > attempted { return too_few(attempted, exam.cutoff.text(), average) }
+    return "You attempt {attempted} and need {needed} right. The chance of that {prospects}"
   }
 
-  "You attempt {attempted} and need {outlook.needed} right. The chance of that is {outlook.chance.text()}, and your average is {average}."
+  (bottom, top) = (range.bottom.text(), range.top.text())
+  for_bottom = exam.marking.right_needed(attempted, range.bottom)
+  for_top = exam.marking.right_needed(attempted, range.top)
+  if for_bottom > attempted { return too_few(attempted, "{bottom} or {top}", average) }
+  needs = if for_top > attempted {
+    "which is too few to reach {top}, and need {for_bottom} right for {bottom}"
+  } else {
+    "and need {for_bottom} right for {bottom} and {for_top} for {top}"
+  }
+
+  "You attempt {attempted}, {needs}. Your chance {prospects}"
+}
+
+fn too_few(attempted: Int, cutoff: Str, average: Str) -> Text {
+  "You attempt {attempted}, which is too few to reach {cutoff}. Your average is {average}."
 }
 
 pub fn outcome(it: Outcome) -> Text {

@@ -1,5 +1,5 @@
 import ./advice { advise }
-import ./exam { upsc }
+import ./exam { ranged, upsc }
 import ./grid { Grid }
 
 fn said(exam: Exam) -> List<Text> {
@@ -90,4 +90,13 @@ test "a long shot is one even if no guess helps, and names her own cutoff" {
   (twos, accuracy) = each((0, 50), (1, 0), (1, 1))
   exam = Exam { ..upsc((7, 50), (twos, accuracy), (0, 33), 0), cutoff: Fraction(38, 3) }
   expect said(exam)[0] == "Reaching 12 2/3 is a long shot."
+}
+
+test "a plan says how many right answers reach each end of a range, or that it has too few" {
+  grid = Grid(ranged(upsc((0, 95), (3, 50), (0, 30), 5), 1))
+  expect grid.rows[1..].map(row => target(grid.exam, row[0])) == [
+    "You attempt 1, which is too few to reach 4 or 6. Your average is 0.67.",
+    "You attempt 2, which is too few to reach 6, and need 2 right for 4. Your chance is 0%, and your average is 1.33.",
+    "You attempt 3, and need 3 right for 4 and 3 for 6. Your chance is 12.5%, and your average is 2.00.",
+  ]
 }

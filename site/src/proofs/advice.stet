@@ -15,7 +15,7 @@ proof fn richness_is_transitive(a: Outlook, b: Outlook, c: Outlook) {
 proof fn guarantee_is_certain(grid: Grid) {
   claim if is_guaranteed(grid.exam) { grid.rows[0][0].chance.is_certain() }
 
-  never_misses(grid.exam.sure.count, grid.rows[0][0].needed)
+  if grid.rows[0][0].needed is some(needed) { never_misses(grid.exam.sure.count, needed) }
 }
 
 // Nothing beats a certainty, and no plan has fewer guesses than none.
