@@ -7,10 +7,15 @@ import ./marking { Marking }
 import ./spread { Outcome }
 import ./tally { Percent }
 
+// Gives "88", or "a cutoff of 83 to 93".
+pub fn her_cutoff(exam: Exam) -> Text {
+  if exam.range() is some(range) { "a cutoff of {range.text()}" } else { exam.cutoff.text() }
+}
+
 pub fn headline(exam: Exam, advice: Advice) -> Text {
   // She's told that it's a long shot just when her best chance is above zero and below 1%.
   spec best = advice.recommended.chance
-  claim (result == "Reaching {exam.cutoff.text()} is a long shot.")
+  claim (result == "Reaching {her_cutoff(exam)} is a long shot.")
     == (0 < 100 * best.ways.value() < best.out_of.value())
 
   // Whatever the wording, she's never told "Yes" on such a chance.
@@ -21,8 +26,9 @@ pub fn headline(exam: Exam, advice: Advice) -> Text {
   guesses = advice.recommended.plan.guesses()
   doubtful = exam.doubtful()
   match advice.verdict {
-    _ if advice.recommended.chance.is_long_shot() => "Reaching {exam.cutoff.text()} is a long shot."
+    _ if advice.recommended.chance.is_long_shot() => "Reaching {her_cutoff(exam)} is a long shot."
     :already_safe => "No. You’re already through."
+    :out_of_reach if exam.range() is some(range) => "No plan scores above {range.bottom.text()}."
     :out_of_reach => "No plan reaches {exam.cutoff.text()}."
     _ if doubtful == 0 => "There’s nothing to guess."
     _ if guesses == 0 => "No. Stick to your sure answers."
@@ -41,10 +47,11 @@ pub fn in_brief(advice: Advice) -> Text {
 
 // Says what to do, and what she gains by it.
 pub fn instruction(exam: Exam, advice: Advice) -> Text {
-  cutoff = exam.cutoff.text()
+  cutoff = her_cutoff(exam)
   plan = advice.recommended.plan
   unaided = advice.sure_only.chance.text()
   match advice.verdict {
+    :already_safe if exam.range() is some(range) => "Your sure answers are certain to reach {range.top.text()}, the top of your range, so leave the rest blank."
     :already_safe => "Your sure answers are certain to reach {cutoff}, so leave the rest blank."
     :out_of_reach => "The cutoff may turn out lower, so play for marks. {attempts(exam, plan)}"
     _ if plan == no_guesses =>

@@ -1,5 +1,5 @@
 import ./advice { advise }
-import ./exam { ranged, upsc }
+import ./exam { ranged, two_guesses, upsc }
 import ./grid { Grid }
 
 fn said(exam: Exam) -> List<Text> {
@@ -99,4 +99,29 @@ test "a plan says how many right answers reach each end of a range, or that it h
     "You attempt 2, which is too few to reach 6, and need 2 right for 4. Your chance is 0%, and your average is 1.33.",
     "You attempt 3, and need 3 right for 4 and 3 for 6. Your chance is 12.5%, and your average is 2.00.",
   ]
+}
+
+test "the advice names her range, or the end of it that's meant" {
+  expect said(ranged(two_guesses(1), 2))[..2] == [
+    "Yes. Guess every doubtful question.",
+    "Attempt the one you’ve narrowed to two options, and the one you’ve narrowed to three options. That lifts your chance of reaching a cutoff of −1 to 3 from 25.0% to 44.2%.",
+  ]
+
+  through = upsc((45, 100), (12, 50), (16, 30), 88)
+  expect said(ranged(through, 2))[..2] == [
+    "No. You’re already through.",
+    "Your sure answers are certain to reach 90, the top of your range, so leave the rest blank.",
+  ]
+
+  expect said(ranged(through, 2001, 1000))[..2] == [
+    "No. Stick to your sure answers.",
+    "Your chance of reaching a cutoff of 85 999/1000 to 90 1/1000 is >99.9%, and no guess improves it.",
+  ]
+}
+
+test "a range that her top score only touches is hopeless, and one that it just enters is a long shot" {
+  expect said(ranged(two_guesses(5), 1))[0] == "No plan scores above 4."
+  expect said(ranged(two_guesses(5), 11, 10))[0]
+    == "Reaching a cutoff of 3.9 to 6.1 is a long shot."
+  expect briefly(ranged(two_guesses(5), 11, 10)) == "Best chance: 0.7%, with 2 guesses"
 }
