@@ -13,6 +13,7 @@
   --average-ink: light-dark(#f5a623, #a16207);
   --hairline: light-dark(#fff5, #0003);
   --pass: light-dark(#0f9d83, #2fbfa5);
+  --may-pass: light-dark(#a9e2d6, #1c5148);
   --fail: light-dark(#c9bfb3, #6b615a);
 }
 

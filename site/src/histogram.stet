@@ -1,7 +1,7 @@
 // Where the bars of a spread go. Each measure is a percentage of the chart's width or height.
 import ./axis { Axis }
 import ./exam { Exam }
-import ./spread { Outcome }
+import ./spread { Outcome, Standing }
 
 // A score with less chance than this would be drawn under a pixel high.
 const least_visible_chance = 0.0005
@@ -9,7 +9,7 @@ const least_visible_chance = 0.0005
 // This leaves room above the tallest bar for the cutoff's label.
 const headroom = 1.15
 
-pub data Bar { key right: Int, middle: F64, height: F64, clears: Bool }
+pub data Bar { key right: Int, middle: F64, height: F64, standing: Standing }
 
 // `top` is the chance, from 0 to about 1, at the top of the chart.
 pub data Scale { axis: Axis, top: F64, bar_width: F64 }
@@ -45,7 +45,7 @@ pub fn Scale.bars(self, outcomes: [Outcome]) -> List<Bar> {
     right: it.right,
     middle: @axis.position(it.score.to_float()),
     height: @height(it.chance.to_float()),
-    clears: it.clears,
+    standing: it.standing,
   })
 }
 

@@ -46,6 +46,12 @@ pub spec fn Range.steps_cleared(self, marking: Marking, right: Int, wrong: Int) 
   min(max(steps_above(@bottom, marking, right, wrong), 0), @steps(marking))
 }
 
+pub fn Range.cleared_by(self, marking: Marking, right: Int, wrong: Int) -> Int {
+  claim result == @steps_cleared(marking, right, wrong)
+
+  steps_over(@bottom, marking.score(right, wrong)).clamp(0, @width(marking))
+}
+
 // The steps that are cleared, added up over the cases that have fewer than `limit` right answers.
 pub spec fn Range.cleared_below(self, marking: Marking, accuracies: [Percent], limit: Int) -> Int {
   if limit <= 0 { return 0 }

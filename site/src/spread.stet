@@ -1,5 +1,5 @@
 // Every score that a plan can end with, and the chance of each.
-import big { power }
+import big { Integer, power }
 import ./chance { Chance }
 import ./exam { Exam, Plan, enough_right_is_a_pass }
 import ./fraction { Fraction, is_below }
@@ -9,12 +9,48 @@ import ./tally { Tally, counts_every_case, ways_below, ways_exactly }
 
 part proofs/spread
 
+// A score that's inside her range clears the share of it that lies below.
+pub type Standing = clears | may_clear(share: Chance) | falls_short
+
+spec fn Standing.is_for(self, exam: Exam, right: Int, wrong: Int) -> Bool {
+  opaque
+
+  range = exam.range() else {
+    return if is_pass(exam.marking, right, wrong, exam.cutoff) {
+      self is :clears
+    } else {
+      self is :falls_short
+    }
+  }
+
+  (cleared, steps) = (range.steps_cleared(exam.marking, right, wrong), range.steps(exam.marking))
+  match self {
+    :clears => is_pass(exam.marking, right, wrong, range.top)
+    :may_clear(share) =>
+      0 < cleared < steps and share.ways.value() == cleared and share.out_of.value() == steps
+    :falls_short => cleared == 0
+  }
+}
+
+fn standing_of(exam: Exam, right: Int, wrong: Int) -> Standing {
+  claim result.is_for(exam, right, wrong)
+
+  range = exam.range() else {
+    return if exam.marking.clears(right, wrong, exam.cutoff) { :clears } else { :falls_short }
+  }
+
+  (cleared, steps) = (range.cleared_by(exam.marking, right, wrong), range.width(exam.marking))
+  if cleared == 0 { return :falls_short }
+  if cleared == steps { return :clears }
+  :may_clear(Chance(Integer.from_int(cleared), Integer.from_int(steps)))
+}
+
 // `chance` is that of exactly this score, and `or_better` is that of this score or a higher one.
 pub data Outcome {
   key right: Int,
   wrong: Int,
   score: Fraction,
-  clears: Bool,
+  standing: Standing,
   chance: Chance,
   or_better: Chance,
 }
@@ -25,7 +61,7 @@ spec fn is_true(outcome: Outcome, exam: Exam, plan: Plan) -> Bool {
     and wrong >= 0
     and right + wrong == exam.attempted(plan)
     and exam.marking.gives(outcome.score, right, wrong)
-    and outcome.clears == is_pass(exam.marking, right, wrong, exam.cutoff)
+    and outcome.standing.is_for(exam, right, wrong)
     and outcome.chance.ways.value() == ways_exactly(exam.accuracies(plan), right)
     and outcome.chance.out_of.value() == power(100, exam.attempted(plan))
     and exam.is_chance_of_at_least(outcome.or_better, plan, right)
@@ -90,7 +126,7 @@ fn outcomes(grid: Grid, plan: Plan) -> List<Outcome> {
       right,
       wrong,
       score,
-      clears: exam.marking.clears(right, wrong, exam.cutoff),
+      standing: standing_of(exam, right, wrong),
       chance: counted.chance_of(right),
       or_better,
     })

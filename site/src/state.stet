@@ -29,6 +29,7 @@ pub live stand_in = @opened.stand_in
 
 pub live typed = @sheet.typed
 pub live exam = @sheet.exam
+pub live range = @exam.range()
 pub live is_stale = @sheet.is_stale
 
 var choice = Choice.landmark(:best_chance)

@@ -4,7 +4,7 @@ import ./exam { Exam, Plan, no_guesses }
 import ./fraction { Fraction }
 import ./grid { Outlook }
 import ./marking { Marking }
-import ./spread { Outcome }
+import ./spread { Outcome, Standing }
 import ./tally { Percent }
 
 // Gives "88", or "a cutoff of 83 to 93".
@@ -160,6 +160,19 @@ fn too_few(attempted: Int, cutoff: Str, average: Str) -> Text {
 }
 
 pub fn outcome(it: Outcome) -> Text {
-  result = if it.clears { "clears the cutoff" } else { "falls short" }
+  result = match it.standing {
+    :clears => "clears the cutoff"
+    :may_clear(part) => "may clear: it’s above {part.text()} of your range"
+    :falls_short => "falls short"
+  }
+
   "{it.right} right and {it.wrong} wrong make {it.score.text()}, which {result}. The chance of that score is {it.chance.text()}."
+}
+
+pub fn standing(it: Standing) -> Text {
+  match it {
+    :clears => "Clears"
+    :may_clear(part) => "May clear ({part.text()})"
+    :falls_short => "Falls short"
+  }
 }

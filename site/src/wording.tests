@@ -125,3 +125,10 @@ test "a range that her top score only touches is hopeless, and one that it just 
     == "Reaching a cutoff of 3.9 to 6.1 is a long shot."
   expect briefly(ranged(two_guesses(5), 11, 10)) == "Best chance: 0.7%, with 2 guesses"
 }
+
+test "a score that may clear gives its share of the range" {
+  outcomes = spread.possible(Grid(ranged(two_guesses(2), 1)), Plan { twos: 1, threes: 1 }).outcomes
+  expect outcomes.map(it => standing(it.standing)) == ["Falls short", "May clear (16.7%)", "Clears"]
+  expect outcome(outcomes[1])
+    == "1 right and 1 wrong make 1 1/3, which may clear: it’s above 16.7% of your range. The chance of that score is 50.0%."
+}

@@ -1,5 +1,6 @@
 .bar, .swatch { background: var(--fail); }
 .clears { background: var(--pass); }
+.may-clear { background: repeating-linear-gradient(135deg, var(--pass) 0 2px, var(--may-pass) 2px 5px); }
 
 /* Even the least likely score gets a pixel, to show that it can happen. */
 .bar { position: absolute; bottom: 0; max-width: 2.5rem; min-height: 1px; border-radius: 2px 2px 0 0; translate: -50%; }

@@ -38,6 +38,7 @@ pub view ScoreSpread() {
     </Chart>
     <ul class="legend">
       <li><i class="swatch clears"></i>"Clears"</li>
+      if state.range is not none { <li><i class="swatch may-clear"></i>"May clear"</li> }
       <li><i class="swatch"></i>"Falls short"</li>
       if @rival is some(rival) {
         <li data-landmark={rival.name}><i class="stroke"></i>"{rival.label}, to compare"</li>
@@ -51,7 +52,8 @@ view Bars(scale: Scale, pointed: Int? = none) {
   for bar in scale.bars(state.selected_scores) {
     <div
       class="bar"
-      class.clears={bar.clears}
+      class.clears={bar.standing is :clears}
+      class.may-clear={bar.standing is :may_clear(_)}
       class.pointed={pointed == bar.right}
       style.left="{bar.middle}%"
       style.width="{scale.bar_width}%"

@@ -69,7 +69,7 @@ view ScoreTable() {
     score: it.score.text(),
     chance: it.chance.text(),
     or_better: it.or_better.text(),
-    result: if it.clears { "Clears" } else { "Falls short" },
+    result: wording.standing(it.standing),
   })
 
   live table = data_table.table(@rows, row => "{row.right}", @columns, is_paged: false)
