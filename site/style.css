@@ -71,7 +71,7 @@ main { display: grid; grid-template-columns: minmax(0, 1fr); align-items: start;
   main { grid-template-columns: 19.5rem minmax(0, 1fr); }
 }
 
-@media (min-width: 62rem) and (min-height: 46rem) {
+@media (min-width: 62rem) and (min-height: 52rem) {
   .inputs { position: sticky; top: 0.75rem; }
 }
 

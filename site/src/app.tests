@@ -139,9 +139,33 @@ test "a damaged link's notice is in sight without scrolling, on a phone either w
   expect not tab.overflows_horizontally(css("html"))
 }
 
+fn range_and_plan(tab: BrowserTab) -> List<Text> {
+  [tab.value("Give or take")] + tab.texts(css(".plan[data-landmark=best_chance] :is(b, .attempts)"))
+}
+
+test "an older link has no range, whatever hers is, and a newer one carries its own" {
+  set_time_limit(2m)
+  tab = open_tab("/")
+  tab.type("Give or take", "3")
+  tab.visit(good_link)
+  expect range_and_plan(tab) == ["0", "88.2%", "20 two-option + 7 three-option"]
+  expect notices(tab) == []
+  tab.click("My numbers")
+  expect tab.value("Give or take") == "3"
+
+  tab.visit("{good_link}&give_or_take=5")
+  expect range_and_plan(tab) == ["5", "85.8%", "20 two-option + 10 three-option"]
+  tab.click("Copy link")
+  query = tab.copied()?.cut('?').1 else panic("a link was copied")
+  expect range_and_plan(open_tab("/?{query}", browser: "friend")) == range_and_plan(tab)
+
+  tab.visit("{good_link}&give_or_take=x")
+  expect notices(tab) == [notice_of_own_numbers] and tab.value("Give or take") == "3"
+}
+
 // These exams are small, so there's little to work out or draw. They differ in every field.
-const own_numbers: List<Text> = ["2", "1/3", "3", "2", "90", "0", "50", "0", "30"]
-const linked_numbers: List<Text> = ["2.5", "1/4", "10", "4", "95", "1", "55", "1", "35"]
+const own_numbers: List<Text> = ["2", "1/3", "3", "0.5", "2", "90", "0", "50", "0", "30"]
+const linked_numbers: List<Text> = ["2.5", "1/4", "10", "12", "4", "95", "1", "55", "1", "35"]
 
 fn parameters(numbers: [Text]) -> List<Text> { Field.all.map(it => "{it.name}={numbers[Int(it)]}") }
 
@@ -159,11 +183,11 @@ fn open_with_own_numbers() -> BrowserTab {
 
 test "whichever field of a link is damaged, she's told until she edits, and nothing is saved" {
   set_time_limit(2m)
-  field = Field.all[each(0..9)]
+  field = Field.all[each(0..Field.all.size)]
   name = field.name
   others = parameters(linked_numbers).filter(it => not it.starts_with("{name}=")).join("&")
   query = each(
-    others,
+    if field == :give_or_take { "{others}&{name}" } else { others },  // Older links lack it.
     "{others}&{name}=",
     "{others}&{name}=1).",
     "{others}&{name}=99999",
@@ -205,7 +229,9 @@ test "a damaged link's notice stays true as another tab saves, and goes though h
 
 test "wherever a link is cut, it opens its own numbers or says that it couldn't" {
   set_time_limit(8m)
-  query = parameters(linked_numbers).join("&")
+  sender = open_tab("/?{parameters(linked_numbers).join("&")}", browser: "sender")
+  sender.click("Copy link")
+  query = sender.copied()?.cut('?').1 else panic("a link was copied")
   tab = open_with_own_numbers()
   saved = all_saved(tab)
   for kept in "marks".size..=query.size {
@@ -215,7 +241,7 @@ test "wherever a link is cut, it opens its own numbers or says that it couldn't"
     } else {
       // A link that's cut inside its last number looks whole, as README.md says.
       last: Text = if kept == query.size { "35" } else { "3" }
-      expect numbers_shown(tab) == linked_numbers[..8] + [last] and notices(tab) == []
+      expect numbers_shown(tab) == linked_numbers[..9] + [last] and notices(tab) == []
     }
 
     expect all_saved(tab) == saved

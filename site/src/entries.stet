@@ -2,13 +2,16 @@
 import json { Json }
 import ./exam { Count, Exam, Pile, max_doubtful, max_sure }
 import ./fraction { Fraction, stands_for, written_value }
-import ./marking { Cutoff, Marking, Marks, Penalty }
+import ./marking { Cutoff, GiveOrTake, Marking, Marks, Penalty }
 import ./tally { Percent }
 
+// A link has the fields in this order. It may leave out give_or_take, so that mustn't come last, or
+// a link that was cut short could lose its range and still look whole.
 pub table Field   | label: Str {
   marks           | "Marks per question"
   penalty         | "Penalty"
   cutoff          | "Expected cutoff"
+  give_or_take    | "Give or take"
   sure            | "Sure questions"
   sure_accuracy   | "Sure accuracy"
   twos            | "Two-option questions"
@@ -18,14 +21,26 @@ pub table Field   | label: Str {
 }
 
 // The text is kept as it was typed, so that a number that's half written stays in its field.
-pub data Entries { texts: Map<Field, Text> }
+//
+// Older links and saved numbers have no give or take. It's kept apart from the other texts so that
+// they get its default, and so that a tab with the older page can still read what this one saves.
+pub data Entries { texts: Map<Field, Text>, give_or_take: Text = "0" }
 pub Entries is Json
 
 pub fn Entries.new(pairs: [(Field, Text)]) -> Entries {
-  Entries { texts: Map.of(pairs, pair => pair) }
+  var entries = Entries { texts: Map() }
+  for (field, text) in pairs { entries.set(field, text) }
+
+  entries
 }
 
-pub fn Entries.text(self, field: Field) -> Text { @texts.get(field) else "" }
+pub fn Entries.text(self, field: Field) -> Text {
+  if field == :give_or_take { @give_or_take } else { @texts.get(field) else "" }
+}
+
+pub fn Entries.set(edit self, field: Field, text: Text) {
+  if field == :give_or_take { @give_or_take = text } else { @texts[field] = text }
+}
 
 // Writes the entries as the query of a link.
 pub fn Entries.query(self) -> Text {
@@ -37,6 +52,7 @@ pub spec fn Entries.spell(self, exam: Exam) -> Bool {
   @has_value(:marks, exam.marking.marks)
     and @has_value(:penalty, exam.marking.penalty)
     and @has_value(:cutoff, exam.cutoff)
+    and @has_value(:give_or_take, exam.give_or_take)
     and @has_pile(:sure, :sure_accuracy, exam.sure)
     and @has_pile(:twos, :twos_accuracy, exam.twos)
     and @has_pile(:threes, :threes_accuracy, exam.threes)
@@ -52,6 +68,7 @@ pub proof fn same_texts_spell_alike(a: Entries, b: Entries, exam: Exam) {
 }
 
 spec fn Entries.written(self, field: Field) -> [u8] {
+  if field == :give_or_take { return @give_or_take.bytes }
   if @texts.get(field) is some(text) { text.bytes } else { [] }
 }
 
@@ -77,6 +94,7 @@ spec fn is_within_limits(field: Field, text: [u8]) -> Bool {
     :marks => is_fraction_up_to(text, 100) and written_value(text) is not some((0, _))
     :penalty => is_fraction_up_to(text, 1)
     :cutoff => is_fraction_up_to(text, 10_000)
+    :give_or_take => is_fraction_up_to(text, 100)
     :sure => written_count(text) is some(0..=200)
     :twos | :threes => written_count(text) is some(0..=50)
     :sure_accuracy | :twos_accuracy | :threes_accuracy => written_percent(text) is some(0..=100)
@@ -99,6 +117,7 @@ pub fn Entries.exam(self) -> Exam? {
   Exam {
     marking: try @marking(),
     cutoff: try @cutoff(),
+    give_or_take: try @leeway(),
     sure: Pile { count: try @count(:sure), accuracy: try @accuracy(:sure_accuracy) },
     twos: Pile { count: try @count(:twos), accuracy: try @accuracy(:twos_accuracy) },
     threes: Pile { count: try @count(:threes), accuracy: try @accuracy(:threes_accuracy) },
@@ -116,6 +135,8 @@ pub fn Entries.problem(self, field: Field) -> Text? {
       "Enter a penalty from 0 to 1, such as 1/3 or 0.25, with at most 3 decimals."
     :cutoff if @cutoff() is none =>
       "Enter a score from 0 to 10000, such as 87.54 or 66 2/3, with at most 3 decimals."
+    :give_or_take if @leeway() is none =>
+      "Enter marks from 0 to 100, such as 5, 2.5 or 1 1/3, with at most 3 decimals."
     :sure | :twos | :threes if @count(field) is none =>
       "Enter a number of questions from 0 to {most_questions(field)}."
     :sure_accuracy | :twos_accuracy | :threes_accuracy if @accuracy(field) is none =>
@@ -131,6 +152,10 @@ pub fn Entries.marking(self) -> Marking? {
 fn Entries.marks(self) -> Marks? { Marks.of(try fraction.parse(@text(:marks))) }
 fn Entries.penalty(self) -> Penalty? { Penalty.of(try fraction.parse(@text(:penalty))) }
 pub fn Entries.cutoff(self) -> Cutoff? { Cutoff.of(try fraction.parse(@text(:cutoff))) }
+
+pub fn Entries.leeway(self) -> GiveOrTake? {
+  GiveOrTake.of(try fraction.parse(@text(:give_or_take)))
+}
 
 fn Entries.count(self, field: Field) -> Count? {
   count = try @text(field).trim().to_int()

@@ -3,7 +3,7 @@ import ./presets { Example }
 
 fn with_text(field: Field, text: Str) -> Entries {
   var entries = Example.borderline.entries()
-  entries.texts[field] = text
+  entries.set(field, text)
   entries
 }
 
@@ -19,6 +19,10 @@ test "each field takes its limits, and nothing beyond them" {
     (Field.penalty, "0.333", "0.3333"),
     (Field.cutoff, "0", ""),
     (Field.cutoff, "10000", "10001"),
+    (Field.give_or_take, "0", ""),
+    (Field.give_or_take, "100", "100.001"),
+    (Field.give_or_take, "2 1/3", "-1"),
+    (Field.give_or_take, "0.001", "0.0001"),
     (Field.sure, "200", "201"),
     (Field.sure, "0", "-1"),
     (Field.twos, "50", "51"),

@@ -102,12 +102,13 @@ fn if_complete(entries: Entries) -> Entries? {
   if entries.exam() is none { none } else { entries }
 }
 
-fn linked_entries() -> Entries {
-  Entries(Field.all.filter_map(field => (field, try router.query(field.name))))
+fn linked_entries() -> Entries? {
+  named = Field.all.filter_map(field => (field, try router.query(field.name)))
+  if named.is_empty() { none } else { Entries(named) }
 }
 
 // If the link stayed in the address, a reload would bring back its numbers or its notice.
 fn forget_link() {
   @opened.stand_in = none
-  if not linked_entries().texts.is_empty() { router.replace("?") }
+  if linked_entries() is not none { router.replace("?") }
 }

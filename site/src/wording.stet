@@ -131,6 +131,11 @@ pub fn penalty_cost(marking: Marking) -> Text {
   "A wrong answer scores {cost}, so a guess breaks even at {marking.break_even().text()}% accuracy."
 }
 
+pub fn range_hint(exam: Exam) -> Text {
+  range = exam.range() else return "Not sure of the cutoff? Try a range, such as 5."
+  "Any cutoff from {range.text()} is equally likely."
+}
+
 // Says what a plan asks of her.
 pub fn target(exam: Exam, outlook: Outlook) -> Text {
   attempted = exam.attempted(outlook.plan)

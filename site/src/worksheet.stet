@@ -45,8 +45,8 @@ pub fn Worksheet.enter(edit self, field: Field, text: Text) {
   claim identical(@settled, old @settled)
   claim never panics
 
-  @typed.texts[field] = text
-  @used.texts[field] = if @typed.problem(field) is none { text } else { @settled.text(field) }
+  @typed.set(field, text)
+  @used.set(field, if @typed.problem(field) is none { text } else { @settled.text(field) })
   @is_stale = @typed.exam() is none
 
   // A field's problem depends on its own text alone, and each text that's used had none.

@@ -1,6 +1,6 @@
 // The form. Each key that's typed updates the results, so there's nothing to submit.
 import ../entries { Field }
-import ../marking { max_cutoff }
+import ../marking { max_cutoff, max_give_or_take }
 import ../presets { Paper, paper_marked }
 import ../state
 import ../wording
@@ -85,6 +85,16 @@ view CutoffFields() {
     </label>
     <Problem field={:cutoff}/>
     <Slider field={:cutoff} position={@position} most={@most}/>
+    <label class="line">
+      {Field.give_or_take.label}<Entry field={:give_or_take} keyboard="text"/>
+    </label>
+    <Problem field={:give_or_take}/>
+    <Slider
+      field={:give_or_take}
+      position={state.typed.leeway()?.rounded_up() else 0}
+      most={max_give_or_take}
+    />
+    <small class="hint">{wording.range_hint(state.exam)}</small>
   </div>
 }
 

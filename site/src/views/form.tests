@@ -37,6 +37,7 @@ test "the hints say what a guess is worth" {
   expect tab.texts(css(".hint"))[1..] == [
     "On average, each guess gains 0.67 marks.",
     "On average, each guess loses 0.13 marks.",
+    "Not sure of the cutoff? Try a range, such as 5.",
     "A wrong answer scores −2/3, so a guess breaks even at 25% accuracy.",
   ]
 
@@ -128,6 +129,7 @@ table choices(field: Field) -> [Str; 3] {
   :marks                    => ["2", "4/3", "101"]
   :penalty                  => ["1/3", ".25", "1/"]
   :cutoff                   => ["3", "4 2/3", "4 2"]
+  :give_or_take             => ["0", "1 1/2", "101"]
   :sure or :twos or :threes => ["1", " 3", "2.5"]
   else                      => ["100", "35%", "33.3"]
 }
@@ -147,7 +149,7 @@ fn results(tab: BrowserTab) -> List<Text> {
 
 test "after each edit, what's shown and what's saved are for each field's last good number" {
   set_time_limit(2m)
-  at = each(0..9)
+  at = each(0..Field.all.size)
   (one, other) = (Field.all[at], Field.all[(at + 1) % Field.all.size])
   var picks = Field.all.map(_ => first)
   var last_good = copy picks
@@ -226,6 +228,7 @@ test "a mistake falls back on the number that she finished, whichever slider or 
   unedited = results(tab)
   (field, button) = each(
     (Field.cutoff, ""),
+    (Field.give_or_take, ""),
     (Field.sure_accuracy, ""),
     (Field.twos_accuracy, ""),
     (Field.threes_accuracy, ""),
@@ -238,4 +241,51 @@ test "a mistake falls back on the number that she finished, whichever slider or 
   tab.type(field.label, "x")
   expect tab.count(css(".stale-notice")) == 1
   expect results(tab) == finished and finished != unedited
+}
+
+test "the line under give or take spells out the range, and its slider follows the field" {
+  tab = open_tab("/")
+  expect tab.value("Give or take") == "0"
+  tab.type("Give or take slider", "5")
+  expect tab.value("Give or take") == "5"
+  expect tab.is_visible("Any cutoff from 83 to 93 is equally likely.")
+  tab.type("Give or take", "2 2/3")
+  expect tab.value("Give or take slider") == "3"
+  expect tab.is_visible("Any cutoff from 85 1/3 to 90 2/3 is equally likely.")
+  tab.click("Far behind")
+  expect tab.value("Give or take") == "0"
+}
+
+test "a mistake in give or take falls back on her range, and 0 brings back the exact cutoff" {
+  set_time_limit(2m)
+  tab = open_tab("/")
+  exact = results(tab)
+  tab.type("Give or take", "1/2")
+  expect best_plan(tab) == ["78.1%", "12 two-option + 2 three-option"]
+  expect tab.count(css(".left-step, .bottom-step")) == 0
+
+  tab.type("Give or take", "5")
+  tab.press("tab")
+  for slip in ["101", "x"] {
+    tab.type("Give or take", slip)
+    expect tab.attribute("Give or take", "aria-invalid") == "true"
+    expect tab.count(css(".stale-notice")) == 1
+    expect best_plan(tab) == ["73.0%", "12 two-option + 0 three-option"]
+  }
+
+  tab.type("Give or take", "0")
+  expect best_plan(tab) == ["80.8%", "12 two-option + 3 three-option"] and results(tab) == exact
+  expect tab.count(css(".left-step")) > 0 and tab.count(css(".bottom-step")) > 0
+}
+
+test "the form stays beside the results only in a window that's tall enough for all of it" {
+  tab = open_tab("/")
+  tab.type("Give or take", "2.001")
+  for height in [740, 800, 840, 900] {
+    tab.resize(1280, height)
+    tab.scroll_by(css("html"), 0.0, 300.0)
+    form = tab.bounding_box(css(".inputs"))
+    expect (form.y >= 0.0) == (height >= 840) and form.y + form.height <= F64(height)
+    tab.scroll_by(css("html"), 0.0, -300.0)
+  }
 }

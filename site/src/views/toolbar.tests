@@ -205,3 +205,39 @@ test "if there's no room to keep her numbers, an edited example doesn't replace 
   tab.click("My numbers")
   expect tab.value("Sure questions") == "51"
 }
+
+// This is how the page saved a set of numbers before it had a range.
+fn saved_before_ranges(sure: Int) -> Text {
+  `{"texts":[["marks","2"],["penalty","1/3"],["cutoff","3"],["sure","N"],["sure_accuracy","90"],["twos","1"],["twos_accuracy","50"],["threes","0"],["threes_accuracy","30"]]}`.replace(
+    "N",
+    "{sure}",
+  )
+}
+
+fn open_with_older_numbers() -> BrowserTab {
+  tab = open_tab(small_link)
+  tab.store(:local, "entries", saved_before_ranges(3))
+  tab.store(:local, "earlier", "[{saved_before_ranges(2)},{saved_before_ranges(1)}]")
+  tab.visit("/")
+  tab
+}
+
+test "numbers that were saved before there was a range open with 0, and none is lost" {
+  tab = open_with_older_numbers()
+  earlier: List<Text> = ["2 1/3 3 0 2 90 1 50 0 30", "2 1/3 3 0 1 90 1 50 0 30"]
+  expect numbers_on_offer() == ["2 1/3 3 0 3 90 1 50 0 30"] + earlier
+  expect tab.count(css(".link-notice")) == 0 and not tab.is_visible("My numbers")
+
+  tab.type("Give or take", "4")
+  tab.reload()
+  expect tab.value("Give or take") == "4"
+  expect numbers_on_offer() == ["2 1/3 3 4 3 90 1 50 0 30"] + earlier
+}
+
+test "an earlier set from before there was a range is edited like any other" {
+  tab = open_with_older_numbers()
+  tab.click("Earlier numbers")
+  tab.type("Give or take", "4")
+  expect numbers_on_offer()
+    == ["2 1/3 3 4 2 90 1 50 0 30", "2 1/3 3 0 3 90 1 50 0 30", "2 1/3 3 0 1 90 1 50 0 30"]
+}
