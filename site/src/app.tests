@@ -1,5 +1,6 @@
 import test_tabs { BrowserTab, becomes_true, css, open_tab }
 import ./entries { Field }
+import ./views/helpers { open_two_guesses }
 
 with test_tabs
 
@@ -15,6 +16,48 @@ test "the first screen answers the question for an example" {
   expect tab.texts(css(".plan .average")) == ["Average 84.00", "Average 92.16", "Average 92.85"]
   expect tab.texts(css(".plan .attempts"))
     == ["No guesses", "12 two-option + 3 three-option", "12 two-option + 16 three-option"]
+}
+
+test "a range changes the advice, and each figure is for the range or for one of its ends" {
+  tab = open_tab("/")
+  expect tab.has_text(css("[data-measure] .note"), "staircase") and tab.count(css(".at-ends")) == 0
+  tab.type("Give or take", "5")
+  expect tab.texts(css(".words > *")) == [
+    "Yes, but only 12 of your 28 doubtful questions.",
+    "Attempt all 12 you’ve narrowed to two options, and none of the 16 you’ve narrowed to three options. That lifts your chance of reaching a cutoff of 83 to 93 from 21.7% to 73.0%.",
+    "Playing for marks would raise your average from 92.00 to 92.85, but cut your chance from 73.0% to 72.5%.",
+  ]
+
+  expect tab.texts(css(".plan :is(b, .at-ends, .attempts)")).chunks(3).map(it => it.join(" | "))
+    == [
+      "21.7% | 60.8% at 83, 0% at 93 | No guesses",
+      "73.0% | 92.2% at 83, 37.9% at 93 | 12 two-option + 0 three-option",
+      "72.5% | 89.3% at 83, 44.2% at 93 | 12 two-option + 16 three-option",
+    ]
+
+  expect tab.texts(css("#plan-12-0 :is(.figure, .pin)")) == ["73", "★"]
+  expect tab.texts(css("[data-measure] .note")) == ["Pick a square to see its scores."]
+  expect tab.texts(css("#spread .readout")) == [
+    "You attempt 57, and need 46 right for 83 and 50 for 93. Your chance is 73.0%, and your average is 92.00.",
+  ]
+
+  rows = tab.texts(css("#cutoff-moves tbody :is(th, td)")).chunks(4).map(it => it.join(" "))
+  expect rows.map(it => it.first_bytes(2)).join(" ") == "83 84 86 87 88 89 90 92 93"
+  expect [rows[0], rows[4], rows[8]]
+    == ["83 60.8% 92.2% 89.3%", "88 9.9% 71.7% 70.9%", "93 0% 37.9% 44.2%"]
+  expect tab.has_text(css("#cutoff-moves .note"), "The advice is for a cutoff of 83 to 93,")
+
+  tab.click(css("#plan-12-3"))
+  expect tab.has_text(css("#spread .readout"), "Your chance is 72.7%")
+  tab.resize(360, 700)
+  expect tab.is_visible("Best chance: 73.0%, with 12 guesses ↓")
+}
+
+test "a plan that only touches the bottom of the range has no chance, but has one at that end" {
+  tab = open_two_guesses("5", "1")
+  expect tab.texts(css(".words h2")) == ["No plan scores above 4."]
+  expect tab.texts(css(".plan[aria-pressed=true] :is(.name, b, .at-ends, .attempts)"))
+    == ["◆ Best average", "0%", "15.0% at 4, 0% at 6", "1 two-option + 1 three-option"]
 }
 
 fn link(marking: Str, sure: (Int, Int), twos: (Int, Int), threes: (Int, Int)) -> Text {

@@ -46,6 +46,14 @@ pub fn Chance.is_long_shot(self) -> Bool {
   not @is_impossible() and @ways.mul_int(100).compare(@out_of) < 0
 }
 
+// Returns the numerator and the denominator.
+pub fn Chance.lowest_terms(self) -> (Integer, Integer) {
+  divisor = @ways.magnitude.gcd(@out_of.magnitude).to_integer()
+  (some(above), some(below)) = (@ways.div_rem_floor(divisor), @out_of.div_rem_floor(divisor))
+    else panic("out_of is above zero, so the divisor is too")
+  (above.quotient, below.quotient)
+}
+
 // This is for drawing. No plan is chosen by it.
 pub fn Chance.to_float(self) -> F64 { @nearest_float }
 

@@ -10,11 +10,20 @@ part proofs/what_if
 // The cutoffs that are tried lie this many half questions from hers.
 const shifts: List<Int> = [-4, -2, -1, 0, 1, 2, 4]
 
+// Returns those that aren't below zero, and both ends of her range, in order and once each.
 pub fn nearby_cutoffs(exam: Exam) -> List<Fraction> {
   marks = exam.marking.marks
   moved =
     shifts.map(shift => exam.cutoff.plus(Fraction(shift * marks.numerator, 2 * marks.denominator)))
-  moved.filter(cutoff => cutoff.numerator >= 0)
+  var cutoffs = moved.filter(cutoff => cutoff.numerator >= 0)
+  range = exam.range() else return cutoffs
+  for end in [range.bottom, range.top] {
+    if cutoffs.all(it => it.compare(end) != 0) {
+      cutoffs.insert(cutoffs.count(it => it.compare(end) < 0), end)
+    }
+  }
+
+  cutoffs
 }
 
 pub fn chance_of_reaching(spread: Spread, cutoff: Fraction) -> Chance {

@@ -1,4 +1,4 @@
-import ./exam { Plan, upsc }
+import ./exam { Plan, ranged, two_guesses, upsc }
 import ./grid { Grid, SmallExam, chance_by_marking_every_sheet }
 import ./marking { Cutoff }
 
@@ -40,4 +40,15 @@ test "nearby cutoffs are exact, and none is below zero" {
   exam.marking.marks = Fraction(4, 3)
   exam.cutoff = Fraction(4, 3)
   expect nearby_cutoffs(exam).map(it => it.text()) == ["0", "2/3", "1 1/3", "2", "2 2/3", "4"]
+}
+
+test "a range adds its ends to the nearby cutoffs, in order, once each and even below zero" {
+  (cutoff, reach, listed) = each(
+    (88, (2, 1), "84, 86, 87, 88, 89, 90, 92"),
+    (88, (1, 3), "84, 86, 87, 87 2/3, 88, 88 1/3, 89, 90, 92"),
+    (1, (2, 1), "−1, 0, 1, 2, 3, 5"),
+  )
+
+  exam = ranged(two_guesses(cutoff), reach.0, reach.1)
+  expect nearby_cutoffs(exam).map(it => it.text()).join(", ") == listed
 }

@@ -4,8 +4,10 @@ import ./exam { Exam, Plan, no_guesses }
 import ./fraction { Fraction }
 import ./grid { Outlook }
 import ./marking { Marking }
-import ./spread { Outcome, Standing }
+import ./range { Range }
+import ./spread { Outcome, Spread, Standing }
 import ./tally { Percent }
+import ./what_if { chance_of_reaching }
 
 // Gives "88", or "a cutoff of 83 to 93".
 pub fn her_cutoff(exam: Exam) -> Text {
@@ -114,6 +116,13 @@ pub fn plan_name(plan: Plan) -> Text {
   } else {
     "{plan.twos} two-option + {plan.threes} three-option"
   }
+}
+
+// Gives a plan's chance at each end, as an exact cutoff.
+pub fn at_each_end(scores: Spread, range: Range) -> Text {
+  [range.bottom, range.top]
+    .map(end => "{chance_of_reaching(scores, end).text()} at {end.text()}")
+    .join(", ")
 }
 
 pub fn guess_worth(marking: Marking, accuracy: Percent) -> Text {

@@ -24,7 +24,12 @@ pub view CutoffMoves() {
   <section class="panel" id="cutoff-moves">
     <header><h2>"If the cutoff moves"</h2></header>
     <p class="note">
-      "The advice is for exactly {state.exam.cutoff.text()}, and nobody knows the cutoff in advance. Even one mark can change which plan leads, so see how each holds up."
+      if state.range is some(range) {
+        "The advice is for a cutoff of {range.text()}, and each chance here is for one exact cutoff. "
+      } else {
+        "The advice is for exactly {state.exam.cutoff.text()}, and nobody knows the cutoff in advance. "
+      }
+      "Even one mark can change which plan leads, so see how each holds up."
     </p>
     <div class="pair"><Graph/><Table/></div>
   </section>

@@ -17,3 +17,10 @@ pub fn middle(box: BoundingBox) -> F64 { box.x + box.width / 2.0 }
 
 // A line is over a pixel thick, and the browser puts it on a whole pixel.
 pub fn is_near(a: F64, b: F64) -> Bool { (a - b).abs() < 2.0 }
+
+// She has no sure questions, one two-option at 50% and one three-option at 30%.
+pub fn open_two_guesses(cutoff: Str, give_or_take: Str) -> BrowserTab {
+  open_tab(
+    "/?marks=2&penalty=1/3&cutoff={cutoff}&give_or_take={give_or_take}&sure=0&sure_accuracy=95&twos=1&twos_accuracy=50&threes=1&threes_accuracy=30"
+  )
+}

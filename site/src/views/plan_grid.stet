@@ -40,7 +40,10 @@ pub view PlanGrid() {
       }
     </ul>
     <p class="note">
-      "Pick a square to see its scores. Each staircase that you cross means one more answer has to be right, which is why the chance dips there."
+      "Pick a square to see its scores."
+      if state.range is none {
+        " Each staircase that you cross means one more answer has to be right, which is why the chance dips there."
+      }
     </p>
   </section>
 }

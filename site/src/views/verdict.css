@@ -22,7 +22,7 @@ p { font-size: 1.02rem; }
 .plan[aria-pressed="true"] { border-color: var(--landmark); box-shadow: 0 0 0 1px var(--landmark); }
 
 .name { color: var(--landmark); font-weight: 700; }
-.chance, .average { color: var(--muted-foreground); }
+.chance, .at-ends, .average { color: var(--muted-foreground); }
 .chance b { color: var(--foreground); font-size: 1.8rem; line-height: 1.2; letter-spacing: -0.02em; }
 
 .meter { height: 5px; margin-bottom: 0.4rem; border-radius: 3px; background: var(--muted); }
@@ -31,7 +31,7 @@ p { font-size: 1.02rem; }
 @media (max-width: 40rem) {
   .plans { grid-auto-flow: row; gap: 0.5rem; }
   .plan { grid-template-columns: 1fr auto; align-items: baseline; }
-  .meter { grid-column: 1 / -1; }
+  .meter, .at-ends { grid-column: 1 / -1; }
   .chance, .average { text-align: end; }
   .chance b { font-size: 1.35rem; }
 }

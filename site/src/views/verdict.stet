@@ -41,6 +41,9 @@ view PlanCard(shown: Landmark) {
     <span class="name"><span aria-hidden="true">"{shown.symbol} "</span>{shown.label}</span>
     <span class="chance"><b>{@outlook.chance.text()}</b>" to pass"</span>
     <span class="meter"><span style.width="{100.0 * @outlook.chance.to_float()}%"></span></span>
+    if state.range is some(range) {
+      <span class="at-ends">{wording.at_each_end(state.spread_of(shown), range)}</span>
+    }
     <span class="attempts">{wording.plan_name(@outlook.plan)}</span>
     <span class="average">"Average {@outlook.average.rounded_text()}"</span>
   </button>

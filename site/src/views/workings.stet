@@ -30,6 +30,12 @@ pub view Workings() {
         <strong>"Nothing is simulated. "</strong>
         "Every way that your answers could fall is counted, so the chances total exactly one."
       </p>
+      if state.range is some(range) {
+        <p class="note">
+          <strong>"The cutoff could be anywhere in your range. "</strong>
+          "A score inside {range.text()} clears the share of it that lies below, so each chance is an average over the whole range."
+        </p>
+      }
       <p class="note">
         <strong>"Your accuracy is taken on trust. "</strong>
         "Each answer is treated as independent of the others. A hard paper can drag them all down together, so try a lower accuracy too."
@@ -43,13 +49,21 @@ pub view Workings() {
 }
 
 view ExactChance() {
+  // Over a range, the denominator isn't a number of cases, so there's no reason to keep it.
+  live chance = state.selected.chance
+  live terms = if state.range is none {
+    (@chance.ways, @chance.out_of)
+  } else {
+    @chance.lowest_terms()
+  }
+
   <p>
-    "{wording.plan_name(state.selected.plan)}: the chance of reaching {state.exam.cutoff.text()} is exactly"
+    "{wording.plan_name(state.selected.plan)}: the chance of reaching {wording.her_cutoff(state.exam)} is exactly"
   </p>
   <p class="exact">
-    <code>"{state.selected.chance.ways}"</code>
+    <code>"{@terms.0}"</code>
     <span class="sr-only">" out of "</span>
-    <code>"{state.selected.chance.out_of}"</code>
+    <code>"{@terms.1}"</code>
   </p>
 }
 

@@ -1,5 +1,5 @@
-import test_tabs { css }
-import ./helpers { open_small_exam }
+import test_tabs { css, open_tab }
+import ./helpers { open_small_exam, open_two_guesses }
 
 test "the exact figures are those of the selected plan" with test_tabs {
   tab = open_small_exam()
@@ -15,4 +15,40 @@ test "the exact figures are those of the selected plan" with test_tabs {
 
   tab.click("Hide the exact figures")
   expect tab.count(css(".exact")) == 0
+}
+
+test "over a range, the exact chance is in its lowest terms, and a score may clear" with test_tabs {
+  tab = open_two_guesses("2", "1")
+  tab.click("Show the exact figures")
+  expect tab.is_visible(
+    "1 two-option + 0 three-option: the chance of reaching a cutoff of 1 to 3 is exactly"
+  )
+  expect tab.texts(css(".exact code")) == ["1", "4"]
+
+  tab.click(css(".plan[data-landmark=best_average]"))
+  expect tab.texts(css(".exact code")) == ["7", "30"]
+  expect tab.texts(css(".plan[aria-pressed=true] b")) == ["23.3%"]
+  expect tab.texts(css("#workings tbody :is(th, td)")).chunks(6).map(row => row.join(" | ")) == [
+    "2 | 0 | 4 | 15.0% | 15.0% | Clears",
+    "1 | 1 | 1 1/3 | 50.0% | 65.0% | May clear (16.7%)",
+    "0 | 2 | −1 1/3 | 35.0% | 100% | Falls short",
+  ]
+
+  tab.type("Expected cutoff", "5")
+  expect tab.texts(css(".exact code")) == ["0", "1"]
+  tab.type("Give or take", "1.1")
+  expect tab.texts(css(".exact code")) == ["3", "440"]
+}
+
+test "sure answers that just miss the top of the range aren't called certain" with test_tabs {
+  tab = open_tab("/")
+  tab.click("Already through")
+  tab.type("Give or take", "2.001")
+  tab.click("Show the exact figures")
+  expect tab.texts(css(".words h2")) == ["No. Stick to your sure answers."]
+  expect tab.texts(css(".plan b"))[..2] == [">99.9%", ">99.9%"]
+  expect tab.texts(css(".exact code")) == ["4001", "4002"]
+
+  tab.type("Give or take", "5")
+  expect tab.texts(css(".plan b"))[..2] == ["70.0%", "96.8%"]
 }
