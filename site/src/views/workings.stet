@@ -7,6 +7,9 @@ import ../wording
 data Row { right: Int, wrong: Int, score: Text, chance: Text, or_better: Text, result: Text }
 Row is fields.Fields
 
+// This many pixels fit "May clear (>99.9%)".
+const share_width = 180
+
 pub view Workings() {
   var shows_figures = false
 
@@ -74,7 +77,12 @@ view ScoreTable() {
     data_table.column("score", "Score", sortable: false, numeric: true),
     data_table.column("chance", "Chance", sortable: false, numeric: true),
     data_table.column("or_better", "This or better", sortable: false, numeric: true),
-    data_table.column("result", "Result", sortable: false),
+    data_table.column(
+      "result",
+      "Result",
+      sortable: false,
+      width: if state.range is none { none } else { share_width },
+    ),
   ]
 
   live rows = state.selected_scores.reversed().map(it => Row {

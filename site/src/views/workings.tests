@@ -52,3 +52,11 @@ test "sure answers that just miss the top of the range aren't called certain" wi
   tab.type("Give or take", "5")
   expect tab.texts(css(".plan b"))[..2] == ["70.0%", "96.8%"]
 }
+
+test "a score's share isn't cut off in the table" with test_tabs {
+  tab = open_two_guesses("0", "0")
+  tab.resize(each(320, 1280), 900)
+  tab.click("Show the exact figures")
+  tab.type("Give or take", "1.334")
+  expect not tab.overflows_horizontally(css("#workings td", text: "May clear (>99.9%)"))
+}
