@@ -14,11 +14,21 @@ pub data Bar { key right: Int, middle: F64, height: F64, standing: Standing }
 // `top` is the chance, from 0 to about 1, at the top of the chart.
 pub data Scale { axis: Axis, top: F64, bar_width: F64 }
 
-// Fits the scores that are likely enough to see, and the cutoff if any plan could reach it.
+// Fits the scores that are likely enough to see, and the cutoff if any plan could reach it. A range
+// is fitted whole if any plan could reach its bottom.
 pub fn close_up(exam: Exam, outcomes: [Outcome]) -> Scale {
   likely = outcomes.filter(it => it.chance.to_float() >= least_visible_chance)
   var scores = likely.map(it => it.score.to_float())
-  if exam.cutoff.compare(exam.top_score()) <= 0 { scores.push(exam.cutoff.to_float()) }
+  (lowest, highest) = if exam.range() is some(range) {
+    (range.bottom, range.top)
+  } else {
+    (exam.cutoff, exam.cutoff)
+  }
+
+  if lowest.compare(exam.top_score()) <= 0 {
+    scores.extend([lowest.to_float(), highest.to_float()])
+  }
+
   fit(exam, scores, outcomes)
 }
 

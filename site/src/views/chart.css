@@ -8,3 +8,12 @@
 .cutoff span { position: absolute; top: -0.2rem; padding-inline: 0.3rem; background: var(--card); font-weight: 700; white-space: nowrap; }
 .cutoff.late span { right: 2px; }
 .cutoff.beyond { border-color: transparent; }
+
+.band { position: absolute; inset-block: 0; border-inline: 1.5px dashed var(--foreground); background: color-mix(in srgb, var(--foreground) 8%, transparent); }
+.band.beyond { border-right: none; }
+
+/* The labels are above the plot, so that they hide nothing, and wrap upward. */
+.chart:has(.band-labels) { margin-top: 1.3rem; }
+.band-labels { position: absolute; inset: auto 0 100%; display: flex; }
+.band-labels p { display: flex; flex-wrap: wrap; justify-content: space-between; column-gap: 0.3em; font-weight: 700; line-height: 1.2; }
+.band-labels span { white-space: nowrap; }

@@ -1,7 +1,8 @@
 // The frame of a chart that has scores along the bottom, chances up the side, and the cutoff's
-// line.
+// line, or her range's band.
 import ../axis { Axis, round_step }
 import ../fraction { Fraction }
+import ../range { Range }
 import ../state
 
 // `top` is the chance at the top edge. `on.point` gets the score under the pointer, or none once
@@ -34,8 +35,11 @@ pub view Chart(label: Str, scores: Axis, top: F64, on.point: F64?, children: vie
     for tick in scores.ticks() {
       <span class="tick" style.left="{scores.position(F64(tick))}%">{Fraction(tick).text()}</span>
     }
+    if state.range is some(range) { <Band range={range} scores={scores}/> }
     children()
-    <CutoffLine position={scores.position(state.exam.cutoff.to_float())}/>
+    if state.range is none {
+      <CutoffLine position={scores.position(state.exam.cutoff.to_float())}/>
+    }
   </div>
 }
 
@@ -50,5 +54,34 @@ view CutoffLine(position: F64) {
       "Cutoff {state.exam.cutoff.text()}"
       if position > 100.0 { " →" }
     </span>
+  </div>
+}
+
+// The labels stand at the band's ends. If it's too narrow for them, they spill over on either side
+// in proportion to the room that's there, so they neither meet nor leave the chart.
+view Band(range: Range, scores: Axis) {
+  live from = min(scores.position(range.bottom.to_float()), 100.0)
+  live to = min(scores.position(range.top.to_float()), 100.0)
+  live runs_off = not scores.has(range.top.to_float())
+
+  if @from < 100.0 {
+    <div
+      class="band"
+      class.beyond={@runs_off}
+      style.left="{@from}%"
+      style.width="{@to - @from}%"
+    ></div>
+  }
+  <div class="band-labels">
+    <i style.flex-grow={@from}></i>
+    <p style.min-width="{@to - @from}%">
+      <span>"Cutoff {range.bottom.text()}"</span>
+      " "
+      <span>
+        "to {range.top.text()}"
+        if @runs_off { " →" }
+      </span>
+    </p>
+    <i style.flex-grow={100.0 - @to}></i>
   </div>
 }

@@ -51,7 +51,9 @@ view Graph() {
       on.point={@pointed_score = value?.round().to_int()}
     >
       for shown in @landmarks { <Staircase shown={shown}/> }
-      if @cutoff != state.exam.cutoff {
+      // A band has no line at the expected cutoff, so the pointer marks it.
+      if @cutoff != state.exam.cutoff
+          or (state.range is not none and @cutoffs.has(@cutoff.to_float())) {
         <div class="pointer" style.left="{@cutoffs.position(@cutoff.to_float())}%"></div>
       }
     </Chart>

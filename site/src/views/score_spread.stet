@@ -19,7 +19,7 @@ pub view ScoreSpread() {
   live pointed: Outcome? = histogram.nearest(state.selected_scores, try @pointed_score)
   live summary = wording.target(state.exam, state.selected)
 
-  <section class="panel" id="spread">
+  <section class="panel" id="spread" class.ranged={state.range is not none}>
     <header>
       <h2>"Your possible scores"</h2>
       <span class="badge">{wording.plan_name(state.selected.plan)}</span>

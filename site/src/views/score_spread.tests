@@ -1,5 +1,5 @@
 import test_tabs { css, open_tab }
-import ./helpers { is_near, middle, open_small_exam }
+import ./helpers { is_near, middle, open_small_exam, open_two_guesses }
 
 with test_tabs
 
@@ -79,4 +79,32 @@ test "a square that's picked after a tap on the chart gives its chance of passin
   tab.tap(css("#plan-2-1"))
   expect tab.texts(css("#spread .readout"))
     == ["You attempt 4 and need 3 right. The chance of that is 50.4%, and your average is 4.00."]
+}
+
+test "with a range, the bars, the legend and the readout tell three kinds of score apart" {
+  tab = open_two_guesses("2", "1")
+  tab.click(css("#plan-1-1"))
+  expect tab.texts(css("#spread .legend li"))[..3] == ["Clears", "May clear", "Falls short"]
+  bars = tab.bounding_boxes(css("#spread .chart .bar"))
+  expect bars.size == 3
+  expect tab.bounding_boxes(css("#spread .chart .may-clear")) == bars[1..2]
+  expect tab.bounding_boxes(css("#spread .chart .clears")) == bars[2..]
+
+  tab.hover(css("#spread .chart .may-clear"))
+  expect tab.has_text(css("#spread .readout"), "1 1/3, which may clear: it’s above 16.7% of your")
+  tab.type("Give or take", "0")
+  expect not tab.is_visible("May clear") and tab.count(css(".may-clear")) == 0
+}
+
+test "the chart stays under the pointer as a range's readout changes" {
+  tab = open_tab("/")
+  tab.type("Give or take", "5")
+  for width in [320, 412, 1280] {
+    tab.resize(width, 900)
+    tab.hover(css("#spread h2"))
+    before = tab.bounding_box(css("#spread .readout")).height
+    tab.hover(css("#spread .tick", text: "90"))
+    expect tab.has_text(css("#spread .readout"), "may clear")
+    expect is_near(tab.bounding_box(css("#spread .readout")).height, before)
+  }
 }
