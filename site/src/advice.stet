@@ -4,6 +4,7 @@ import ./exam { Exam, no_guesses }
 import ./fraction { is_below }
 import ./grid { Grid, Outlook }
 import ./marking { is_pass }
+import ./range { Range }
 
 part proofs/advice
 
@@ -34,6 +35,12 @@ spec fn is_guaranteed(exam: Exam) -> Bool {
 spec fn is_hopeless(grid: Grid) -> Bool {
   every row in grid.rows {
     every outlook in row { outlook.chance.ways.value() == 0 }
+  }
+}
+
+spec fn never_enters(range: Range, grid: Grid) -> Bool {
+  every row in grid.rows {
+    every outlook in row { grid.exam.never_scores_above(outlook.plan, range.bottom) }
   }
 }
 
@@ -84,6 +91,13 @@ pub fn advise(grid: Grid) -> Advice {
   claim if result.verdict == :already_safe { result.recommended.plan == no_guesses }
   claim (result.verdict == :out_of_reach) == is_hopeless(grid)
 
+  // With a range, that's when her sure answers always reach its top, and when no plan can score
+  // above its bottom.
+  claim if grid.exam.range() is some(range) {
+    (result.verdict == :already_safe) == grid.exam.always_reaches(no_guesses, range.top)
+      and (result.verdict == :out_of_reach) == never_enters(range, grid)
+  }
+
   // Otherwise, the goals part just when the recommended plan gives up some of her average.
   claim if result.verdict is :goals_agree | :goals_part {
     (result.verdict == :goals_part)
@@ -119,6 +133,7 @@ pub fn advise(grid: Grid) -> Advice {
   best_chance = find_best_chance(grid)
   best_average = find_best_average(grid)
   proof guarantee_is_certain(grid)
+  proof ends_decide(grid)
   proof certainty_is_safest(sure_only, best_chance)
   proof goals_part_over_marks(best_chance, best_average)
   verdict: Verdict = if sure_only.chance.is_certain() {

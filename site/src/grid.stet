@@ -1,7 +1,7 @@
 // The average score and the chance of passing, for every plan.
 import big { Integer }
 import ./chance { Chance }
-import ./exam { Count, Exam, Plan, enough_right_is_a_pass }
+import ./exam { Count, Exam, Plan, blanks_change_nothing, enough_right_is_a_pass }
 import ./fraction { Fraction }
 import ./range { Climb, Range }
 import ./tally { Tally, Totals, repeated }
@@ -109,9 +109,19 @@ fn work_out_row_over(range: Range, exam: Exam, twos: Count, totals: Totals) -> L
   out_of = hundred.pow(exam.sure.count + exam.doubtful()).mul_int(range.width(exam.marking))
   var climb = Climb(range, exam.marking, totals, exam.threes.count), row = List<Outlook>()
   for threes in 0..exam.threes.count + 1 {
+    invariant row.size == threes and every at, done in row {
+      done.plan == Plan { twos, threes: at } and is_true(done, exam)
+    }
+
+    invariant climb.range == range and climb.marking == exam.marking
+    invariant climb.to_bottom.accuracies
+      == totals.accuracies + repeated(exam.threes.accuracy, threes)
+
     plan = Plan { twos, threes }
     missed = climb.steps_missed().mul(hundred.pow(exam.doubtful() - plan.guesses()))
+    proof blanks_change_nothing(exam, plan, range, missed.value(), out_of.value())
     chance = Chance(out_of.sub(missed), out_of)
+    prove exam.is_chance_over(chance, plan, range)
     row.push(Outlook { plan, needed: none, chance, average: exam.average(plan) })
     climb.add_question(exam.threes.accuracy)
   }

@@ -2,7 +2,9 @@
 import big { Integer }
 import ./fraction { Fraction }
 import ./marking { Cutoff, GiveOrTake, Marking }
-import ./tally { Percent, Shortfalls, Totals, ways_exactly }
+import ./tally { Percent, Shortfalls, Totals, counts_every_case, ways_exactly }
+
+part proofs/range
 
 // The real cutoff is equally likely to be anywhere between the ends. The bottom may be below zero.
 pub data Range { bottom: Fraction, top: Fraction }
@@ -11,6 +13,13 @@ pub data Range { bottom: Fraction, top: Fraction }
 // Returns none for a give or take of 0, which leaves the cutoff exact.
 pub fn around(cutoff: Cutoff, give_or_take: GiveOrTake) -> Range? {
   claim (result is none) == (give_or_take.numerator == 0)
+  claim if result is some(range) {
+    (expected, either_way) =
+      (cutoff.numerator * give_or_take.denominator, give_or_take.numerator * cutoff.denominator)
+    range.bottom.is_exactly(expected - either_way, cutoff.denominator * give_or_take.denominator)
+      and range.top.is_exactly(expected + either_way, cutoff.denominator * give_or_take.denominator)
+  }
+
   claim never panics
 
   if give_or_take.numerator == 0 { return none }
@@ -37,7 +46,7 @@ pub fn Range.width(self, marking: Marking) -> Int {
 }
 
 // How many steps a score is above one of the ends. It's negative for a score below it.
-spec fn steps_above(end: Fraction, marking: Marking, right: Int, wrong: Int) -> Int {
+pub spec fn steps_above(end: Fraction, marking: Marking, right: Int, wrong: Int) -> Int {
   marking.parts_scored(right, wrong) * end.denominator - end.numerator * marking.parts_in_a_mark()
 }
 
@@ -58,6 +67,17 @@ pub spec fn Range.cleared_below(self, marking: Marking, accuracies: [Percent], l
   right = limit - 1
   @cleared_below(marking, accuracies, right)
     + ways_exactly(accuracies, right) * @steps_cleared(marking, right, accuracies.size - right)
+}
+
+// The steps by which the score is short of an end, added up in the same way.
+spec fn short_below(end: Fraction, marking: Marking, accuracies: [Percent], limit: Int) -> Int {
+  if limit <= 0 { return 0 }
+  right = limit - 1
+  short_below(end, marking, accuracies, right)
+    + ways_exactly(accuracies, right) * max(
+      -steps_above(end, marking, right, accuracies.size - right),
+      0,
+    )
 }
 
 // How far some questions leave her short of each end of a range.
@@ -103,16 +123,22 @@ pub fn Climb.steps_missed(self) -> Integer {
     == @range.steps(@marking) * big.power(100, accuracies.size)
       - @range.cleared_below(@marking, accuracies, accuracies.size + 1)
 
+  proof counts_every_case(accuracies)
+  proof misses_between_the_ends(@range, @marking, accuracies, accuracies.size + 1)
   steps_short(@range.top, @marking, @to_top).sub(steps_short(@range.bottom, @marking, @to_bottom))
 }
 
 // The end lies between the scores for `needed` right answers and for one fewer. So the steps that
 // she's short of it are a blend of the answers that she's short of those two.
 fn steps_short(end: Fraction, marking: Marking, shortfalls: Shortfalls) -> Integer {
+  spec accuracies = shortfalls.accuracies
+  claim result.value() == short_below(end, marking, accuracies, accuracies.size + 1)
+
   attempted = shortfalls.accuracies.size
   needed = marking.right_needed(attempted, end)
   over = steps_over(end, marking.score(needed, attempted - needed))
   under = -steps_over(end, marking.score(needed - 1, attempted - needed + 1))
+  proof blends(end, marking, accuracies, needed, over, under)
   shortfalls.of(needed).mul_int(under).add(shortfalls.of(needed - 1).mul_int(over))
 }
 

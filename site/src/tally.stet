@@ -187,6 +187,12 @@ pub fn Totals.shortfalls(self, first: Int, last: Int) -> Shortfalls {
 
   var short = List<Integer>(), total = Integer.from_int(0)
   for needed in min(first, 0)..last + 1 {
+    invariant total.value() == answers_short(@accuracies, needed - 1)
+    invariant short.size == max(needed - first, 0)
+    invariant every at, done in short { done.value() == answers_short(@accuracies, first + at) }
+
+    proof stops_at_every_case(@accuracies, needed)
+    proof counts_every_case(@accuracies)
     total = total.add(@below[needed.clamp(0, @below.size - 1)])
     if needed >= first { short.push(total) }
   }
@@ -196,6 +202,15 @@ pub fn Totals.shortfalls(self, first: Int, last: Int) -> Shortfalls {
 
 pub fn Shortfalls.add_question(edit self, accuracy: Percent) {
   claim @accuracies == old @accuracies + [accuracy]
+
+  spec (before, after) = (@accuracies, @accuracies + [accuracy])
+  prove every needed in @first..@first + @short.size + 1 {
+    answers_short(after, needed)
+      == accuracy * answers_short(before, needed - 1)
+        + (100 - accuracy) * answers_short(before, needed)
+  } by {
+    split_answers_short(before, accuracy, needed)
+  }
 
   // If the answer is certain either way, each count is just 100 times an old one. An exact cutoff
   // is very quick for such questions, and a range has to keep up with it.

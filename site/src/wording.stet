@@ -11,6 +11,8 @@ import ./what_if { chance_of_reaching }
 
 // Gives "88", or "a cutoff of 83 to 93".
 pub fn her_cutoff(exam: Exam) -> Text {
+  claim if exam.give_or_take.numerator == 0 { result == exam.cutoff.text() }
+
   if exam.range() is some(range) { "a cutoff of {range.text()}" } else { exam.cutoff.text() }
 }
 

@@ -1,6 +1,7 @@
 part of advice
 
-import ../tally { never_misses }
+import ../exam { is_settled_by_its_ends }
+import ../tally { never_misses, repeated, ways_exactly }
 
 proof fn safety_is_transitive(a: Outlook, b: Outlook, c: Outlook) {
   about is_as_safe(a, c), is_as_safe(b, c)
@@ -16,6 +17,41 @@ proof fn guarantee_is_certain(grid: Grid) {
   claim if is_guaranteed(grid.exam) { grid.rows[0][0].chance.is_certain() }
 
   if grid.rows[0][0].needed is some(needed) { never_misses(grid.exam.sure.count, needed) }
+  if grid.exam.range() is some(range) and is_guaranteed(grid.exam) {
+    guarantee_always_reaches(grid.exam, range)
+    ends_decide(grid)
+  }
+}
+
+proof fn guarantee_always_reaches(exam: Exam, range: Range) {
+  require exam.range() == range and is_guaranteed(exam)
+
+  claim exam.always_reaches(no_guesses, range.top)
+
+  spec count = exam.sure.count
+  prove exam.accuracies(no_guesses) == repeated(exam.sure.accuracy, count)
+  prove every right in 0..count { ways_exactly(repeated(100, count), right) == 0 } by {
+    never_misses(count, right + 1)
+  }
+}
+
+proof fn ends_decide(grid: Grid) {
+  claim if grid.exam.range() is some(range) {
+    grid.rows[0][0].chance.is_certain() == grid.exam.always_reaches(no_guesses, range.top)
+      and is_hopeless(grid) == never_enters(range, grid)
+  }
+
+  if grid.exam.range() is some(range) {
+    is_settled_by_its_ends(grid.exam, no_guesses, range, grid.rows[0][0].chance)
+    prove every row in grid.rows {
+      every outlook in row {
+        (outlook.chance.ways.value() == 0)
+          == grid.exam.never_scores_above(outlook.plan, range.bottom)
+      }
+    } by {
+      is_settled_by_its_ends(grid.exam, outlook.plan, range, outlook.chance)
+    }
+  }
 }
 
 // Nothing beats a certainty, and no plan has fewer guesses than none.

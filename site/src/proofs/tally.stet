@@ -77,3 +77,13 @@ proof fn joins(first: [Percent], second: [Percent], needed: Int) {
     split_ways_below(first + second, needed)
   }
 }
+
+proof fn split_answers_short(others: [Percent], last: Percent, needed: Int) {
+  claim answers_short(others + [last], needed)
+    == last * answers_short(others, needed - 1) + (100 - last) * answers_short(others, needed)
+
+  if needed > 0 {
+    split_answers_short(others, last, needed - 1)
+    split_ways_below(others + [last], needed)
+  }
+}
