@@ -150,7 +150,6 @@ pub proof fn blanks_change_nothing(exam: Exam, plan: Plan, range: Range, missed:
   big.exponents_add(100, accuracies.size, blanks)
   counts_every_case(accuracies)
   clears_within_the_ends(exam.marking, accuracies, range, accuracies.size + 1)
-  prove out_of - missed == cleared * power(100, blanks)
 }
 
 // Cut a range into its equal steps, and take any one cutoff from each, above the step's start and
@@ -243,7 +242,6 @@ pub proof fn is_settled_by_its_ends(exam: Exam, plan: Plan, range: Range, chance
   clears_none(exam.marking, accuracies, range, accuracies.size + 1)
   spec (steps, cases) = (range.steps(exam.marking), power(100, accuracies.size))
   spec cleared = range.cleared_below(exam.marking, accuracies, accuracies.size + 1)
-  prove steps > 0
   keeps_extremes(chance, cleared, steps * cases)
 }
 

@@ -42,15 +42,7 @@ proof fn short_up_to(
     == answers_short(accuracies, limit - 1) * steps_above(end, marking, limit, size - limit)
       - answers_short(accuracies, limit) * steps_above(end, marking, limit - 1, size - limit + 1)
 
-  if limit > 0 {
-    short_up_to(end, marking, accuracies, needed, limit - 1)
-    prove steps_above(end, marking, limit - 1, size - limit + 1) < 0
-    prove steps_above(end, marking, limit, size - limit)
-        + steps_above(end, marking, limit - 2, size - limit + 2)
-      == 2 * steps_above(end, marking, limit - 1, size - limit + 1)
-    prove answers_short(accuracies, limit) + answers_short(accuracies, limit - 2)
-      == 2 * answers_short(accuracies, limit - 1) + ways_exactly(accuracies, limit - 1)
-  }
+  if limit > 0 { short_up_to(end, marking, accuracies, needed, limit - 1) }
 }
 
 proof fn no_more_are_short(
@@ -67,7 +59,6 @@ proof fn no_more_are_short(
 
   if limit > needed {
     no_more_are_short(end, marking, accuracies, needed, limit - 1)
-    prove steps_above(end, marking, limit - 1, accuracies.size - (limit - 1)) >= 0
   }
 }
 
