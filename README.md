@@ -38,6 +38,7 @@ When there's a range:
 - Each card also gives its plan's chance at each end, and the selected plan's sentence says how many right answers reach each. There an end is an exact cutoff, so a score that equals the bottom reaches it.
 - Both charts draw the range as a band. It's drawn whole if her top score reaches its bottom. Otherwise its label points off the chart, as an unreachable cutoff's does.
 - The grid has no staircases. "If the cutoff moves" is still for exact cutoffs, and its table also has both ends, even one that's below zero.
+- The exact chance is written in its lowest terms, since its denominator is no longer a number of cases.
 - A key takes at most twice as long as it does with 0, however wide the range is.
 
 A link opens its own numbers, or says that it couldn't. Opening one never changes what she has saved.
@@ -73,10 +74,12 @@ These hold for every input, whenever the calculation finishes. Reading the form 
 - Numbers that are written within the limits above are accepted.
 - The warning is raised just when some field has a problem to show. Whenever it isn't, the exam has exactly the numbers in the form. When it is, the exam has each number that can be read, and the last settled one for the rest.
 
-**Scores and chances** (marking.stet, tally.stet, exam.stet, grid.stet, spread.stet, what_if.stet)
+**Scores and chances** (marking.stet, tally.stet, range.stet, exam.stet, grid.stet, spread.stet, what_if.stet)
 
 - A number of right and wrong answers counts as a pass just when its exact score is at least the cutoff.
-- The grid has every plan. Each has its exact chance of passing, the number of right answers that it needs, and an average that's exactly the mean of its scores.
+- The grid has every plan. Each has an average that's exactly the mean of its scores. With a give or take of 0, each has its exact chance of passing, and the number of right answers that it needs.
+- Otherwise the range's ends are exactly the cutoff less and plus the give or take, and each plan's chance adds up each score's chance times its share. That's exactly the average of its chances at the cutoffs in the range, and lies between its chances at the two ends.
+- Each score clears, may clear or falls short as the rules above say, and its share is exact.
 - A plan's spread has every score that can happen and no other, once each and in order. Each score is exact, as are its chance and the chance of that score or better. The chances total exactly one.
 - A plan's chance at any other cutoff is exact too.
 
@@ -84,8 +87,8 @@ These hold for every input, whenever the calculation finishes. Reading the form 
 
 - The three plans that are compared are in the grid, and "sure answers only" has no guesses.
 - No plan has a better chance than the recommended one, or a higher average than the best average. Ties are broken as the rules above say.
-- If the sure answers guarantee a pass, no guess is recommended. If they have any chance at all, guesses are recommended only when they strictly improve it.
-- The verdict is "already through" just when the sure answers are certain to pass. It's "out of reach" just when no plan can pass, and then the best average is recommended.
+- If the sure answers guarantee a pass, or the top of her range, no guess is recommended. If they have any chance at all, guesses are recommended only when they strictly improve it.
+- The verdict is "already through" just when the sure answers are certain to pass. It's "out of reach" just when no plan can pass, and then the best average is recommended. With a range, the first is just when every score that they can give reaches its top, and the second just when no plan can score above its bottom.
 - The recommended plan and the best average are different plans just when the second averages strictly more. Apart from those two verdicts, that's when the goals are said to part.
 - The headline calls her cutoff a long shot just when the recommended plan's chance is above zero and below 1%. So it never says "Yes" to such a chance.
 
@@ -97,24 +100,28 @@ These hold for every input, whenever the calculation finishes. Reading the form 
 
 **Links** (opening.stet)
 
-- Given the fields that a link names, the page opens with just those numbers, or raises a notice. It raises one only if some field is missing or can't be read, and is right about whether her own numbers or the example stand in. Finding the fields in the address, showing the notice and taking it away are only tested.
+- Given the fields that a link names, the page opens with just those numbers, or raises a notice. It raises one only if some field is missing or can't be read, and is right about whether her own numbers or the example stand in. Finding the fields in the address, giving an older link its 0, showing the notice and taking it away are only tested.
 
 **Her earlier numbers** (keeping.stet)
 
 - When saved numbers are moved to the list of earlier ones, they come first in it, and it loses no other set but the one that she's editing. When to move them, and getting them back, are only tested.
 
-The proofs take as their definitions how cases are counted (`ways_exactly`), what answers score (`parts_scored`) and what a text stands for (`written_value`). They stop at the values that are handed to the views.
+The proofs take as their definitions how cases are counted (`ways_exactly`), what answers score (`parts_scored`), how much of a range a score clears (`steps_cleared`) and what a text stands for (`written_value`). They stop at the values that are handed to the views.
 
 ## What's only tested
 
 - That the page joins those parts up: each field edits its own entry and is settled when she leaves it, lets go of its slider or presses a marking scheme, the warning is drawn, each label such as "Best chance" has its own plan, and the results are worked out from the current exam. Three tested claims in state.stet are checked after each event in the page tests, and one test compares an edited page with a fresh one.
-- How averages are rounded, and how the other scores are written.
+- How averages are rounded, how the other scores and a range's ends are written, and putting an exact chance in its lowest terms.
+- That the cards, the sentences and the charts use the right end of the range.
+- That a row of the grid keeps enough running totals for a range. That's also checked on every use, so too few would stop the calculation and not give a wrong figure.
 - Which nearby cutoffs are listed, how they're written, and which plan is marked as leading at each.
 - The rest of the wording, the examples, writing links, and recognizing a marking scheme, which needs fractions in their lowest terms.
-- Saving. One test draws sessions in two tabs, and checks that she can get back each set of numbers that she made. Two others damage each field of a link and cut it at each character, and check that she's told and that nothing is saved.
-- Everything that's drawn. Positions, heights and shades use floating point, and no advice depends on them. The pins are measured in Chromium, in seven grids at widths from 320 to 1,920 pixels.
+- Saving. One test draws sessions in two tabs, and checks that she can get back each set of numbers that she made. Two others damage each field of a link and cut it at each character, and check that she's told and that nothing is saved. Two more start from what the page saved before it had a range.
+- Everything that's drawn. Positions, heights and shades use floating point, and no advice depends on them. The pins are measured in Chromium, in seven grids at widths from 320 to 1,920 pixels, and a band's labels for six ranges from 320 to 1,280.
 
-The grid and the chances at nearby cutoffs are also compared with a slow model that marks every possible answer sheet. Page tests read back the figures, bars and lines, and compare them with answers that were worked out separately.
+The time that a key takes is only measured by hand. In Chromium, over 22 exams up to the largest, a range took from a third of the time that 0 does to 1.75 times it.
+
+The grid, with and without a range, and the chances at nearby cutoffs are also compared with a slow model that marks every possible answer sheet. Page tests read back the figures, bars and lines, and compare them with answers that were worked out separately.
 
 ## The code
 

@@ -87,6 +87,17 @@ test "the largest exam, with the most awkward fractions, overflows nothing" {
   expect tab.count(css("#cutoff-moves tbody tr")) == 7
 }
 
+test "the largest exam overflows nothing over the widest range, with the most awkward ends" {
+  set_time_limit(5m)
+  paper = "marks=99.999&penalty=0.997&cutoff=9999.999&give_or_take=99%20998/999"
+  tab = open_tab(link(paper, (200, 77), (50, 53), (50, 49)))
+  expect tab.is_visible("Any cutoff from 9900 1/999000 to 10099 997001/999000 is equally likely.")
+  expect tab.texts(css(".plan b")) == ["75.5%", "79.2%", "79.2%"]
+  expect tab.texts(css("#plan-50-0 .pin")) == ["★", "◆"]
+  expect tab.texts(css("#plan-50-50 .figure, #plan-25-25 .figure")) == ["75", "75"]
+  expect tab.count(css("#cutoff-moves tbody tr")) == 9
+}
+
 test "the page fits a phone, and the form's last button leads to the advice" {
   tab = open_tab("/")
   tab.resize(360, 700)
