@@ -119,7 +119,7 @@ The proofs take as their definitions how cases are counted (`ways_exactly`), wha
 - Saving. One test draws sessions in two tabs, and checks that she can get back each set of numbers that she made. Two others damage each field of a link and cut it at each character, and check that she's told and that nothing is saved. Two more start from what the page saved before it had a range.
 - Everything that's drawn. Positions, heights and shades use floating point, and no advice depends on them. The pins are measured in Chromium, in seven grids at widths from 320 to 1,920 pixels, and a band's labels for six ranges from 320 to 1,280.
 
-The time that a key takes is only measured by hand. In Chromium, over 22 exams up to the largest, a range took from a third of the time that 0 does to 1.75 times it.
+The time that a key takes is only measured by hand. In Chromium, over 22 exams, a range took about as long as 0 for a usual paper, and less for the slowest ones. The worst was just under twice as long, in a largest grid that's all zeros at the exact cutoff, where most of the extra time goes on painting its colours.
 
 The grid, with and without a range, and the chances at nearby cutoffs are also compared with a slow model that marks every possible answer sheet. Page tests read back the figures, bars and lines, and compare them with answers that were worked out separately.
 
