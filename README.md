@@ -18,9 +18,20 @@ It's written in Stet, whose pages are experimental, and has been tried only in C
     stet test --thorough --scripts    # runs its tests
     stet release                      # writes the site to site/dist
 
+## A question for the owner
+
+**Is a fraction right for a score that two decimals would round across the cutoff?** Scores are meant to have two decimals, but SPEC.md says that nobody is ever rounded across the cutoff. Against a cutoff of 66.67, a score of 66 2/3 would read "66.67, which falls short". So just such a score is still written exactly, in the readout, under the strip and in the Score column. More decimals wouldn't always do, since 85 1/3 clears a cutoff of 85 1/3 and 85.333 doesn't.
+
 ## Its rules
 
 Scores are exact fractions. Chances are counted, with no random trials, and total one. If the sure answers guarantee a pass, no guess is recommended.
+
+**A score is written as an average is,** to the nearest hundredth, with a half going away from zero. So 85 1/3 is 85.33, 88 is 88.00 and −5/8 is −0.63. The table of exact figures also gives each score "Exactly", as a cutoff is written.
+
+- **No score is ever rounded across her cutoff.** If its two decimals would reach the cutoff and the score doesn't, or the other way round, it's written exactly. With a range that goes for each end, and also where the decimals would be above the bottom and the score isn't, or the other way round.
+- A cutoff, an end of her range and the numbers in the penalty's hint are written exactly. That's in decimals if three places are enough, with no zeros added, as in 88, 87.5 and 87.545, and otherwise as a fraction.
+- Her fields, links and saved numbers keep what she typed.
+- The strip's caption, "All scores", and the worst and best scores beside it fit a phone.
 
 **Give or take** turns the expected cutoff into a range, so 88 give or take 5 is 83 to 93. It's from 0 to 100 marks, and is written as a cutoff is. These must always hold:
 
@@ -34,7 +45,7 @@ When there's a range:
 - A score at or above the top "Clears", and one at or below the bottom "Falls short". One in between "May clear", and clears the share of the range that lies below it. A plan's chance adds up each score's chance times its share. That's the chance everywhere on the page, and it decides ★.
 - She's "already through" just when her sure answers are certain to reach the top. If they're certain only of less, guesses are recommended where they strictly improve her chance.
 - If every plan's chance is zero, the headline is "No plan scores above 83.", and the best average is recommended. A long shot is "Reaching a cutoff of 83 to 93 is a long shot."
-- The ends are written exactly, so 88 give or take 2.001 starts at 85 999/1000.
+- The ends are written exactly, so 88 give or take 2.001 starts at 85.999, and 88 give or take 1/3 at 87 2/3.
 - Each card also gives its plan's chance at each end, and the selected plan's sentence says how many right answers reach each. There an end is an exact cutoff, so a score that equals the bottom reaches it.
 - Both charts draw the range as a band. It's drawn whole if her top score reaches its bottom. Otherwise its label points off the chart, as an unreachable cutoff's does.
 - The grid has no staircases. "If the cutoff moves" is still for exact cutoffs, and its table also has both ends, even one that's below zero.
