@@ -197,6 +197,35 @@ fn range_and_plan(tab: BrowserTab) -> List<Text> {
   [tab.value("Give or take")] + tab.texts(css(".plan[data-landmark=best_chance] :is(b, .attempts)"))
 }
 
+test "a cutoff is written in decimals if three places give it, and kept as she typed it" {
+  set_time_limit(2m)
+  tab = open_tab("/")
+  tab.type("Expected cutoff", "87.545")
+  expect tab.has_text(css(".words"), "chance of reaching 87.545 from 9.9% to 80.8%.")
+  expect tab.texts(css("#cutoff-moves tbody tr > :first-child"))
+    == ["83.545", "85.545", "86.545", "87.545", "88.545", "89.545", "91.545"]
+  expect tab.texts(css(".cutoff")) == ["Cutoff 87.545", "Cutoff 87.545"]
+
+  tab.type("Expected cutoff", "87 1/8")
+  expect tab.has_text(css(".words"), "chance of reaching 87.125 from")
+  tab.reload()
+  expect tab.value("Expected cutoff") == "87 1/8"
+  tab.click("Copy link")
+  query = tab.copied()?.cut('?').1 else panic("a link was copied")
+  expect open_tab("/?{query}", browser: "friend").value("Expected cutoff") == "87 1/8"
+}
+
+test "a range's ends are written as a cutoff is" {
+  tab = open_tab("/")
+  tab.type("Give or take", "2.001")
+  expect tab.is_visible("Any cutoff from 85.999 to 90.001 is equally likely.")
+  expect range_and_plan(tab) == ["2.001", "75.8%", "12 two-option + 0 three-option"]
+
+  tab.type("Give or take", "1/3")
+  expect tab.is_visible("Any cutoff from 87 2/3 to 88 1/3 is equally likely.")
+  expect range_and_plan(tab) == ["1/3", "78.1%", "12 two-option + 2 three-option"]
+}
+
 test "an older link has no range, whatever hers is, and a newer one carries its own" {
   set_time_limit(2m)
   tab = open_tab("/")

@@ -38,6 +38,6 @@ pub fn ranged(exam: Exam, numerator: Int, denominator: Int = 1) -> Exam {
 test "a range's ends are exact, and aren't trimmed at zero" {
   expect two_guesses(88).range() is none
   expect ranged(two_guesses(88), 5).range()?.text() == "83 to 93"
-  expect ranged(two_guesses(88), 2001, 1000).range()?.text() == "85 999/1000 to 90 1/1000"
+  expect ranged(two_guesses(88), 2001, 1000).range()?.text() == "85.999 to 90.001"
   expect ranged(two_guesses(1), 7, 3).range()?.text() == "−1 1/3 to 3 1/3"
 }

@@ -60,7 +60,7 @@ pub fn Fraction.nearest_whole(self) -> Fraction {
 // This is for placing things on a chart. Nothing is decided by it.
 pub fn Fraction.to_float(self) -> F64 { F64(@numerator) / F64(@denominator) }
 
-// Writes the exact value, as in "88", "87.54", "−2/3" or "87 1/3".
+// Writes the exact value, as in "88", "87.545", "−2/3" or "87 1/3".
 pub fn Fraction.text(self) -> Text {
   // A score that could reach a cutoff is never rounded.
   claim if 0 <= @numerator < 1_000_000 * @denominator and @denominator < 1_000_000 {
@@ -75,6 +75,10 @@ pub fn Fraction.text(self) -> Text {
   if 10 % denominator == 0 { return "{sign}{whole}.{rest * 10 / denominator}" }
   if 100 % denominator == 0 {
     return "{sign}{whole}.{(rest * 100 / denominator).zero_pad(2)}"
+  }
+
+  if 1000 % denominator == 0 {
+    return "{sign}{whole}.{(rest * 1000 / denominator).zero_pad(3)}"
   }
 
   if whole == 0 { "{sign}{rest}/{denominator}" } else { "{sign}{whole} {rest}/{denominator}" }

@@ -42,6 +42,22 @@ expect Fraction(-2, 3).text() == "−2/3"
 expect Fraction(-5, 2).text() == "−2.5"
 expect Fraction(8705, 100).text() == "87.05"
 expect Fraction(0, 7).text() == "0"
+expect Fraction(17_509, 200).text() == "87.545"
+expect Fraction(90_001, 1000).text() == "90.001"
+expect Fraction(-5, 8).text() == "−0.625"
+expect Fraction(1, 16).text() == "1/16"
+
+test "a value is written in decimals just when three places give it, with no zeros added" {
+  for denominator in 1..=2000 {
+    for numerator in [1, 3, 30, 999, 87_545] {
+      written = Fraction(numerator, denominator).text()
+      expect written.has('/') == (1000 * numerator % denominator != 0)
+      if written.cut('.').1 is some(decimals) {
+        expect 1 <= decimals.size <= 3 and not decimals.ends_with("0")
+      }
+    }
+  }
+}
 
 expect Fraction(200, 3).rounded_text() == "66.67"
 expect Fraction(-1, 8).rounded_text() == "−0.13"

@@ -43,6 +43,12 @@ expect said(upsc((60, 99), (4, 90), (0, 40), 88))[0] == "It hardly matters."
 expect guess_worth(Marking { marks: Fraction(1), penalty: Fraction(33, 100) }, 25)
   == "On average, each guess gains under 0.01 marks."
 
+expect penalty_cost(Marking { marks: Fraction(5, 2), penalty: Fraction(1, 4) })
+  == "A wrong answer scores −0.625, so a guess breaks even at 20% accuracy."
+
+expect penalty_cost(Marking { marks: Fraction(2), penalty: Fraction(1, 31) })
+  == "A wrong answer scores −2/31, so a guess breaks even at 3.125% accuracy."
+
 test share {
   0, 1 => "not the one"
   1, 1 => "the one"
@@ -115,7 +121,7 @@ test "the advice names her range, or the end of it that's meant" {
 
   expect said(ranged(through, 2001, 1000))[..2] == [
     "No. Stick to your sure answers.",
-    "Your chance of reaching a cutoff of 85 999/1000 to 90 1/1000 is >99.9%, and no guess improves it.",
+    "Your chance of reaching a cutoff of 85.999 to 90.001 is >99.9%, and no guess improves it.",
   ]
 }
 
