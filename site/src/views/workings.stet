@@ -4,11 +4,29 @@ import extra/data_table
 import ../state
 import ../wording
 
-data Row { right: Int, wrong: Int, score: Text, chance: Text, or_better: Text, result: Text }
+data Row {
+  right: Int,
+  wrong: Int,
+  score: Text,
+  exactly: Text,
+  chance: Text,
+  or_better: Text,
+  result: Text,
+}
+
 Row is fields.Fields
 
 // This many pixels fit "May clear (>99.9%)".
 const share_width = 180
+
+// A count of answers needs little room, which leaves a desktop enough for all seven columns.
+const count_width = 72
+
+// The table's usual column cuts off a score with more characters than this.
+const most_score_characters = 10
+
+// This many pixels fit "−29999 999999/1000000".
+const long_score_width = 190
 
 pub view Workings() {
   var shows_figures = false
@@ -70,11 +88,38 @@ view ExactChance() {
   </p>
 }
 
+fn width_for(scores: [Text]) -> data_table.Width? {
+  if scores.any(it => it.char_count() > most_score_characters) { long_score_width } else { none }
+}
+
 view ScoreTable() {
+  live rows = state.selected_scores.reversed().map(it => Row {
+    right: it.right,
+    wrong: it.wrong,
+    score: it.score.text(),
+    exactly: it.score.text(),
+    chance: it.chance.text(),
+    or_better: it.or_better.text(),
+    result: wording.standing(it.standing),
+  })
+
   live columns = [
-    data_table.column("right", "Right", sortable: false),
-    data_table.column("wrong", "Wrong", sortable: false),
-    data_table.column("score", "Score", sortable: false, numeric: true),
+    data_table.column("right", "Right", sortable: false, width: count_width),
+    data_table.column("wrong", "Wrong", sortable: false, width: count_width),
+    data_table.column(
+      "score",
+      "Score",
+      sortable: false,
+      width: width_for(@rows.map(it => it.score)),
+      numeric: true,
+    ),
+    data_table.column(
+      "exactly",
+      "Exactly",
+      sortable: false,
+      width: width_for(@rows.map(it => it.exactly)),
+      numeric: true,
+    ),
     data_table.column("chance", "Chance", sortable: false, numeric: true),
     data_table.column("or_better", "This or better", sortable: false, numeric: true),
     data_table.column(
@@ -84,15 +129,6 @@ view ScoreTable() {
       width: if state.range is none { none } else { share_width },
     ),
   ]
-
-  live rows = state.selected_scores.reversed().map(it => Row {
-    right: it.right,
-    wrong: it.wrong,
-    score: it.score.text(),
-    chance: it.chance.text(),
-    or_better: it.or_better.text(),
-    result: wording.standing(it.standing),
-  })
 
   live table = data_table.table(@rows, row => "{row.right}", @columns, is_paged: false)
 

@@ -1,16 +1,22 @@
-import test_tabs { css, open_tab }
+import test_tabs { BrowserTab, css, open_tab }
 import ./helpers { open_small_exam, open_two_guesses }
+
+fn rows(tab: BrowserTab) -> List<Text> {
+  tab.texts(css("#workings tbody :is(th, td)")).chunks(7).map(row => row.join(" | "))
+}
 
 test "the exact figures are those of the selected plan" with test_tabs {
   tab = open_small_exam()
   tab.click("Show the exact figures")
   tab.click(css("#plan-2-1"))
   expect tab.texts(css(".exact code")) == ["50400000", "100000000"]
-  expect tab.texts(css("#workings tbody :is(th, td)")).chunks(6).map(row => row.join(" | ")) == [
-    "4 | 0 | 8 | 10.8% | 10.8% | Clears",
-    "3 | 1 | 5 1/3 | 39.6% | 50.4% | Clears",
-    "2 | 2 | 2 2/3 | 38.4% | 88.8% | Falls short",
-    "1 | 3 | 0 | 11.2% | 100% | Falls short",
+  expect tab.texts(css("#workings thead th"))
+    == ["Right", "Wrong", "Score", "Exactly", "Chance", "This or better", "Result"]
+  expect rows(tab) == [
+    "4 | 0 | 8 | 8 | 10.8% | 10.8% | Clears",
+    "3 | 1 | 5 1/3 | 5 1/3 | 39.6% | 50.4% | Clears",
+    "2 | 2 | 2 2/3 | 2 2/3 | 38.4% | 88.8% | Falls short",
+    "1 | 3 | 0 | 0 | 11.2% | 100% | Falls short",
   ]
 
   tab.click("Hide the exact figures")
@@ -28,10 +34,10 @@ test "over a range, the exact chance is in its lowest terms, and a score may cle
   tab.click(css(".plan[data-landmark=best_average]"))
   expect tab.texts(css(".exact code")) == ["7", "30"]
   expect tab.texts(css(".plan[aria-pressed=true] b")) == ["23.3%"]
-  expect tab.texts(css("#workings tbody :is(th, td)")).chunks(6).map(row => row.join(" | ")) == [
-    "2 | 0 | 4 | 15.0% | 15.0% | Clears",
-    "1 | 1 | 1 1/3 | 50.0% | 65.0% | May clear (16.7%)",
-    "0 | 2 | −1 1/3 | 35.0% | 100% | Falls short",
+  expect rows(tab) == [
+    "2 | 0 | 4 | 4 | 15.0% | 15.0% | Clears",
+    "1 | 1 | 1 1/3 | 1 1/3 | 50.0% | 65.0% | May clear (16.7%)",
+    "0 | 2 | −1 1/3 | −1 1/3 | 35.0% | 100% | Falls short",
   ]
 
   tab.type("Expected cutoff", "5")
@@ -59,4 +65,27 @@ test "a score's share isn't cut off in the table" with test_tabs {
   tab.click("Show the exact figures")
   tab.type("Give or take", "1.334")
   expect not tab.overflows_horizontally(css("#workings td", text: "May clear (>99.9%)"))
+}
+
+test "the longest exact score isn't cut off in the table" with test_tabs {
+  tab = open_tab(
+    "/?marks=99.999&penalty=0.997&cutoff=88&sure=200&sure_accuracy=0&twos=0&twos_accuracy=50&threes=1&threes_accuracy=0"
+  )
+  tab.resize(each(320, 1280), 900)
+  tab.click("Show the exact figures")
+  tab.click(css("#plan-0-1"))
+  expect tab.texts(css("#workings td:nth-child(4)")) == ["−20039 499603/1000000"]
+  for column in 1..=4 {
+    expect not tab.overflows_horizontally(css("#workings thead th:nth-child({column})"))
+    expect not tab.overflows_horizontally(css("#workings tbody tr > :nth-child({column})"))
+  }
+}
+
+test "a desktop shows every column without scrolling" with test_tabs {
+  tab = open_two_guesses("2", "1")
+  tab.resize(1280, 900)
+  tab.click("Show the exact figures")
+  frame = tab.bounding_box(css("#workings .figures"))
+  last = tab.bounding_box(css("#workings thead th", text: "Result"))
+  expect last.x + last.width < frame.x + frame.width + 1.0
 }
