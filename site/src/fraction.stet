@@ -57,12 +57,18 @@ pub fn Fraction.nearest_whole(self) -> Fraction {
   Fraction((2 * @numerator + @denominator).floor_div(2 * @denominator))
 }
 
+// A half goes away from zero.
+pub fn Fraction.nearest_hundredth(self) -> Fraction {
+  hundredths = (200 * @numerator.abs() + @denominator) / (2 * @denominator)
+  Fraction(if @numerator < 0 { -hundredths } else { hundredths }, 100)
+}
+
 // This is for placing things on a chart. Nothing is decided by it.
 pub fn Fraction.to_float(self) -> F64 { F64(@numerator) / F64(@denominator) }
 
 // Writes the exact value, as in "88", "87.545", "−2/3" or "87 1/3".
 pub fn Fraction.text(self) -> Text {
-  // A score that could reach a cutoff is never rounded.
+  // A cutoff, or a score that could reach one, reads back as just its own value.
   claim if 0 <= @numerator < 1_000_000 * @denominator and @denominator < 1_000_000 {
     stands_for(result, self)
   }
@@ -84,11 +90,11 @@ pub fn Fraction.text(self) -> Text {
   if whole == 0 { "{sign}{rest}/{denominator}" } else { "{sign}{whole} {rest}/{denominator}" }
 }
 
-// Rounds to two decimal places. That suits an average, which is never compared with the cutoff.
+// Rounds to two decimal places. For a score, use `wording.score_text`, which minds the cutoff.
 pub fn Fraction.rounded_text(self) -> Text {
-  hundredths = (200 * @numerator.abs() + @denominator) / (2 * @denominator)
-  sign = if @numerator < 0 and hundredths > 0 { "−" } else { "" }
-  "{sign}{hundredths / 100}.{(hundredths % 100).zero_pad(2)}"
+  hundredths = @nearest_hundredth().numerator
+  sign = if hundredths < 0 { "−" } else { "" }
+  "{sign}{hundredths.abs() / 100}.{(hundredths.abs() % 100).zero_pad(2)}"
 }
 
 // The numerator and denominator that a text stands for, or none if it isn't a number.

@@ -60,6 +60,7 @@ test "a value is written in decimals just when three places give it, with no zer
 }
 
 expect Fraction(200, 3).rounded_text() == "66.67"
+expect Fraction(15, 8).rounded_text() == "1.88"
 expect Fraction(-1, 8).rounded_text() == "−0.13"
 expect Fraction(-1, 1000).rounded_text() == "0.00"
 

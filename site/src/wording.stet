@@ -175,14 +175,30 @@ fn too_few(attempted: Int, cutoff: Str, average: Str) -> Text {
   "You attempt {attempted}, which is too few to reach {cutoff}. Your average is {average}."
 }
 
-pub fn outcome(it: Outcome) -> Text {
+// Gives two decimal places, as a result sheet does, unless that would round the score across her
+// cutoff. Beside a cutoff of 66.67, a score of 66 2/3 has to stay "66 2/3".
+pub fn score_text(exam: Exam, score: Fraction) -> Text {
+  if rounds_across(exam, score) { score.text() } else { score.rounded_text() }
+}
+
+fn rounds_across(exam: Exam, score: Fraction) -> Bool {
+  rounded = score.nearest_hundredth()
+  range = exam.range()
+    else return (rounded.compare(exam.cutoff) >= 0) != (score.compare(exam.cutoff) >= 0)
+
+  // A score that equals the bottom reaches it but still falls short, so it's like neither side.
+  rounded.compare(range.bottom) != score.compare(range.bottom)
+    or (rounded.compare(range.top) >= 0) != (score.compare(range.top) >= 0)
+}
+
+pub fn outcome(exam: Exam, it: Outcome) -> Text {
   result = match it.standing {
     :clears => "clears the cutoff"
     :may_clear(part) => "may clear: it’s above {part.text()} of your range"
     :falls_short => "falls short"
   }
 
-  "{it.right} right and {it.wrong} wrong make {it.score.text()}, which {result}. The chance of that score is {it.chance.text()}."
+  "{it.right} right and {it.wrong} wrong make {score_text(exam, it.score)}, which {result}. The chance of that score is {it.chance.text()}."
 }
 
 pub fn standing(it: Standing) -> Text {

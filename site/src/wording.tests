@@ -70,9 +70,9 @@ test "a plan that needs every answer right isn't called too few" {
   outlook = grid.rows[1][0]
   expect target(grid.exam, outlook)
     == "You attempt 44 and need 44 right. The chance of that is 50.0%, and your average is 86.67."
-  expect spread.possible(grid, outlook.plan).outcomes.map(it => outcome(it)) == [
-    "43 right and 1 wrong make 85 1/3, which falls short. The chance of that score is 50.0%.",
-    "44 right and 0 wrong make 88, which clears the cutoff. The chance of that score is 50.0%.",
+  expect spread.possible(grid, outlook.plan).outcomes.map(it => outcome(grid.exam, it)) == [
+    "43 right and 1 wrong make 85.33, which falls short. The chance of that score is 50.0%.",
+    "44 right and 0 wrong make 88.00, which clears the cutoff. The chance of that score is 50.0%.",
   ]
 }
 
@@ -133,8 +133,82 @@ test "a range that her top score only touches is hopeless, and one that it just 
 }
 
 test "a score that may clear gives its share of the range" {
-  outcomes = spread.possible(Grid(ranged(two_guesses(2), 1)), Plan { twos: 1, threes: 1 }).outcomes
+  exam = ranged(two_guesses(2), 1)
+  outcomes = spread.possible(Grid(exam), Plan { twos: 1, threes: 1 }).outcomes
   expect outcomes.map(it => standing(it.standing)) == ["Falls short", "May clear (16.7%)", "Clears"]
-  expect outcome(outcomes[1])
-    == "1 right and 1 wrong make 1 1/3, which may clear: it’s above 16.7% of your range. The chance of that score is 50.0%."
+  expect outcome(exam, outcomes[1])
+    == "1 right and 1 wrong make 1.33, which may clear: it’s above 16.7% of your range. The chance of that score is 50.0%."
+}
+
+fn score_beside(score: Fraction, cutoff: Str, give_or_take: Str) -> Text {
+  exam = Exam {
+    ..two_guesses(0),
+    cutoff: fraction.parse(cutoff) else panic("it's a number"),
+    give_or_take: fraction.parse(give_or_take) else panic("it's a number"),
+  }
+
+  score_text(exam, score)
+}
+
+test score_beside {
+  Fraction(256, 3), "88", "0"       => "85.33"
+  Fraction(272, 3), "88", "0"       => "90.67"
+  Fraction(88), "88", "0"           => "88.00"
+  Fraction(-5, 8), "88", "0"        => "−0.63"
+
+  // These are near the cutoff, and rounding leaves them on their own side of it.
+  Fraction(200, 3), "66 2/3", "0"   => "66.67"
+  Fraction(200, 3), "66.671", "0"   => "66.67"
+  Fraction(256, 3), "85.33", "0"    => "85.33"
+  Fraction(88_004, 1000), "88", "0" => "88.00"
+
+  // These would be rounded up to the cutoff, or down from it.
+  Fraction(200, 3), "66.67", "0"    => "66 2/3"
+  Fraction(87_995, 1000), "88", "0" => "87.995"
+  Fraction(-1, 1000), "0", "0"      => "−0.001"
+  Fraction(256, 3), "85 1/3", "0"   => "85 1/3"
+  Fraction(256, 3), "85.331", "0"   => "85 1/3"
+
+  // With a range, it's the ends that count.
+  Fraction(200, 3), "66.67", "1"    => "66.67"
+  Fraction(200, 3), "65 2/3", "1"   => "66.67"
+  Fraction(200, 3), "65.67", "1"    => "66 2/3"
+  Fraction(256, 3), "84 1/3", "1"   => "85 1/3"
+  Fraction(200, 3), "67 2/3", "1"   => "66 2/3"
+  Fraction(200, 3), "67.67", "1"    => "66 2/3"
+  Fraction(256, 3), "86.33", "1"    => "85 1/3"
+  Fraction(-2, 3), "1/3", "1"       => "−2/3"
+  Fraction(83), "88", "5"           => "83.00"
+}
+
+// Everything here is in three-thousandths of a mark, which hold both thirds and three decimals.
+fn read_back(written: Str) -> Int {
+  value = fraction.parse(written.replace("−", "")) else panic("it's a number")
+  (if written.starts_with("−") { -3000 } else { 3000 }) * value.numerator / value.denominator
+}
+
+test "a score reads as it's judged, and is exact only where two decimals wouldn't" {
+  cutoff = each(0, 15, 1000, 1002, 2000, 2010)
+  either_way = each(0, 3, 1000, 2010)
+  exam = Exam {
+    ..two_guesses(0),
+    cutoff: Fraction(cutoff, 3000).lowest_terms(),
+    give_or_take: Fraction(either_way, 3000).lowest_terms(),
+  }
+
+  (bottom, top) = (cutoff - either_way, cutoff + either_way)
+  for end in [bottom, top] {
+    for score in end - 40..=end + 40 {
+      value = Fraction(score, 3000)
+      written = score_text(exam, value)
+      [judged, as_written, as_rounded] = [
+        score,
+        read_back(written),
+        read_back(value.rounded_text()),
+      ].map(it => (it >= bottom, it >= top, it > bottom and either_way > 0))
+        else panic("there are three")
+      expect as_written == judged
+      expect written == if as_rounded == judged { value.rounded_text() } else { value.text() }
+    }
+  }
 }

@@ -25,7 +25,7 @@ pub view ScoreSpread() {
       <span class="badge">{wording.plan_name(state.selected.plan)}</span>
     </header>
     <p class="readout" aria-live="polite">
-      if @pointed is some(outcome) { {wording.outcome(outcome)} } else { {@summary} }
+      if @pointed is some(outcome) { {wording.outcome(state.exam, outcome)} } else { {@summary} }
     </p>
     <Chart
       label="The chance of each score"
@@ -87,9 +87,9 @@ view WholeRange() {
     </div>
     if state.selected_scores.first() is some(worst) and state.selected_scores.last() is some(best) {
       <p class="note ends">
-        <span>"At worst {worst.score.text()}"</span>
+        <span>"At worst {wording.score_text(state.exam, worst.score)}"</span>
         <span>"The whole range"</span>
-        <span>"At best {best.score.text()}"</span>
+        <span>"At best {wording.score_text(state.exam, best.score)}"</span>
       </p>
     }
   </div>

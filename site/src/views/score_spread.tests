@@ -1,4 +1,4 @@
-import test_tabs { css, open_tab }
+import test_tabs { BrowserTab, css, open_tab }
 import ./helpers { is_near, middle, open_small_exam, open_two_guesses }
 
 with test_tabs
@@ -36,7 +36,7 @@ test "the spread follows the square that's picked" {
   expect tab.texts(css("#spread .badge")) == ["2 two-option + 1 three-option"]
   expect tab.texts(css("#spread .readout"))
     == ["You attempt 4 and need 3 right. The chance of that is 50.4%, and your average is 4.00."]
-  expect tab.texts(css(".ends span")) == ["At worst 0", "The whole range", "At best 8"]
+  expect tab.texts(css(".ends span")) == ["At worst 0.00", "The whole range", "At best 8.00"]
   expect tab.count(css(".strip .bar")) == 4
   expect tab.is_visible("Best chance, to compare")
 
@@ -49,7 +49,7 @@ test "pointing at a bar describes it, until the pointer leaves" {
   tab = open_small_exam()
   tab.hover(css("#spread .chart .bar:not(.clears)"))
   expect tab.texts(css("#spread .readout"))
-    == ["1 right and 2 wrong make 2/3, which falls short. The chance of that score is 16.0%."]
+    == ["1 right and 2 wrong make 0.67, which falls short. The chance of that score is 16.0%."]
   tab.hover(css("h1"))
   expect tab.has_text(css("#spread .readout"), "You attempt 3 and need 2 right.")
 }
@@ -91,7 +91,7 @@ test "with a range, the bars, the legend and the readout tell three kinds of sco
   expect tab.bounding_boxes(css("#spread .chart .clears")) == bars[2..]
 
   tab.hover(css("#spread .chart .may-clear"))
-  expect tab.has_text(css("#spread .readout"), "1 1/3, which may clear: it’s above 16.7% of your")
+  expect tab.has_text(css("#spread .readout"), "1.33, which may clear: it’s above 16.7% of your")
   tab.type("Give or take", "0")
   expect not tab.is_visible("May clear") and tab.count(css(".may-clear")) == 0
 }
@@ -107,4 +107,51 @@ test "the chart stays under the pointer as a range's readout changes" {
     expect tab.has_text(css("#spread .readout"), "may clear")
     expect is_near(tab.bounding_box(css("#spread .readout")).height, before)
   }
+}
+
+// Returns the readout for each bar of the close-up.
+fn readouts(tab: BrowserTab) -> List<Text> {
+  var found = List<Text>()
+  chart = css("#spread .chart")
+  for i in 0..tab.count(css("#spread .chart .bar")) {
+    x = middle(tab.bounding_boxes(css("#spread .chart .bar"))[i]) - tab.bounding_box(chart).x
+    tab.point_at(chart, x, 50.0)
+    found.extend(tab.texts(css("#spread .readout")))
+  }
+
+  found
+}
+
+test "a bar's score has two decimals, with or without a range" {
+  set_time_limit(2m)
+  tab = open_tab("/")
+  expect tab.texts(css(".ends span")) == ["At worst −40.00", "The whole range", "At best 120.00"]
+  said = readouts(tab)
+  expect said.has(
+    "47 right and 13 wrong make 85.33, which falls short. The chance of that score is 9.1%."
+  )
+  expect said.has(
+    "49 right and 11 wrong make 90.67, which clears the cutoff. The chance of that score is 16.0%."
+  )
+
+  tab.type("Give or take", "5")
+  expect readouts(tab).any(
+    it => it.starts_with("46 right and 11 wrong make 84.67, which may clear: it’s above 16.7% of")
+  )
+}
+
+test "neither a bar's score nor the worst or best is rounded across the cutoff" {
+  tab = open_two_guesses("1 1/3", "0")
+  tab.click(css("#plan-1-1"))
+  expect readouts(tab)[1].starts_with("1 right and 1 wrong make 1 1/3, which clears the cutoff.")
+
+  tab.click("UPPSC")
+  tab.type("Expected cutoff", "2.67")
+  expect tab.is_visible("No plan reaches 2.67.")
+  expect tab.is_visible("At worst −0.89") and tab.is_visible("At best 2 2/3")
+
+  // This range starts at −0.89.
+  tab.type("Expected cutoff", "0")
+  tab.type("Give or take", "0.89")
+  expect tab.is_visible("At worst −8/9") and tab.is_visible("At best 2.67")
 }

@@ -96,7 +96,7 @@ view ScoreTable() {
   live rows = state.selected_scores.reversed().map(it => Row {
     right: it.right,
     wrong: it.wrong,
-    score: it.score.text(),
+    score: wording.score_text(state.exam, it.score),
     exactly: it.score.text(),
     chance: it.chance.text(),
     or_better: it.or_better.text(),
