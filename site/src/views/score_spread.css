@@ -9,7 +9,7 @@
 
 .strip { position: relative; height: 2rem; }
 .window { position: absolute; inset-block: 0; border-radius: 4px 4px 0 0; background: var(--muted); }
-.ends { display: flex; justify-content: space-between; margin-top: 0.2rem; font-size: 0.75rem; }
+.ends { display: flex; justify-content: space-between; gap: 0.5rem; margin-top: 0.2rem; font-size: 0.75rem; }
 
 /* A range takes more words, and a wide one can squeeze the bars together. */
 .ranged .readout { min-height: 3lh; }

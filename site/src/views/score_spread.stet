@@ -88,7 +88,7 @@ view WholeRange() {
     if state.selected_scores.first() is some(worst) and state.selected_scores.last() is some(best) {
       <p class="note ends">
         <span>"At worst {wording.score_text(state.exam, worst.score)}"</span>
-        <span>"The whole range"</span>
+        <span>"All scores"</span>
         <span>"At best {wording.score_text(state.exam, best.score)}"</span>
       </p>
     }

@@ -36,7 +36,7 @@ test "the spread follows the square that's picked" {
   expect tab.texts(css("#spread .badge")) == ["2 two-option + 1 three-option"]
   expect tab.texts(css("#spread .readout"))
     == ["You attempt 4 and need 3 right. The chance of that is 50.4%, and your average is 4.00."]
-  expect tab.texts(css(".ends span")) == ["At worst 0.00", "The whole range", "At best 8.00"]
+  expect tab.texts(css(".ends span")) == ["At worst 0.00", "All scores", "At best 8.00"]
   expect tab.count(css(".strip .bar")) == 4
   expect tab.is_visible("Best chance, to compare")
 
@@ -125,7 +125,7 @@ fn readouts(tab: BrowserTab) -> List<Text> {
 test "a bar's score has two decimals, with or without a range" {
   set_time_limit(2m)
   tab = open_tab("/")
-  expect tab.texts(css(".ends span")) == ["At worst −40.00", "The whole range", "At best 120.00"]
+  expect tab.texts(css(".ends span")) == ["At worst −40.00", "All scores", "At best 120.00"]
   said = readouts(tab)
   expect said.has(
     "47 right and 13 wrong make 85.33, which falls short. The chance of that score is 9.1%."
@@ -154,4 +154,37 @@ test "neither a bar's score nor the worst or best is rounded across the cutoff" 
   tab.type("Expected cutoff", "0")
   tab.type("Give or take", "0.89")
   expect tab.is_visible("At worst −8/9") and tab.is_visible("At best 2.67")
+}
+
+fn expect_ends_fit(tab: BrowserTab) {
+  tab.resize(320, 900)
+  strip = tab.bounding_box(css(".strip"))
+  [worst, caption, best] = tab.bounding_boxes(css(".ends span")) else panic("it has three")
+  expect strip.x - 1.0 < worst.x and best.x + best.width < strip.x + strip.width + 1.0
+  expect worst.x + worst.width + 4.0 < caption.x and caption.x + caption.width + 4.0 < best.x
+  expect not tab.overflows_horizontally(css(".ends"))
+    and not tab.overflows_horizontally(css("html"))
+}
+
+test "the strip's caption and its two scores fit one line of a phone" {
+  tab = open_tab("/")
+  tab.click(css(".plan[data-landmark=best_average]"))
+  expect tab.texts(css(".ends span")) == ["At worst −48.67", "All scores", "At best 146.00"]
+  line = tab.bounding_box(css(".ends")).height
+  expect_ends_fit(tab)
+  expect is_near(tab.bounding_box(css(".ends")).height, line)
+}
+
+test "the longest scores fit beside the strip's caption on a phone" {
+  set_time_limit(2m)
+  (paper, worst, best) = each(
+    ("marks=100&penalty=1&cutoff=88", "−20000.00", "20000.00"),
+    ("marks=49.999&penalty=1/999&cutoff=0&give_or_take=10.01", "−10 49/4995", "9999.80"),
+  )
+
+  tab = open_tab(
+    "/?{paper}&sure=200&sure_accuracy=50&twos=0&twos_accuracy=50&threes=0&threes_accuracy=30"
+  )
+  expect tab.texts(css(".ends span")) == ["At worst {worst}", "All scores", "At best {best}"]
+  expect_ends_fit(tab)
 }
