@@ -59,6 +59,11 @@ pub fn Fraction.nearest_whole(self) -> Fraction {
 
 // A half goes away from zero.
 pub fn Fraction.nearest_hundredth(self) -> Fraction {
+  spec twice_the_rise = 2 * (result.numerator * @denominator - 100 * @numerator)
+  claim result.denominator == 100
+  claim if @numerator >= 0 { -@denominator < twice_the_rise <= @denominator }
+  claim if @numerator < 0 { -@denominator <= twice_the_rise < @denominator }
+
   hundredths = (200 * @numerator.abs() + @denominator) / (2 * @denominator)
   Fraction(if @numerator < 0 { -hundredths } else { hundredths }, 100)
 }
@@ -92,7 +97,10 @@ pub fn Fraction.text(self) -> Text {
 
 // Rounds to two decimal places. For a score, use `wording.score_text`, which minds the cutoff.
 pub fn Fraction.rounded_text(self) -> Text {
+  claim if 0 <= @numerator < 999_999 * @denominator { stands_for(result, @nearest_hundredth()) }
+
   hundredths = @nearest_hundredth().numerator
+  proof hundredths_are_exact(hundredths)
   sign = if hundredths < 0 { "−" } else { "" }
   "{sign}{hundredths.abs() / 100}.{(hundredths.abs() % 100).zero_pad(2)}"
 }
@@ -165,6 +173,13 @@ pub proof fn decimal_is_itself(wholes: Int, tenths: Int, hundredths: Int) {
 
   claim written_value("{wholes}.{tenths}") == some((10 * wholes + tenths, 10))
   claim written_value("{wholes}.{hundredths.zero_pad(2)}") == some((100 * wholes + hundredths, 100))
+}
+
+pub proof fn three_decimals_are_themselves(wholes: Int, thousandths: Int) {
+  require 0 <= wholes < 1_000_000 and 0 <= thousandths < 1000
+
+  claim written_value("{wholes}.{thousandths.zero_pad(3)}")
+    == some((1000 * wholes + thousandths, 1000))
 }
 
 // Nothing was read if there was no number, and otherwise its exact value was.

@@ -1,7 +1,7 @@
 // The advice, in a candidate's words.
 import ./advice { Advice }
 import ./exam { Exam, Plan, no_guesses }
-import ./fraction { Fraction }
+import ./fraction { Fraction, is_below, stands_for }
 import ./grid { Outlook }
 import ./marking { Marking }
 import ./range { Range }
@@ -175,9 +175,26 @@ fn too_few(attempted: Int, cutoff: Str, average: Str) -> Text {
   "You attempt {attempted}, which is too few to reach {cutoff}. Your average is {average}."
 }
 
+// Whether two scores reach the same of her cutoffs, and both or neither is above her range's
+// bottom.
+spec fn fare_alike(exam: Exam, a: Fraction, b: Fraction) -> Bool {
+  range = exam.range() else return is_below(a, exam.cutoff) == is_below(b, exam.cutoff)
+  is_below(a, range.bottom) == is_below(b, range.bottom)
+    and is_below(range.bottom, a) == is_below(range.bottom, b)
+    and is_below(a, range.top) == is_below(b, range.top)
+}
+
 // Gives two decimal places, as a result sheet does, unless that would round the score across her
 // cutoff. Beside a cutoff of 66.67, a score of 66 2/3 has to stay "66 2/3".
 pub fn score_text(exam: Exam, score: Fraction) -> Text {
+  spec rounded = score.nearest_hundredth()
+  claim result == if fare_alike(exam, rounded, score) { score.rounded_text() } else { score.text() }
+
+  // Whatever the wording, the number that she reads fares just as her score does.
+  claim if 0 <= score.numerator < 999_999 * score.denominator and score.denominator < 1_000_000 {
+    any read: Fraction { stands_for(result, read) and fare_alike(exam, read, score) }
+  }
+
   if rounds_across(exam, score) { score.text() } else { score.rounded_text() }
 }
 

@@ -43,14 +43,29 @@ proof fn each_form_is_exact(value: Fraction, whole: Int, rest: Int, below: Int) 
     stands_for("{whole}.{(rest * 100 / below).zero_pad(2)}", value)
   }
 
+  claim if fits and 1000 % below == 0 {
+    stands_for("{whole}.{(rest * 1000 / below).zero_pad(3)}", value)
+  }
+
   claim if fits and whole == 0 { stands_for("{rest}/{below}", value) }
   claim if fits { stands_for("{whole} {rest}/{below}", value) }
 
   if fits {
     rescales(value, whole, rest, below, 10)
     rescales(value, whole, rest, below, 100)
+    rescales(value, whole, rest, below, 1000)
     whole_number_is_itself(whole)
     decimal_is_itself(whole, rest * 10 / below, rest * 100 / below)
+    three_decimals_are_themselves(whole, rest * 1000 / below)
     fraction_is_itself(whole, rest, below)
   }
+}
+
+proof fn hundredths_are_exact(count: Int) {
+  spec fits = 0 <= count < 100_000_000
+  claim if fits {
+    stands_for("{count / 100}.{(count % 100).zero_pad(2)}", Fraction(count, 100))
+  }
+
+  if fits { decimal_is_itself(count / 100, 0, count % 100) }
 }
