@@ -11,6 +11,7 @@ proof fn scores_rise(exam: Exam, plan: Plan, listed: [Outcome]) {
 
   claim is_in_order(listed)
 
+  // Of any two outcomes, the one with more right answers has the higher score.
   prove every later in 0..listed.size {
     every earlier in 0..later { is_worse(listed[earlier], listed[later]) }
   } by {
