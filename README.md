@@ -103,11 +103,13 @@ These hold for every input, whenever the calculation finishes. Reading the form 
 - The recommended plan and the best average are different plans just when the second averages strictly more. Apart from those two verdicts, that's when the goals are said to part.
 - The headline calls her cutoff a long shot just when the recommended plan's chance is above zero and below 1%. So it never says "Yes" to such a chance.
 
-**The figures** (chance.stet, heatmap.stet, fraction.stet)
+**The figures** (chance.stet, heatmap.stet, fraction.stet, wording.stet)
 
 - A chance is written as "100%", or "100" in a square of the grid, just when it's certain, and as "0%" or "0" just when it's impossible. Any other is rounded to the nearest figure, or written like "<1" or ">99". Each square has its own plan's chance.
 - The grid's legend runs from the worst plan's figure to the best's, by exact comparison.
-- The expected cutoff is written exactly. So is a score, if it isn't negative and its denominator is under a million. That denominator is reached only when the marks and the penalty both need thousandths.
+- The expected cutoff is written exactly. So is a score in the column "Exactly", if it isn't negative and its denominator is under a million. That denominator is reached only when the marks and the penalty both need thousandths.
+- A score or an average is rounded to the nearest hundredth, with a half going away from zero. If it isn't negative, its text stands for just that hundredth.
+- A score is written in its exact form just when that hundredth would be across her cutoff, or an end of her range. If it isn't negative and its denominator is under a million, the number that she reads reaches her cutoff, or each end, just when her score does.
 
 **Links** (opening.stet)
 
@@ -122,13 +124,14 @@ The proofs take as their definitions how cases are counted (`ways_exactly`), wha
 ## What's only tested
 
 - That the page joins those parts up: each field edits its own entry and is settled when she leaves it, lets go of its slider or presses a marking scheme, the warning is drawn, each label such as "Best chance" has its own plan, and the results are worked out from the current exam. Three tested claims in state.stet are checked after each event in the page tests, and one test compares an edited page with a fresh one.
-- How averages are rounded, how the other scores and a range's ends are written, and putting an exact chance in its lowest terms.
+- How negative numbers, scores in millionths and a range's ends are written, how many decimal places a number gets, and putting an exact chance in its lowest terms.
+- That the readout, the strip and the table each write their scores by those rules.
 - That the cards, the sentences and the charts use the right end of the range.
 - That a row of the grid keeps enough running totals for a range. That's also checked on every use, so too few would stop the calculation and not give a wrong figure.
 - Which nearby cutoffs are listed, how they're written, and which plan is marked as leading at each.
 - The rest of the wording, the examples, writing links, and recognizing a marking scheme, which needs fractions in their lowest terms.
 - Saving. One test draws sessions in two tabs, and checks that she can get back each set of numbers that she made. Two others damage each field of a link and cut it at each character, and check that she's told and that nothing is saved. Two more start from what the page saved before it had a range.
-- Everything that's drawn. Positions, heights and shades use floating point, and no advice depends on them. The pins are measured in Chromium, in seven grids at widths from 320 to 1,920 pixels, and a band's labels for six ranges from 320 to 1,280.
+- Everything that's drawn. Positions, heights and shades use floating point, and no advice depends on them. The pins are measured in Chromium, in seven grids at widths from 320 to 1,920 pixels, a band's labels for six ranges from 320 to 1,280, and the strip's caption and scores at 320.
 
 The time that a key takes is only measured by hand. In Chromium, over 22 exams, a range took about as long as 0 for a usual paper, and less for the slowest ones. The worst was just under twice as long, in a largest grid that's all zeros at the exact cutoff, where most of the extra time goes on painting its colours.
 

@@ -96,6 +96,12 @@ test "the largest exam overflows nothing over the widest range, with the most aw
   expect tab.texts(css("#plan-50-0 .pin")) == ["★", "◆"]
   expect tab.texts(css("#plan-50-50 .figure, #plan-25-25 .figure")) == ["75", "75"]
   expect tab.count(css("#cutoff-moves tbody tr")) == 9
+
+  // The best chance attempts 250 questions.
+  expect tab.texts(css(".ends span")) == ["At worst −24924.75", "All scores", "At best 24999.75"]
+  tab.click("Show the exact figures")
+  expect tab.texts(css("#workings tbody :is(th, td)"))[7..11]
+    == ["249", "1", "24800.05", "24800 51997/1000000"]
 }
 
 test "the page fits a phone, and the form's last button leads to the advice" {
