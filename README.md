@@ -77,19 +77,22 @@ SPEC.md leaves the rest open, and it's settled as follows:
 
 ## What's proved
 
-These hold for every input, whenever the calculation finishes. Reading the form is proved never to panic. That the rest finishes without overflow is tested at the limits, and checked as it runs, so an overflow would stop it and not give a wrong figure.
+These hold for every input, whenever the calculation finishes. Reading the form is proved never to crash. That the rest finishes without overflow is tested at the limits, and checked as it runs, so an overflow would stop it and not give a wrong figure.
+
+The proofs cover the figures and the choice of plan. That the page shows each in its right place is only tested. So are its sentences, including the one that says how many questions to attempt, except where a rule below names one.
 
 **The form** (fraction.stet, entries.stet, worksheet.stet)
 
 - A typed whole number, decimal, fraction or mixed number is read as its exact value, and goes to its own place in the exam.
 - Numbers that are written within the limits above are accepted.
-- The warning is raised just when some field has a problem to show. Whenever it isn't, the exam has exactly the numbers in the form. When it is, the exam has each number that can be read, and the last settled one for the rest.
+- She's warned just when some field can't be read. With no warning, the exam has exactly the numbers in the form.
+- With a warning, the exam has each number that can be read, and an earlier one for each that can't. That this is the last number that she finished there is only tested.
 
 **Scores and chances** (marking.stet, tally.stet, range.stet, exam.stet, grid.stet, spread.stet, what_if.stet)
 
 - A number of right and wrong answers counts as a pass just when its exact score is at least the cutoff.
 - The grid has every plan. Each has an average that's exactly the mean of its scores. With a give or take of 0, each has its exact chance of passing, and the number of right answers that it needs.
-- Otherwise the range's ends are exactly the cutoff less and plus the give or take, and each plan's chance adds up each score's chance times its share. That's exactly the average of its chances at the cutoffs in the range, and lies between its chances at the two ends.
+- A range's ends are exactly the cutoff less and plus the give or take. With a range, each plan's chance adds up each score's chance times its share. That's exactly the average of its chances at the cutoffs in the range, and lies between its chances at the two ends.
 - Each score clears, may clear or falls short as the rules above say, and its share is exact.
 - A plan's spread has every score that can happen and no other, once each and in order. Each score is exact, as are its chance and the chance of that score or better. The chances total exactly one.
 - A plan's chance at any other cutoff is exact too.
@@ -99,37 +102,42 @@ These hold for every input, whenever the calculation finishes. Reading the form 
 - The three plans that are compared are in the grid, and "sure answers only" has no guesses.
 - No plan has a better chance than the recommended one, or a higher average than the best average. Ties are broken as the rules above say.
 - If the sure answers guarantee a pass, or the top of her range, no guess is recommended. If they have any chance at all, guesses are recommended only when they strictly improve it.
-- The verdict is "already through" just when the sure answers are certain to pass. It's "out of reach" just when no plan can pass, and then the best average is recommended. With a range, the first is just when every score that they can give reaches its top, and the second just when no plan can score above its bottom.
-- The recommended plan and the best average are different plans just when the second averages strictly more. Apart from those two verdicts, that's when the goals are said to part.
+- She's judged to be already through just when her sure answers are certain to reach the cutoff, or the top of her range.
+- The cutoff is judged out of reach just when no plan can reach it, or score above the bottom of her range. Then the best average is recommended.
+- The recommended plan and the best average are different plans just when the second averages strictly more.
 - The headline calls her cutoff a long shot just when the recommended plan's chance is above zero and below 1%. So it never says "Yes" to such a chance.
 
 **The figures** (chance.stet, heatmap.stet, fraction.stet, wording.stet)
 
-- A chance is written as "100%", or "100" in a square of the grid, just when it's certain, and as "0%" or "0" just when it's impossible. Any other is rounded to the nearest figure, or written like "<1" or ">99". Each square has its own plan's chance.
-- The grid's legend runs from the worst plan's figure to the best's, by exact comparison.
-- The expected cutoff is written exactly. So is a score in the column "Exactly", if it isn't negative and its denominator is under a million. That denominator is reached only when the marks and the penalty both need thousandths.
-- A score or an average is rounded to the nearest hundredth, with a half going away from zero. If it isn't negative, its text stands for just that hundredth.
-- A score is written in its exact form just when that hundredth would be across her cutoff, or an end of her range. If it isn't negative and its denominator is under a million, the number that she reads reaches her cutoff, or each end, just when her score does.
+- A chance is written as "100%", or "100" in a square of the grid, just when it's certain, and as "0%" or "0" just when it's impossible. Any other is rounded to the nearest figure, or written like "<1" or ">99".
+- Each square has its own plan's chance, and the grid's legend is for the worst plan and the best, compared exactly. The figures in the legend, and in the squares under "Average score", are only tested.
+- The expected cutoff is written exactly, and so is a score in the column "Exactly".
+- A score or an average is written to the nearest hundredth, with a half going away from zero.
+- A score is written exactly instead, just when rounding would take it across her cutoff or an end of her range. So the score that she reads reaches each of those just when her real score does. An average is always rounded, so one of 66 2/3 reads 66.67 even beside a cutoff of 66.67.
+
+Those last three rules have one gap. The writing of a negative number is only tested, as is that of a score in millionths, which needs both the marks and the penalty to be in thousandths.
 
 **Links** (opening.stet)
 
-- Given the fields that a link names, the page opens with just those numbers, or raises a notice. It raises one only if some field is missing or can't be read, and is right about whether her own numbers or the example stand in. Finding the fields in the address, giving an older link its 0, showing the notice and taking it away are only tested.
+- A link opens its own numbers or gets a notice, and a link that can be read never gets one. The notice is right about whether she has her own numbers or the example instead.
+- It's only tested that every damaged link gets the notice. So are finding the fields in the address, giving an older link its 0, and showing the notice and taking it away.
 
 **Her earlier numbers** (keeping.stet)
 
 - When saved numbers are moved to the list of earlier ones, they come first in it, and it loses no other set but the one that she's editing. When to move them, and getting them back, are only tested.
 
-The proofs take as their definitions how cases are counted (`ways_exactly`), what answers score (`parts_scored`), how much of a range a score clears (`steps_cleared`) and what a text stands for (`written_value`). They stop at the values that are handed to the views.
+The proofs take as their definitions how cases are counted (`ways_exactly`), what answers score (`parts_scored`), how much of a range a score clears (`steps_cleared`) and what a text stands for (`written_value`).
 
 ## What's only tested
 
-- That the page joins those parts up: each field edits its own entry and is settled when she leaves it, lets go of its slider or presses a marking scheme, the warning is drawn, each label such as "Best chance" has its own plan, and the results are worked out from the current exam. Three tested claims in state.stet are checked after each event in the page tests, and one test compares an edited page with a fresh one.
+- That the page joins those parts up: each field edits its own entry, a number counts as finished when she leaves its field, lets go of its slider or presses a marking scheme, the warning is drawn, each label such as "Best chance" has its own plan, and the results are worked out from the current exam. Three tested claims in state.stet are checked after each event in the page tests, and one test compares an edited page with a fresh one.
 - How negative numbers, scores in millionths and a range's ends are written, how many decimal places a number gets, and putting an exact chance in its lowest terms.
 - That the readout, the strip and the table each write their scores by those rules.
 - That the cards, the sentences and the charts use the right end of the range.
 - That a row of the grid keeps enough running totals for a range. That's also checked on every use, so too few would stop the calculation and not give a wrong figure.
 - Which nearby cutoffs are listed, how they're written, and which plan is marked as leading at each.
-- The rest of the wording, the examples, writing links, and recognizing a marking scheme, which needs fractions in their lowest terms.
+- The sentences, and every headline but the long shot's, including those that say she's already through or that no plan can pass.
+- The examples, writing links, and recognizing a marking scheme, which needs fractions in their lowest terms.
 - Saving. One test draws sessions in two tabs, and checks that she can get back each set of numbers that she made. Two others damage each field of a link and cut it at each character, and check that she's told and that nothing is saved. Two more start from what the page saved before it had a range.
 - Everything that's drawn. Positions, heights and shades use floating point, and no advice depends on them. The pins are measured in Chromium, in seven grids at widths from 320 to 1,920 pixels, a band's labels for six ranges from 320 to 1,280, and the strip's caption and scores at 320.
 
