@@ -37,3 +37,46 @@ README.md or the ticket allows each of these, but each could mislead her.
 
 - On a phone, with no range, the exact figures' Result column cuts "Falls short" to "Falls sh…". Borderline shows it at 390 pixels.
 - If her one two-option question is to be left, the advice begins "Attempt not the one you’ve narrowed to two options".
+
+## 2027-01-08, at 9737603
+
+This review looked where the one above didn't, and found three bugs. The first loses a saved number. No figure was wrong for the numbers in the form. The code hasn't changed, so the bug above is still open.
+
+### What was tried
+
+All of it was on the built page, in Chromium. Touch and high contrast were emulated, and no real phone was used.
+
+- 200 drawn exams against a separate exact model, for what's drawn: the bars' places, heights and colours, the cutoff's line and band, the line to compare, and the graph of cutoffs with its readout. The grid's averages and the squares that clicks and keys pick were checked too. All agreed, and the advice's sentences were read for sense.
+- Scrolling the exact figures to their end, with up to 236 rows, and changing the exam while they're scrolled. No row was missing.
+- Taps and swipes, pressing a button twice, undo, and whether the sliders follow the fields. Back was tried with and without the browser's cache of pages.
+- 54 odd texts, such as "४५", "66⅔", "87,54", "+45" and "1/3rd". Each was read rightly or marked.
+- Storage that's blocked or damaged, and 2,000 earlier sets. Copy link from a subfolder, from index.html and over plain HTTP.
+- Dark mode, high contrast, printing, and a processor that's six times slower.
+
+### Bugs
+
+**1. On a phone, scrolling the form can change one of her numbers, and save over it.**
+
+- Input: on a touch screen of 390 by 800 pixels, take Borderline and type 87.54 as the expected cutoff. Put a finger on the middle of the cutoff's slider, away from its knob, and swipe straight up to scroll.
+- Right answer: the page scrolls, and her cutoff stays 87.54, with 15 guesses for 80.8%. She has to scroll past five sliders to reach the advice, and two of them span the form.
+- What it did: the page scrolled, and the cutoff became 73, with 13 guesses for 99.9%. That was saved. A reload opened with 73 and no Earlier numbers, so 87.54 was gone.
+- The same swipe on Give or take made it 50, and the headline "Yes. Guess every doubtful question." On the sure accuracy, it turned 95% into 55%. On a friend's link, it made that link her numbers, and moved her own to Earlier numbers.
+- A bare slider in Chromium moves under such a swipe too. It counts here because the change is saved at once, with no way back.
+
+**2. In high contrast or in print, the spread of scores has no bars, and shows only another plan's line.**
+
+- Input: open Borderline with forced colours on, light or dark, as in Windows' contrast themes. Or print it without background graphics, which is the default.
+- Right answer: the bars of 12 + 3, which peak at 16.5%. SPEC.md says that the page draws the full spread of possible scores.
+- What it did: the bars, the strip and the swatches for "Clears" and "Falls short" couldn't be seen. Under the badge "12 two-option + 3 three-option", the only curve was that of 12 + 16, which peaks below 15%. The legend does still name it as the best average.
+- In high contrast, the selected card's plan can't be read either. "12 two-option + 3 three-option" is white on white, or black on near black.
+
+**3. At some widths, pressing Earlier numbers twice goes back to where she began.**
+
+- Input: at 390 pixels, choose Borderline and type 1 for "Down to two". Do the same with 2, 3 and 4. Press Earlier numbers, and keep pressing the same spot.
+- Right answer: 3, 2 and 1, as at 1,440 pixels. README.md says that the button steps back through the sets that were replaced.
+- What it did: 3, 4, 3, 4, 3. After the first press, My numbers is where Earlier numbers was. That's so at 768 and 900 pixels too, and at 1,024 the second press hits nothing. Nothing is lost, and following the button as it moves avoids it.
+
+### For the owner to decide
+
+- **On a phone, a usual grid can have no figures.** Far behind, with 20 three-option questions, has only shades and pins at each width tried from 320 to 412 pixels. So does Borderline at 320. It's deliberate, and a tap gives a square's figures, but README.md doesn't mention it.
+- **A slow phone may lag on a paper of ordinary size.** With the processor six times slower, a key took 0.7 seconds on Borderline. It took 3.3 with UPPSC's marking, 70 sure questions, 30 two-option and 40 three-option.
