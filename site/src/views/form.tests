@@ -1,4 +1,4 @@
-import test_tabs { BrowserTab, css, open_tab }
+import test_tabs { BrowserTab, css, open_blank_tab, open_tab }
 import ../entries { Entries }
 
 with test_tabs
@@ -288,4 +288,92 @@ test "the form stays beside the results only in a window that's tall enough for 
     expect (form.y >= 0.0) == (height >= 840) and form.y + form.height <= F64(height)
     tab.scroll_by(css("html"), 0.0, -300.0)
   }
+}
+
+const slid_fields: List<Field> = [
+  :sure_accuracy,
+  :twos_accuracy,
+  :threes_accuracy,
+  :cutoff,
+  :give_or_take,
+]
+
+fn slider_of(field: Field) -> Text { "{field.label} slider" }
+
+fn open_phone(address: Str) -> BrowserTab {
+  tab = open_blank_tab()
+  tab.add_touch_screen()
+  tab.resize(390, 800)
+  tab.visit(address)
+  tab
+}
+
+fn numbers(tab: BrowserTab) -> List<Text> { Field.all.map(it => tab.value(it.label)) }
+
+// Returns how many pixels along a slider the middle of its knob is, when it's at this number.
+fn place_of(tab: BrowserTab, slider: Str, number: Str) -> F64 {
+  knob_width = 16.0
+  most = tab.attribute(slider, "max")?.to_float() else panic("a slider has an end")
+  share = (number.to_float() else panic("it's a number")) / most
+  knob_width / 2.0 + share * (tab.bounding_box(slider).width - knob_width)
+}
+
+fn knob_of(tab: BrowserTab, slider: Str) -> F64 { place_of(tab, slider, tab.value(slider)) }
+fn track_of(tab: BrowserTab, slider: Str) -> F64 { 0.42 * tab.bounding_box(slider).width }
+
+// Puts a finger down `x` pixels along a target, and moves it by each step without lifting it.
+// Returns whether the page scrolled.
+fn stroke(tab: BrowserTab, target: Str, x: F64, steps: [(F64, F64)]) -> Bool {
+  var at = (x, tab.bounding_box(target).height / 2.0)
+  tab.finger_down(target, at.0, at.1)
+  top = tab.bounding_box(css("h1")).y
+  for (right, down) in steps {
+    at = (at.0 + right, at.1 + down)
+    tab.finger_move(target, at.0, at.1 + top - tab.bounding_box(css("h1")).y)
+  }
+
+  tab.bounding_box(css("h1")).y != top
+}
+
+fn swipe_up(tab: BrowserTab, slider: Str, x: F64) {
+  expect stroke(tab, slider, x, [(0.0, -60.0)])
+  tab.finger_up()
+  tab.scroll_by(css("html"), 0.0, -500.0)
+}
+
+test "a swipe up from any slider's track or knob scrolls, and leaves her numbers as she wrote them" {
+  set_time_limit(3m)
+  tab = open_phone("/")
+  tab.type("Expected cutoff", "87.54")
+  hers: List<Text> = ["2", "1/3", "87.54", "0", "45", "95", "12", "50", "16", "27"]
+  for slider in slid_fields.map(slider_of) {
+    for x in [track_of(tab, slider), knob_of(tab, slider)] {
+      swipe_up(tab, slider, x)
+      expect numbers(tab) == hers
+    }
+  }
+
+  expect best_plan(tab) == ["80.8%", "12 two-option + 3 three-option"]
+  tab.reload()
+  expect numbers(tab) == hers and not tab.is_visible("Earlier numbers")
+}
+
+test "a swipe doesn't make a friend's link her numbers, and a sideways drag still sets the cutoff" {
+  set_time_limit(3m)
+  tab = open_phone("/")
+  tab.type("Expected cutoff", "87.54")
+  tab.visit(link_to(Field.all.map(_ => first)))
+  linked = numbers(tab)
+  swipe_up(tab, "Give or take slider", tab.bounding_box("Give or take slider").width / 2.0)
+  expect numbers(tab) == linked
+  tab.tap("My numbers")
+  expect tab.value("Expected cutoff") == "87.54"
+
+  slider = slider_of(:cutoff)
+  knob = knob_of(tab, slider)
+  expect not stroke(tab, slider, knob, [(place_of(tab, slider, "100") - knob, 0.0)])
+  expect tab.value("Expected cutoff") == "100" and tab.has_text(css(".words"), "reaching 100 ")
+  tab.finger_up()
+  tab.reload()
+  expect tab.value("Expected cutoff") == "100"
 }
