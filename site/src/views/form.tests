@@ -377,3 +377,56 @@ test "a swipe doesn't make a friend's link her numbers, and a sideways drag stil
   tab.reload()
   expect tab.value("Expected cutoff") == "100"
 }
+
+// She has her own numbers saved, and is looking at a link whose numbers are between the sliders'
+// steps. So any edit, however small, shows in the form, the address and what's saved.
+fn open_link_on_phone() -> BrowserTab {
+  tab = open_phone(link_to(Field.all.map(_ => first)))
+  tab.type("Sure questions", "2")
+  tab.visit(link_to(Field.all.map(_ => second)))
+  tab
+}
+
+// All that she can see, and all that would outlast the page.
+fn everything(tab: BrowserTab) -> List<Text> {
+  [tab.screen()] + tab.stored_keys(:local).filter_map(key => tab.stored(:local, key))
+}
+
+// The browser scrolls for each of these. At 45 degrees, its slider follows the finger too.
+const swipes: List<List<(F64, F64)>> = [
+  [(0.0, -60.0)],
+  [(25.0, -60.0)],
+  [(48.0, -48.0)],
+  [(9.0, 0.0), (0.0, -60.0)],
+  [(0.0, -40.0), (70.0, 0.0)],
+]
+
+test "a swipe that scrolls changes nothing and saves nothing, whatever its slider, start or path" {
+  set_time_limit(5m)
+  slider = slider_of(slid_fields[each(0..slid_fields.size)])
+  tab = open_link_on_phone()
+  before = everything(tab)
+  for x in [track_of(tab, slider), knob_of(tab, slider)] {
+    across = if x < 100.0 { 1.0 } else { -1.0 }  // This keeps her finger on the screen.
+    for swipe in swipes {
+      // She swipes up, and then back down.
+      for upward in [1.0, -1.0] {
+        expect stroke(tab, slider, x, swipe.map(step => (across * step.0, upward * step.1)))
+        expect everything(tab) == before
+        tab.finger_up()
+        expect everything(tab) == before
+      }
+    }
+  }
+}
+
+test "a swipe changes nothing and saves nothing, whichever field or button it starts on" {
+  set_time_limit(5m)
+  tab = open_link_on_phone()
+  before = everything(tab)
+  buttons: List<Text> = ["My numbers", "Far behind", "CSAT"]
+  for control in buttons + Field.all.map(it => Text(it.label)) {
+    swipe_up(tab, control, 20.0)
+    expect everything(tab) == before
+  }
+}
