@@ -52,6 +52,11 @@ When there's a range:
 - The exact chance is written in its lowest terms, since its denominator is no longer a number of cases.
 - A key takes at most twice as long as it does with 0, however wide the range is.
 
+**Scrolling never changes her numbers, or what she has saved,** even if the swipe starts on a slider or its knob.
+
+- A finger moves a slider only by dragging it sideways. The results follow, and the number is saved when she lifts her finger. If the drag is interrupted, her number comes back.
+- A tap on a slider's track doesn't move it, since a tap also stops a page that's scrolling. A click with a mouse does.
+
 A link opens its own numbers, or says that it couldn't. Opening one never changes what she has saved.
 
 - A link is damaged if it names any of the form's fields, and one or more is missing or can't be read. Other parameters count for nothing.
@@ -139,6 +144,7 @@ The proofs take as their definitions how cases are counted (`ways_exactly`), wha
 - The sentences, and every headline but the long shot's, including those that say she's already through or that no plan can pass.
 - The examples, writing links, and recognizing a marking scheme, which needs fractions in their lowest terms.
 - Saving. One test draws sessions in two tabs, and checks that she can get back each set of numbers that she made. Two others damage each field of a link and cut it at each character, and check that she's told and that nothing is saved. Two more start from what the page saved before it had a range.
+- Scrolling. The tests swipe from each slider along several paths, and from the form's other controls, and check that nothing changes or is saved. That's with Chromium's emulated touch, and no real phone has been tried.
 - Everything that's drawn. Positions, heights and shades use floating point, and no advice depends on them. The pins are measured in Chromium, in seven grids at widths from 320 to 1,920 pixels, a band's labels for six ranges from 320 to 1,280, and the strip's caption and scores at 320.
 
 The time that a key takes is only measured by hand. In Chromium, over 22 exams, a range took about as long as 0 for a usual paper, and less for the slowest ones. The worst was just under twice as long, in a largest grid that's all zeros at the exact cutoff, where most of the extra time goes on painting its colours.

@@ -27,10 +27,14 @@ var sheet = Worksheet.of(@opened.entries) else panic("the first entries are comp
 // What the form has in place of a damaged link's numbers, until she changes or replaces them.
 pub live stand_in = @opened.stand_in
 
-pub live typed = @sheet.typed
-pub live exam = @sheet.exam
+// A number that a finger is still sliding. It's shown, but stays out of her sheet and isn't saved.
+var previewed: (Field, Text)? = none
+live sheet_shown = with_preview(@sheet, @previewed)
+
+pub live typed = @sheet_shown.typed
+pub live exam = @sheet_shown.exam
 pub live range = @exam.range()
-pub live is_stale = @sheet.is_stale
+pub live is_stale = @sheet_shown.is_stale
 
 var choice = Choice.landmark(:best_chance)
 
@@ -52,7 +56,7 @@ pub live selected_scores = spread.possible(@grid, @selected.plan).outcomes
 
 // No proof follows a live value, so the page's tests check these after every event.
 tested claim @is_stale or @typed.exam() == @grid.exam
-tested claim @sheet.used.exam() == @grid.exam
+tested claim @sheet_shown.used.exam() == @grid.exam
 
 tested claim every shown in Landmark.all {
   spread_of(shown).exam == @grid.exam and spread_of(shown).plan == shown.outlook(@advice).plan
@@ -90,6 +94,21 @@ fn save_in_place_of(edited: Entries) {
 
 // Call this when she has finished with a field, so that a later mistake there falls back on it.
 pub fn settle() { @sheet.settle() }
+
+pub fn preview(field: Field, text: Text) { @previewed = (field, text) }
+
+pub fn drop_preview() { @previewed = none }
+
+pub fn keep_preview() {
+  change = @previewed.take() else return
+  enter([change])
+  settle()
+}
+
+fn with_preview(take hers: Worksheet, change: (Field, Text)?) -> Worksheet {
+  if change is some((field, text)) { hers.enter(field, text) }
+  hers
+}
 
 // Replaces the whole form.
 pub fn show(entries: Entries) {

@@ -430,3 +430,24 @@ test "a swipe changes nothing and saves nothing, whichever field or button it st
     expect everything(tab) == before
   }
 }
+
+test "a tap or an interrupted drag leaves a slider alone, and the keys and the mouse still move it" {
+  set_time_limit(3m)
+  tab = open_link_on_phone()
+  before = everything(tab)
+  slider = slider_of(:sure_accuracy)
+  tab.tap(slider)
+  expect everything(tab) == before
+
+  expect not stroke(tab, slider, knob_of(tab, slider), [(50.0, 0.0)])
+  expect tab.value("Sure accuracy") != "35%"
+  tab.cancel_touch()
+  expect everything(tab) == before
+
+  tab.press_in(slider, "right")
+  expect tab.value("Sure accuracy") == "36"
+  swipe_up(tab, slider, knob_of(tab, slider))
+  tab.click(slider)
+  tab.reload()
+  expect tab.value("Sure accuracy") == "50"
+}
