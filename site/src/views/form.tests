@@ -451,3 +451,29 @@ test "a tap or an interrupted drag leaves a slider alone, and the keys and the m
   tab.reload()
   expect tab.value("Sure accuracy") == "50"
 }
+
+// Drags a slider's knob to each number in turn, and then lets go.
+fn drag_through(tab: BrowserTab, slider: Str, stops: [Text]) {
+  middle = tab.bounding_box(slider).height / 2.0
+  tab.point_at(slider, knob_of(tab, slider), middle)
+  tab.pointer_down()
+  for stop in stops { tab.point_at(slider, place_of(tab, slider, stop), middle) }
+  tab.pointer_up()
+}
+
+test "a slip falls back on where she let go of a slider, even if its knob began there" {
+  set_time_limit(2m)
+  (field, typed, slid, advised) = each(
+    (Field.cutoff, "87.54", "88", "your chance of reaching 88 from"),
+    (Field.give_or_take, "4.5", "5", "a cutoff of 83 to 93 from"),
+  )
+
+  tab = open_tab("/")
+  tab.type(field.label, typed)
+  tab.press("tab")
+  drag_through(tab, slider_of(field), ["95", slid])
+  tab.type(field.label, "x")
+  expect tab.count(css(".stale-notice")) == 1 and tab.has_text(css(".words"), advised)
+  tab.reload()
+  expect tab.value(field.label) == slid
+}
