@@ -477,3 +477,46 @@ test "a slip falls back on where she let go of a slider, even if its knob began 
   tab.reload()
   expect tab.value(field.label) == slid
 }
+
+type Finish = by_tab | by_enter | by_mouse | by_finger | by_arrows
+
+// The field's knob is at 5, and she makes its number 5 too.
+fn finish_at_five(tab: BrowserTab, field: Field, finish: Finish) {
+  slider = slider_of(field)
+  match finish {
+    :by_tab | :by_enter => {
+      tab.type(field.label, "5")
+      tab.press(if finish == :by_tab { "tab" } else { "enter" })
+    }
+    :by_mouse => drag_through(tab, slider, ["15", "5"])
+    :by_finger => {
+      expect not stroke(tab, slider, knob_of(tab, slider), [(40.0, 0.0), (-40.0, 0.0)])
+      tab.finger_up()
+    }
+    :by_arrows => for key in ["right", "left"] { tab.press_in(slider, key) }
+  }
+}
+
+test "a slip falls back on the last number that she finished, though its control ended as it began" {
+  set_time_limit(5m)
+  at = each(0..slid_fields.size)
+  (field, other) = (slid_fields[at], slid_fields[(at + 1) % slid_fields.size])
+  for finish in Finish.all {
+    for stays_in_field in [false, true] {
+      tab = open_phone(
+        "/?marks=2&penalty=1/3&cutoff=5&give_or_take=5&sure=10&sure_accuracy=5&twos=0&twos_accuracy=5&threes=0&threes_accuracy=5"
+      )
+
+      // This leaves the knob at 5. A finger on another slider doesn't take the focus from the
+      // field.
+      tab.type(field.label, if field is :cutoff | :give_or_take { "4.5" } else { "5%" })
+      if stays_in_field { finish_at_five(tab, other, :by_finger) } else { tab.press("tab") }
+
+      finish_at_five(tab, field, finish)
+      tab.type(field.label, "x")
+      tab.reload()
+      expect (finish, stays_in_field, tab.value(field.label)) == (finish, stays_in_field, "5")
+      tab.close()
+    }
+  }
+}
