@@ -76,7 +76,7 @@ SPEC.md leaves the rest open, and it's settled as follows:
 - If the best chance is above zero and below 1%, compared exactly, the headline is "Reaching 88 is a long shot.", with her own cutoff. That holds even with nothing to guess, and for 0.99%, which is written "1.0%". The plan and the sentences under the headline are as for any other chance.
 - It takes up to 200 sure questions and 50 of each doubtful kind, with accuracies in whole percentages. Near those limits each key takes about two seconds on a desktop, against a tenth of one for a usual paper. Marks go up to 100 and the cutoff to 10,000, and no denominator may be over 1,000. Each part of a mark, a penalty, a cutoff or its give or take may have up to six digits.
 - The cutoff, its give or take, the marks and the penalty can be fractions, so on a phone their fields ask for the whole keyboard.
-- While a field can't be read, a warning shows, and that field counts as the last number that she finished there, whether she typed it, slid to it or chose a marking scheme. The other fields still update the results, and are saved.
+- While a field can't be read, a warning shows, and that field counts as the last number that she finished there, whether she typed it, slid to it or chose a marking scheme. That holds even if the knob or the text ends where it began. The other fields still update the results, and are saved.
 - No pin in the grid covers a figure, a row's or a column's number, or another pin, on a wide screen or a phone. Short rows are made taller beside a pin, to leave room for it.
 - The buttons for UPSC and the others only fill in a usual marking scheme. Check it against your own exam's notice.
 
@@ -135,7 +135,7 @@ The proofs take as their definitions how cases are counted (`ways_exactly`), wha
 
 ## What's only tested
 
-- That the page joins those parts up: each field edits its own entry, a number counts as finished when she leaves its field, lets go of its slider or presses a marking scheme, the warning is drawn, each label such as "Best chance" has its own plan, and the results are worked out from the current exam. Three tested claims in state.stet are checked after each event in the page tests, and one test compares an edited page with a fresh one.
+- That the page joins those parts up: each field edits its own entry, a number counts as finished when she leaves its field or presses Enter there, slides to it or presses a marking scheme, the warning is drawn, each label such as "Best chance" has its own plan, and the results are worked out from the current exam. Three tested claims in state.stet are checked after each event in the page tests, and one test compares an edited page with a fresh one.
 - How negative numbers, scores in millionths and a range's ends are written, how many decimal places a number gets, and putting an exact chance in its lowest terms.
 - That the readout, the strip and the table each write their scores by those rules.
 - That the cards, the sentences and the charts use the right end of the range.

@@ -67,7 +67,16 @@ pub fn scores_of(shown: Landmark) -> List<Outcome> { spread_of(shown).outcomes }
 
 pub fn select(chosen: Choice) { @choice = chosen }
 
+// A slider or a button gives finished numbers, which a later mistake falls back on.
 pub fn enter(changes: [(Field, Text)]) {
+  apply(changes)
+  settle()
+}
+
+// What she's typing may be on the way to a mistake, so it isn't finished until `settle`.
+pub fn type_in(field: Field, text: Text) { apply([(field, text)]) }
+
+fn apply(changes: [(Field, Text)]) {
   edited = @sheet.used
   for (field, text) in changes { @sheet.enter(field, text) }
 
@@ -100,9 +109,7 @@ pub fn preview(field: Field, text: Text) { @previewed = (field, text) }
 pub fn drop_preview() { @previewed = none }
 
 pub fn keep_preview() {
-  change = @previewed.take() else return
-  enter([change])
-  settle()
+  if @previewed.take() is some(change) { enter([change]) }
 }
 
 fn with_preview(take hers: Worksheet, change: (Field, Text)?) -> Worksheet {

@@ -103,14 +103,7 @@ view MarkingFields() {
   <div class="group">
     <div class="segmented" role="group" aria-label="Usual marking schemes">
       for usual in Paper.all {
-        <button
-          class="small"
-          aria-pressed={@paper == usual}
-          on.click={
-            state.enter(usual.texts())
-            state.settle()
-          }
-        >
+        <button class="small" aria-pressed={@paper == usual} on.click={state.enter(usual.texts())}>
           {usual.label}
         </button>
       }
@@ -128,6 +121,7 @@ view MarkingFields() {
 }
 
 // A phone's number pad has no slash, so a field that takes a fraction asks for the "text" keyboard.
+// The browser sends no change if she finishes with the text that the field had when she came to it.
 view Entry(field: Field, keyboard: Literal) {
   live has_problem = state.typed.problem(field) is not none
 
@@ -140,8 +134,10 @@ view Entry(field: Field, keyboard: Literal) {
     aria-invalid={@has_problem}
     aria-describedby={if @has_problem { "problem-{field.name}" }}
     value={state.typed.text(field)}
-    on.input={state.enter([(field, value)])}
+    on.input={state.type_in(field, value)}
     on.change={state.settle()}
+    on.blur={state.settle()}
+    on.keydown.enter={state.settle()}
   />
 }
 
@@ -180,7 +176,6 @@ view Slider(field: Field, position: Int, most: Int) {
     max={most}
     value={position}
     on.input={slide_to(value)}
-    on.change={state.settle()}
     on.mount={listen_for_fingers(element)}
     on.pointermove={if @finger == :down { @finger = :sliding }}
     on.pointerup={state.keep_preview()}
