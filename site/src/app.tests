@@ -336,3 +336,42 @@ test "wherever a link is cut, it opens its own numbers or says that it couldn't"
     expect all_saved(tab) == saved
   }
 }
+
+// UPPSC gives 4/3 a question, so 50 that are certain score 66 2/3.
+fn open_uppsc(cutoff: Str, sure: Int = 50, doubtful: Int = 0) -> BrowserTab {
+  open_tab(link("marks=4/3&penalty=1/3&{cutoff}", (sure, 100), (doubtful, 50), (doubtful, 27)))
+}
+
+test "a card's average is exact where two decimals would be across her cutoff or her range's end" {
+  (cutoff, sure, chance, average) = each(
+    ("cutoff=66.67", 50, "0%", "Average 66 2/3"),
+    ("cutoff=65.67&give_or_take=1", 50, "99.8%", "Average 66 2/3"),
+    ("cutoff=60", 50, "100%", "Average 66.67"),
+    ("cutoff=65%201/3", 49, "100%", "Average 65 1/3"),
+  )
+
+  tab = open_uppsc(cutoff, sure: sure)
+  cards = if chance == "0%" { 2 } else { 3 }  // With no chance, there's no card for the best.
+  expect tab.texts(css(".plan b")) == List.filled(cards, Text(chance))
+  expect tab.texts(css(".plan .average")) == List.filled(cards, Text(average))
+}
+
+test "a sentence doesn't give her the average that it says is out of reach" {
+  expect open_uppsc("cutoff=66.67").texts(css("#spread .readout"))
+    == ["You attempt 50, which is too few to reach 66.67. Your average is 66 2/3."]
+}
+
+test "the grid's legend isn't rounded across her cutoff, and its squares keep whole numbers" {
+  tab = open_uppsc("cutoff=66.67", doubtful: 1)
+  tab.click("Average score")
+  expect tab.texts(css(".range span")) == ["66 2/3", "67.15"]
+  expect tab.texts(css("#plan-0-0 .figure")) == ["67"]
+}
+
+test "what playing for marks would gain isn't rounded across her cutoff" {
+  tab = open_tab("/")
+  tab.type("Expected cutoff", "92.853")
+  expect tab.texts(css(".words .muted")) == [
+    "Playing for marks would raise your average from 92.80 to 92 64/75, but cut your chance from 54.4% to 44.2%.",
+  ]
+}
