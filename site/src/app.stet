@@ -1,5 +1,7 @@
 // A calculator of how many doubtful questions to attempt, in an exam with negative marking.
 import site
+import ./fraction { Fraction }
+import ./heatmap
 import ./state
 import ./views/cutoff_moves { CutoffMoves }
 import ./views/form { ExamForm }
@@ -8,6 +10,12 @@ import ./views/score_spread { ScoreSpread }
 import ./views/toolbar { Toolbar }
 import ./views/verdict { Verdict, VerdictLink }
 import ./views/workings { Workings }
+import ./wording
+
+// Scores and averages are rounded only by `score_text`, which is proved to mind her cutoff. What a
+// guess is worth is neither, and the grid's squares have room only for whole numbers.
+claim never uses Fraction.rounded_text except [wording.score_text, wording.guess_worth]
+claim never uses Fraction.nearest_whole except [heatmap.Measure.short_text]
 
 // The built page works from any folder of any host.
 const config = site.Config { base: "./" }
