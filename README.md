@@ -18,17 +18,14 @@ It's written in Stet, whose pages are experimental, and has been tried only in C
     stet test --thorough --scripts    # runs its tests
     stet release                      # writes the site to site/dist
 
-## A question for the owner
-
-**Is a fraction right for a score that two decimals would round across the cutoff?** Scores are meant to have two decimals, but SPEC.md says that nobody is ever rounded across the cutoff. Against a cutoff of 66.67, a score of 66 2/3 would read "66.67, which falls short". So just such a score is still written exactly, in the readout, under the strip and in the Score column. More decimals wouldn't always do, since 85 1/3 clears a cutoff of 85 1/3 and 85.333 doesn't.
-
 ## Its rules
 
 Scores are exact fractions. Chances are counted, with no random trials, and total one. If the sure answers guarantee a pass, no guess is recommended.
 
-**A score is written as an average is,** to the nearest hundredth, with a half going away from zero. So 85 1/3 is 85.33, 88 is 88.00 and −5/8 is −0.63. The table of exact figures also gives each score "Exactly", as a cutoff is written.
+**A score or an average is written** to the nearest hundredth, with a half going away from zero. So 85 1/3 is 85.33, 88 is 88.00 and −5/8 is −0.63. The table of exact figures also gives each score "Exactly", as a cutoff is written.
 
-- **No score is ever rounded across her cutoff.** If its two decimals would reach the cutoff and the score doesn't, or the other way round, it's written exactly. With a range that goes for each end, and also where the decimals would be above the bottom and the score isn't, or the other way round.
+- **No score, and no average outside the grid's squares, is ever rounded across her cutoff.** If its two decimals would reach the cutoff and the number itself doesn't, or the other way round, it's written exactly, so 66 2/3 stays a fraction beside 66.67. With a range that goes for each end, and also where the decimals would be above the bottom and the number isn't, or the other way round.
+- Under "Average score", the grid's squares have the nearest whole number, and its legend follows the rule above.
 - A cutoff, an end of her range and the numbers in the penalty's hint are written exactly. That's in decimals if three places are enough, with no zeros added, as in 88, 87.5 and 87.545, and otherwise as a fraction.
 - Her fields, links and saved numbers keep what she typed.
 - The strip's caption, "All scores", and the worst and best scores beside it fit a phone.
@@ -118,9 +115,9 @@ The proofs cover the figures and the choice of plan. That the page shows each in
 - Each square has its own plan's chance, and the grid's legend is for the worst plan and the best, compared exactly. The figures in the legend, and in the squares under "Average score", are only tested.
 - The expected cutoff is written exactly, and so is a score in the column "Exactly".
 - A score or an average is written to the nearest hundredth, with a half going away from zero.
-- A score is written exactly instead, just when rounding would take it across her cutoff or an end of her range. So the score that she reads reaches each of those just when her real score does. An average is always rounded, so one of 66 2/3 reads 66.67 even beside a cutoff of 66.67.
+- It's written exactly instead, just when rounding would take it across her cutoff or an end of her range. So the number that she reads reaches each of those just when the real one does. A claim in app.stet keeps the page from using the rounding functions any other way, except for the grid's squares and the hints on what a guess is worth.
 
-Those last three rules have one gap. The writing of a negative number is only tested, as is that of a score in millionths, which needs both the marks and the penalty to be in thousandths.
+Those last three rules have one gap. The writing of a negative number is only tested, as is that of a very fine fraction. For a score, that needs both the marks and the penalty to be in thousandths. For an average, it needs their denominators to multiply to 10,000 or more, as those of 1.33 and 0.33 do.
 
 **Links** (opening.stet)
 
@@ -136,8 +133,8 @@ The proofs take as their definitions how cases are counted (`ways_exactly`), wha
 ## What's only tested
 
 - That the page joins those parts up: each field edits its own entry, a number counts as finished when she leaves its field or presses Enter there, slides to it or presses a marking scheme, the warning is drawn, each label such as "Best chance" has its own plan, and the results are worked out from the current exam. Three tested claims in state.stet are checked after each event in the page tests, and one test compares an edited page with a fresh one.
-- How negative numbers, scores in millionths and a range's ends are written, how many decimal places a number gets, and putting an exact chance in its lowest terms.
-- That the readout, the strip and the table each write their scores by those rules.
+- How negative numbers, very fine fractions and a range's ends are written, how many decimal places a number gets, and putting an exact chance in its lowest terms.
+- That the readout, the strip, the table, the cards, the sentences and the grid's legend each write the right score or average, beside her current cutoff.
 - That the cards, the sentences and the charts use the right end of the range.
 - That a row of the grid keeps enough running totals for a range. That's also checked on every use, so too few would stop the calculation and not give a wrong figure.
 - Which nearby cutoffs are listed, how they're written, and which plan is marked as leading at each.

@@ -375,3 +375,14 @@ test "what playing for marks would gain isn't rounded across her cutoff" {
     "Playing for marks would raise your average from 92.80 to 92 64/75, but cut your chance from 54.4% to 44.2%.",
   ]
 }
+
+test "an average that takes the most digits fits its card and the legend, at any width" {
+  set_time_limit(2m)
+  tab = open_tab(link("marks=99.999&penalty=0.997&cutoff=9137.57", (169, 77), (1, 50), (0, 30)))
+  tab.click("Average score")
+  expect tab.texts(css(".plan .average"))[0] == "Average 9137 56962339/100000000"
+  for width in [320, 412, 660, 1024] {
+    tab.resize(width, 900)
+    expect not tab.overflows_horizontally(css("html, .plans, .plan, .legend"))
+  }
+}

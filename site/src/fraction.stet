@@ -95,7 +95,7 @@ pub fn Fraction.text(self) -> Text {
   if whole == 0 { "{sign}{rest}/{denominator}" } else { "{sign}{whole} {rest}/{denominator}" }
 }
 
-// Rounds to two decimal places. For a score, use `wording.score_text`, which minds the cutoff.
+// Rounds to two decimal places. For a score or an average, use `wording.score_text`.
 pub fn Fraction.rounded_text(self) -> Text {
   claim if 0 <= @numerator < 999_999 * @denominator { stands_for(result, @nearest_hundredth()) }
 

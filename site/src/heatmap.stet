@@ -3,6 +3,7 @@ import ./chance { is_less }
 import ./exam { Count, Exam, Plan }
 import ./fraction { is_below }
 import ./grid { Grid, Outlook }
+import ./wording
 
 part proofs/heatmap
 
@@ -55,11 +56,11 @@ pub fn Heatmap.new(grid: Grid, measure: Measure) -> Heatmap {
 
   // The legend runs from the worst plan's figure to the best's, however close the others are.
   claim any worst: Outlook {
-    measure.is_lowest(worst, grid) and result.lowest == measure.text(worst)
+    measure.is_lowest(worst, grid) and result.lowest == measure.text(grid.exam, worst)
   }
 
   claim any best: Outlook {
-    measure.is_highest(best, grid) and result.highest == measure.text(best)
+    measure.is_highest(best, grid) and result.highest == measure.text(grid.exam, best)
   }
 
   (lowest, highest) = extremes(grid, measure)
@@ -75,7 +76,11 @@ pub fn Heatmap.new(grid: Grid, measure: Measure) -> Heatmap {
     }
   }))
 
-  Heatmap { rows, lowest: measure.text(lowest), highest: measure.text(highest) }
+  Heatmap {
+    rows,
+    lowest: measure.text(grid.exam, lowest),
+    highest: measure.text(grid.exam, highest),
+  }
 }
 
 fn extremes(grid: Grid, measure: Measure) -> (Outlook, Outlook) {
@@ -116,8 +121,8 @@ fn Measure.amount(self, outlook: Outlook) -> F64 {
   if self == :chance { outlook.chance.to_float() } else { outlook.average.to_float() }
 }
 
-fn Measure.text(self, outlook: Outlook) -> Text {
-  if self == :chance { outlook.chance.text() } else { outlook.average.rounded_text() }
+fn Measure.text(self, exam: Exam, outlook: Outlook) -> Text {
+  if self == :chance { outlook.chance.text() } else { wording.score_text(exam, outlook.average) }
 }
 
 fn Measure.short_text(self, outlook: Outlook) -> Text {

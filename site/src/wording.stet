@@ -72,7 +72,7 @@ pub fn trade_off(exam: Exam, advice: Advice) -> Text? {
   if advice.verdict == :out_of_reach or exam.doubtful() == 0 { return none }
   (safe, rich) = (advice.recommended, advice.best_average)
   if safe.plan == rich.plan { return "The same plan has the best average score too." }
-  gain = change(safe.average.rounded_text(), rich.average.rounded_text())
+  gain = change(score_text(exam, safe.average), score_text(exam, rich.average))
   cost = if safe.chance.compare(rich.chance) == 0 {
     "wouldn’t improve your chance"
   } else {
@@ -150,7 +150,7 @@ pub fn range_hint(exam: Exam) -> Text {
 // Says what a plan asks of her.
 pub fn target(exam: Exam, outlook: Outlook) -> Text {
   attempted = exam.attempted(outlook.plan)
-  average = outlook.average.rounded_text()
+  average = score_text(exam, outlook.average)
   prospects = "is {outlook.chance.text()}, and your average is {average}."
   range = exam.range() else {
     needed = outlook.needed else panic("an exact cutoff takes some number of right answers")
@@ -184,8 +184,8 @@ spec fn fare_alike(exam: Exam, a: Fraction, b: Fraction) -> Bool {
     and is_below(a, range.top) == is_below(b, range.top)
 }
 
-// Gives two decimal places, as a result sheet does, unless that would round the score across her
-// cutoff. Beside a cutoff of 66.67, a score of 66 2/3 has to stay "66 2/3".
+// Writes a score or an average to two decimal places, as a result sheet does, unless that would
+// round it across her cutoff. Beside a cutoff of 66.67, a score of 66 2/3 has to stay "66 2/3".
 pub fn score_text(exam: Exam, score: Fraction) -> Text {
   spec rounded = score.nearest_hundredth()
   claim result == if fare_alike(exam, rounded, score) { score.rounded_text() } else { score.text() }

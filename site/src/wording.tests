@@ -1,5 +1,5 @@
 import ./advice { advise }
-import ./exam { ranged, two_guesses, upsc }
+import ./exam { Count, ranged, two_guesses, upsc }
 import ./grid { Grid }
 
 fn said(exam: Exam) -> List<Text> {
@@ -210,5 +210,40 @@ test "a score reads as it's judged, and is exact only where two decimals wouldn'
       expect as_written == judged
       expect written == if as_rounded == judged { value.rounded_text() } else { value.text() }
     }
+  }
+}
+
+// An average can have more digits than the form would read.
+fn read_finely(written: Str) -> Fraction {
+  parts = written.replace("−", "").replace(".", " ").replace("/", " ").split(' ').list()
+  value = match parts.filter_map(it => it.to_int()) {
+    [whole] => Fraction(whole)
+    [whole, decimals] if written.has('.') =>
+      Fraction(whole).plus(Fraction(decimals, 10.pow(parts[1].size)))
+    [above, below] => Fraction(above, below)
+    [whole, above, below] => Fraction(whole * below + above, below)
+    else => panic("it's a number")
+  }
+
+  if written.starts_with("−") { Fraction(-value.numerator, value.denominator) } else { value }
+}
+
+type Thousandths = Int where 1 <= it <= 999
+
+test "the finest average reads as being on its own side of each cutoff that's near it" (
+  marks: Thousandths,
+  penalty: Thousandths,
+  sure: Count,
+  accuracy: Percent,
+) {
+  marking = Marking { marks: Fraction(1000 + marks, 1000), penalty: Fraction(penalty, 1000) }
+  paper = Exam { ..upsc((sure, accuracy), (0, 50), (0, 30), 0), marking }
+  average = paper.average(no_guesses)
+  near = 1000 * average.numerator / average.denominator
+  for thousandths in max(near - 10, 0)..=max(near + 10, 0) {
+    cutoff = Fraction(thousandths, 1000)
+    shown = read_finely(score_text(Exam { ..paper, cutoff }, average))
+    expect (shown.compare(cutoff) >= 0) == (average.compare(cutoff) >= 0)
+    expect shown.compare(average) == 0 or shown.compare(average.nearest_hundredth()) == 0
   }
 }

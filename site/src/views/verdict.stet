@@ -45,6 +45,6 @@ view PlanCard(shown: Landmark) {
       <span class="at-ends">{wording.at_each_end(state.spread_of(shown), range)}</span>
     }
     <span class="attempts">{wording.plan_name(@outlook.plan)}</span>
-    <span class="average">"Average {@outlook.average.rounded_text()}"</span>
+    <span class="average">"Average {wording.score_text(state.exam, @outlook.average)}"</span>
   </button>
 }
