@@ -1,4 +1,4 @@
-import test_tabs { BrowserTab, css, open_tab, role }
+import test_tabs { BoundingBox, BrowserTab, css, open_blank_tab, open_tab, role, wait }
 import ../entries { Field }
 
 with test_tabs
@@ -240,4 +240,50 @@ test "an earlier set from before there was a range is edited like any other" {
   tab.type("Give or take", "4")
   expect numbers_on_offer()
     == ["2 1/3 3 4 2 90 1 50 0 30", "2 1/3 3 0 3 90 1 50 0 30", "2 1/3 3 0 1 90 1 50 0 30"]
+}
+
+fn open_device(has_touch_screen: Bool) -> BrowserTab {
+  tab = open_blank_tab()
+  if has_touch_screen { tab.add_touch_screen() }
+  tab.visit("/")
+  tab
+}
+
+// Presses whatever is at the middle of `spot`.
+fn press_at(tab: BrowserTab, spot: BoundingBox, is_finger: Bool) {
+  page = tab.bounding_box(css(".page"))
+  (x, y) = (spot.x + spot.width / 2.0 - page.x, spot.y + spot.height / 2.0 - page.y)
+  if is_finger {
+    tab.finger_down(css(".page"), x, y)
+    tab.finger_up()
+  } else {
+    tab.point_at(css(".page"), x, y)
+    tab.pointer_down()
+    tab.pointer_up()
+  }
+}
+
+test "pressing the spot where Earlier numbers was steps back through her sets" {
+  set_time_limit(5m)
+  is_finger = each(true, false)
+  tab = open_device(is_finger)
+  for twos in 1..=4 {
+    tab.click("Borderline")
+    tab.type("Two-option questions", "{twos}")
+  }
+
+  for width in [320, 360, 375, 390, 412, 768, 900, 1024, 1440] {
+    tab.resize(width, 800)
+    spot = tab.bounding_box("Earlier numbers")
+    var seen = List<Text>()
+    for _ in 0..3 {
+      press_at(tab, spot, is_finger)
+      seen.push(tab.value("Two-option questions"))
+    }
+
+    expect "{width}: {seen.join(" ")}" == "{width}: 3 2 1"
+    tab.click("My numbers")
+    expect tab.value("Two-option questions") == "4"
+    wait(600ms)  // Or the next press could be taken for the rest of a double click.
+  }
 }
