@@ -287,3 +287,47 @@ test "pressing the spot where Earlier numbers was steps back through her sets" {
     wait(600ms)  // Or the next press could be taken for the rest of a double click.
   }
 }
+
+// Her latest set is the small link's, and the next older is just the same as an example.
+fn open_with_three_sets(has_touch_screen: Bool) -> BrowserTab {
+  tab = open_device(has_touch_screen)
+  for (address, sure) in [
+    (small_link, "2"),
+    ("/?{Example.through.entries().query()}", "45"),
+    (small_link, "3"),
+  ] {
+    tab.visit(address)
+    tab.type("Sure questions", sure)
+  }
+
+  tab
+}
+
+// Returns where some buttons are, at widths from 320 to 1,920.
+fn places(tab: BrowserTab, buttons: Str) -> List<(Int, List<BoundingBox>)> {
+  var found = List<(Int, List<BoundingBox>)>()
+  for width in 320..=1920 by 64 {
+    tab.resize(width, 800)
+    found.push((width, tab.bounding_boxes(buttons)))
+  }
+
+  found
+}
+
+test "no press moves Earlier numbers or puts another button in its place, at any width" {
+  set_time_limit(5m)
+  tab = open_with_three_sets(each(true, false))
+  spots = places(tab, "Earlier numbers")
+
+  // These show an example, her own numbers, a set that equals an example, and then the oldest.
+  for press in ["Far behind", "My numbers", "Earlier numbers", "Earlier numbers"] {
+    tab.click(press)
+    has_older = tab.value("Sure questions") != "2"
+    expect tab.is_visible("Earlier numbers") == has_older
+    for at, (width, buttons) in places(tab, css(".toolbar button")) {
+      spot = spots[at].1[0]
+      expect (width, buttons.filter(it => it.overlaps(spot)))
+        == (width, if has_older { [spot] } else { [] })
+    }
+  }
+}
