@@ -67,6 +67,7 @@ SPEC.md leaves the rest open, and it's settled as follows:
 - **Sure answers keep their accuracy,** and are always attempted. Only what's certain is a guarantee. Below 100% they guarantee no marks, so guesses may still be recommended.
 - **A cutoff means exactly what's typed,** so a score of 66 2/3 misses 66.67. If a published cutoff is a rounded score, she has to type the fraction.
 - **Earlier numbers stay,** with no way to delete them on the page. They take about 200 bytes a set.
+- **The button Earlier numbers stays where it is** for as long as there's an older set, at every width from 320 to 1,920 pixels. At the oldest set its place is left empty, so one press too many does nothing.
 - A score that equals the cutoff passes. Answers are independent of each other.
 - Equal chances go to the plan with fewer guesses, then to the better average, and last to fewer two-option guesses. Equal averages go to the better chance, and then follow the same order.
 - If no plan can pass, the page says so, and recommends the best average.
@@ -142,7 +143,7 @@ The proofs take as their definitions how cases are counted (`ways_exactly`), wha
 - The examples, writing links, and recognizing a marking scheme, which needs fractions in their lowest terms.
 - Saving. One test draws sessions in two tabs, and checks that she can get back each set of numbers that she made. Two others damage each field of a link and cut it at each character, and check that she's told and that nothing is saved. Two more start from what the page saved before it had a range.
 - Scrolling. The tests swipe from each slider along several paths, and from the form's other controls, and check that nothing changes or is saved. That's with Chromium's emulated touch, and no real phone has been tried.
-- Everything that's drawn. Positions, heights and shades use floating point, and no advice depends on them. The pins are measured in Chromium, in seven grids at widths from 320 to 1,920 pixels, a band's labels for six ranges from 320 to 1,280, and the strip's caption and scores at 320.
+- Everything that's drawn. Positions, heights and shades use floating point, and no advice depends on them. The pins are measured in Chromium, in seven grids at widths from 320 to 1,920 pixels, a band's labels for six ranges from 320 to 1,280, the strip's caption and scores at 320, and the place of Earlier numbers at over 30 widths from 320 to 1,920, with a touch screen and without.
 
 The time that a key takes is only measured by hand. In Chromium, over 22 exams, a range took about as long as 0 for a usual paper, and less for the slowest ones. The worst was just under twice as long, in a largest grid that's all zeros at the exact cutoff, where most of the extra time goes on painting its colours.
 

@@ -41,7 +41,9 @@ var choice = Choice.landmark(:best_chance)
 // Her saved numbers, while the form is showing others.
 pub live set_aside: Entries? = if @saved == @sheet.used { none } else { @saved }
 
-pub live older = keeping.next_older(@saved, @earlier.value.filter_map(if_complete), @sheet.used)
+live earlier_sets = @earlier.value.filter_map(if_complete)
+pub live has_earlier = @earlier_sets.any(it => it != @saved)
+pub live older = keeping.next_older(@saved, @earlier_sets, @sheet.used)
 
 pub live grid = Grid(@exam)
 pub live advice = advise(@grid)

@@ -2,6 +2,7 @@
 import browser
 import icons { Icon }
 import widgets/toasts
+import ../entries { Entries }
 import ../presets { Example }
 import ../state
 
@@ -18,16 +19,12 @@ action copy_link() {
 
 pub view Toolbar() {
   <div class="toolbar" tabindex="-1">
-    if state.set_aside is some(saved) {
-      <button class="small primary" on.click={state.show(saved)}>
-        <Icon name={icons.undo_2}/>"My numbers"
-      </button>
-    }
-    if state.older is some(older) {
-      <button class="small earlier" on.click={state.show(older)}>
-        <Icon name={icons.history}/>"Earlier numbers"
-      </button>
-    }
+    <SetButton set={state.set_aside} look="primary">
+      <Icon name={icons.undo_2}/>"My numbers"
+    </SetButton>
+    <SetButton set={state.older} look="earlier">
+      <Icon name={icons.history}/>"Earlier numbers"
+    </SetButton>
     <span class="muted wide-only" id="examples">"Examples"</span>
     <div class="segmented" role="group" aria-labelledby="examples">
       for example in Example.all {
@@ -45,4 +42,14 @@ pub view Toolbar() {
     </button>
   </div>
   <toasts.ToastList/>
+}
+
+// Once she has earlier sets, a button with nothing to show still keeps its room. So nothing moves
+// under her finger as she steps through them.
+view SetButton(set: Entries?, look: Literal, children: view()) {
+  if set is some(entries) {
+    <button class="small {look}" on.click={state.show(entries)}>children()</button>
+  } else if state.has_earlier {
+    <button class="small {look} vacant">children()</button>
+  }
 }
