@@ -19,11 +19,11 @@ BORDERLINE = (
     "&twos=12&twos_accuracy=50&threes=16&threes_accuracy=27"
 )
 
-# Each has its media type, its forced colours, its colour scheme, and the least contrast of a bar.
+# Each has a media type, whether colours are forced, and a colour scheme.
 MODES = {
-    "light high contrast": ("screen", "active", "light", 3.0),
-    "dark high contrast": ("screen", "active", "dark", 3.0),
-    "print": ("print", "none", "light", 1.5),
+    "light high contrast": ("screen", "active", "light"),
+    "dark high contrast": ("screen", "active", "dark"),
+    "print": ("print", "none", "light"),
 }
 
 KINDS = {
@@ -38,6 +38,13 @@ DROP_BACKGROUNDS = """
     if (getComputedStyle(it).printColorAdjust != 'exact')
       Object.assign(it.style, { transition: 'none', background: 'none' })
 """
+
+ADVICE_AND_SPREAD = ":is(#verdict, #spread)"
+
+# A mark is an element that's nothing but its background. This gives a selector for each kind.
+FIND_MARKS = f"""[...new Set([...document.querySelectorAll('{ADVICE_AND_SPREAD} :empty')]
+  .filter(it => !getComputedStyle(it).background.startsWith('rgba(0, 0, 0, 0) none'))
+  .map(it => it.classList.length ? '.' + it.classList[0] : it.localName))]"""
 
 READ_PIXELS = """async (png, selector) => {
   const picture = await createImageBitmap(new Blob([Uint8Array.from(atob(png), c => c.charCodeAt())]))
@@ -77,14 +84,13 @@ class Page:
         assert "exceptionDetails" not in reply, reply
         return reply["result"].get("value")
 
-    def open(self, mode, query):
-        media, forced, scheme, _ = MODES[mode]
+    def open(self, give_or_take, media="screen", forced="none", scheme="light"):
         features = {"forced-colors": forced, "prefers-color-scheme": scheme}
         features = [{"name": name, "value": value} for name, value in features.items()]
         self.call("Emulation.setEmulatedMedia", media=media, features=features)
-        size = {"width": 1280, "height": 2000, "deviceScaleFactor": 1, "mobile": False}
+        size = {"width": 1280, "height": 1200, "deviceScaleFactor": 1, "mobile": False}
         self.call("Emulation.setDeviceMetricsOverride", **size)
-        self.call("Page.navigate", url=f"{self.address}?{query}")
+        self.call("Page.navigate", url=f"{self.address}?{BORDERLINE}&give_or_take={give_or_take}")
         self.receive(lambda it: it.get("method") == "Page.loadEventFired")
         self.run("(async () => { while (!document.querySelector('.bar')) await new Promise(requestAnimationFrame) })()")
         if media == "print":
@@ -92,14 +98,14 @@ class Page:
 
     def pixels(self, selector):
         """Returns the colours in the box of each element that matches."""
-        png = self.call("Page.captureScreenshot")["data"]
+        png = self.call("Page.captureScreenshot", optimizeForSpeed=True)["data"]
         boxes = self.run(f"({READ_PIXELS})({json.dumps(png)}, {json.dumps(selector)})")
         assert boxes, f"Nothing matches {selector}."
         return [[tuple(box[at : at + 3]) for at in range(0, len(box), 4)] for box in boxes]
 
-    def ink(self, selector):
-        """The same with all else hidden, so that no line or neighbour can stand in for an element."""
-        rules = f"body * {{ visibility: hidden }} {selector} {{ visibility: visible !important }}"
+    def ink(self, selector, shown=None):
+        """The same with all but `shown` hidden, so that no neighbour can stand in for an element."""
+        rules = f"body * {{ visibility: hidden }} {shown or selector} {{ visibility: visible !important }}"
         self.run(f"(document.adoptedStyleSheets = [new CSSStyleSheet()])[0].replaceSync({json.dumps(rules)})")
         found = self.pixels(selector)
         self.run("document.adoptedStyleSheets = []")
@@ -124,15 +130,15 @@ def average(colours):
     return [sum(channel) / len(colours) for channel in zip(*colours)]
 
 
-def check_bars(page, mode, kinds):
-    paper, least = page.paper(), MODES[mode][3]
+def check_bars(page, kinds, least_contrast):
+    paper = page.paper()
     looks = {kind: average(page.ink(f".swatch{KINDS[kind]}")[0]) for kind in kinds}
     for kind in kinds:
         if any(other != kind and math.dist(looks[kind], looks[other]) < 40 for other in kinds):
             yield f"the swatch for {kind} looks like another"
         for part in [".swatch", ".chart .bar", ".strip .bar"]:
             boxes = page.ink(part + KINDS[kind])
-            if any(contrast(box + [paper]) < least for box in boxes):
+            if any(contrast(box + [paper]) < least_contrast for box in boxes):
                 yield f"a {part} for {kind} doesn't show"
             look = average(max(boxes, key=len))
             if min(kinds, key=lambda it: math.dist(looks[it], look)) != kind:
@@ -152,12 +158,32 @@ def check_cards(page):
         yield "the selected card doesn't stand out"
 
 
+def check_nothing_is_lost(page, marks):
+    for mark in marks:
+        selector = f"{ADVICE_AND_SPREAD} {mark}:empty"
+        behind = f":has({mark}:empty)"
+        pairs = zip(page.ink(selector, f"{selector}, {behind}"), page.ink(selector, behind))
+        if any(drawn == blank for drawn, blank in pairs):
+            yield f"a {mark} paints nothing"
+
+    words = f"{ADVICE_AND_SPREAD} :is(h2, p, li, span, b):not(:empty, .meter)"
+    texts = page.run(f"[...document.querySelectorAll('{words}')].map(it => it.textContent)")
+    for text, box in zip(texts, page.pixels(words)):
+        if contrast(box) < 4.5:
+            yield f"“{text}” can't be read"
+
+
 def problems(page):
-    for mode in MODES:
-        for give_or_take, kinds in [(0, ["Clears", "Falls short"]), (5, list(KINDS))]:
-            page.open(mode, f"{BORDERLINE}&give_or_take={give_or_take}")
-            for problem in [*check_bars(page, mode, kinds), *check_cards(page)]:
-                yield f"In {mode}, give or take {give_or_take}: {problem}."
+    page.open(give_or_take=5)
+    marks = page.run(FIND_MARKS)
+    for mode, settings in MODES.items():
+        least_contrast = 1.5 if mode == "print" else 3.0
+        page.open(0, *settings)
+        found = [*check_bars(page, ["Clears", "Falls short"], least_contrast), *check_cards(page)]
+        page.open(5, *settings)
+        found += [*check_bars(page, list(KINDS), least_contrast), *check_cards(page)]
+        found += check_nothing_is_lost(page, marks)
+        yield from (f"In {mode}, {problem}." for problem in found)
 
 
 class QuietFiles(http.server.SimpleHTTPRequestHandler):
