@@ -118,6 +118,12 @@ main { display: grid; grid-template-columns: minmax(0, 1fr); align-items: start;
 .overlay polyline { fill: none; stroke: var(--landmark); stroke-width: 2; stroke-linejoin: round; vector-effect: non-scaling-stroke; }
 .overlay .dot { position: absolute; width: 5px; height: 5px; border-radius: 50%; background: var(--landmark); translate: -50% 50%; }
 
+/* These are drawn with backgrounds, which a printer would leave out. */
+.chart, .strip, .swatch, .meter { print-color-adjust: exact; }
+
+/* A plan's line keeps its colour in high contrast, so its dots, its key and its meter do too. */
+.overlay .dot, .legend .stroke, .meter span { forced-color-adjust: none; }
+
 .figures th, .figures td { height: auto; padding-block: 0.45rem; }
 .figures th, .figures th * { white-space: normal; }
 .figures tr:has(.expected) { --row-background: var(--sheet-tint); }

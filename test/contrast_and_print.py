@@ -24,6 +24,7 @@ MODES = {
     "light high contrast": ("screen", "active", "light"),
     "dark high contrast": ("screen", "active", "dark"),
     "print": ("print", "none", "light"),
+    "print from high contrast": ("print", "active", "light"),
 }
 
 KINDS = {

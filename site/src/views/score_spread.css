@@ -14,3 +14,16 @@
 /* A range takes more words, and a wide one can squeeze the bars together. */
 .ranged .readout { min-height: 3lh; }
 .ranged .bar { min-width: 1px; }
+
+/* High contrast would blank the bars, so they're painted in its own colours instead. */
+@media (forced-colors: active) {
+  .bar, .swatch {
+    --pass: Highlight;
+    --may-pass: Canvas;
+    --fail: color-mix(in srgb, CanvasText 45%, Canvas);
+    --foreground: CanvasText;
+    forced-color-adjust: none;
+  }
+
+  .window { border: 1px dotted; border-bottom: none; }
+}

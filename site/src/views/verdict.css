@@ -36,6 +36,20 @@ p { font-size: 1.02rem; }
   .chance b { font-size: 1.35rem; }
 }
 
+/* In high contrast, the look leaves a pressed button's colours to the page, so all of a selected
+   card's have to be set here. */
+@media (forced-colors: active) {
+  .plan[aria-pressed="true"] {
+    --landmark: HighlightText;
+    --foreground: HighlightText;
+    --muted-foreground: HighlightText;
+    --muted: transparent;
+    background: Highlight;
+    color: HighlightText;
+    print-color-adjust: exact;
+  }
+}
+
 .verdict-link { position: sticky; bottom: 0.5rem; width: 100%; height: auto; margin-top: 0.75rem; padding: 0.75rem; white-space: normal; }
 
 @media (min-width: 40rem) {
