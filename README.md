@@ -145,9 +145,9 @@ The proofs take as their definitions how cases are counted (`ways_exactly`), wha
 - Saving. One test draws sessions in two tabs, and checks that she can get back each set of numbers that she made. Two others damage each field of a link and cut it at each character, and check that she's told and that nothing is saved. Two more start from what the page saved before it had a range.
 - Scrolling. The tests swipe from each slider along several paths, and from the form's other controls, and check that nothing changes or is saved. That's with Chromium's emulated touch, and no real phone has been tried.
 - Everything that's drawn. Positions, heights and shades use floating point, and no advice depends on them. The pins are measured in Chromium, in seven grids at widths from 320 to 1,920 pixels, a band's labels for six ranges from 320 to 1,280, the strip's caption and scores at 320, and the place of Earlier numbers at over 30 widths from 320 to 1,920, with a touch screen and without.
-- High contrast and print. test/contrast_and_print.py reads Borderline's pixels, with and without a range, at 1,280 pixels wide. It checks that each bar, swatch and meter is painted, that the three kinds of score look different, that the words in the advice and the spread can be read, and that the selected card stands out. Its high contrast is Chromium's emulation, light and dark, and for print it removes the backgrounds itself.
+- High contrast and print. test/contrast_and_print.py reads Borderline's pixels, with and without a range, at 1,280 pixels wide. It checks that each bar, swatch and meter is painted, that the bars peak where they should, that the three kinds of score look different, that the words in the advice and the spread can be read, and that the selected card stands out. Its high contrast is Chromium's emulation, light and dark, and for print it removes the backgrounds itself.
 
-**Only checked by eye:** a real printout, which was Chromium's PDF without background graphics; that the bars in these modes are easy to tell apart, and stand as high as they do in ordinary colours; and a selected card under the pointer or with the focus. Windows' own contrast themes and real paper haven't been tried.
+**Only checked by eye:** a real printout, which was Chromium's PDF without background graphics; that the bars in these modes are easy to tell apart; and a selected card under the pointer or with the focus. Windows' own contrast themes and real paper haven't been tried.
 
 The time that a key takes is only measured by hand. In Chromium, over 22 exams, a range took about as long as 0 for a usual paper, and less for the slowest ones. The worst was just under twice as long, in a largest grid that's all zeros at the exact cutoff, where most of the extra time goes on painting its colours.
 

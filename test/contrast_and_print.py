@@ -146,6 +146,14 @@ def check_bars(page, kinds, least_contrast):
                 yield f"a {part} for {kind} looks like another swatch"
 
 
+def check_peak(page, percent):
+    tops = "[...document.querySelectorAll('#spread {}')].map(it => it.getBoundingClientRect().y)"
+    zero, five, *_ = page.run(tops.format(".level"))
+    peak = 5 * (zero - min(page.run(tops.format(".chart .bar")))) / (zero - five)
+    if abs(peak - percent) > 0.15:
+        yield f"the bars peak at {peak:.1f}%"
+
+
 def check_cards(page):
     if any(contrast(box) < 4.5 for box in page.pixels(".plan .attempts")):
         yield "a card's plan can't be read"
@@ -181,6 +189,7 @@ def problems(page):
         least_contrast = 1.5 if mode == "print" else 3.0
         page.open(0, *settings)
         found = [*check_bars(page, ["Clears", "Falls short"], least_contrast), *check_cards(page)]
+        found += check_peak(page, 16.5)
         page.open(5, *settings)
         found += [*check_bars(page, list(KINDS), least_contrast), *check_cards(page)]
         found += check_nothing_is_lost(page, marks)
