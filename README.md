@@ -76,7 +76,9 @@ SPEC.md leaves the rest open, and it's settled as follows:
 - The cutoff, its give or take, the marks and the penalty can be fractions, so on a phone their fields ask for the whole keyboard.
 - While a field can't be read, a warning shows, and that field counts as the last number that she finished there, whether she typed it, slid to it or chose a marking scheme. That holds even if the knob or the text ends where it began. The other fields still update the results, and are saved.
 - No pin in the grid covers a figure, a row's or a column's number, or another pin, on a wide screen or a phone. Short rows are made taller beside a pin, to leave room for it.
-- **In high contrast, and in print without background graphics,** the spread keeps its bars, its strip and its swatches. Bars that clear are solid, those that may clear are striped, and those that fall short are grey. Every card can be read, and the selected one is filled in high contrast and outlined in print. The grid has its figures and pins there, but no shades, and in high contrast no staircases.
+- **In high contrast, and in print without background graphics,** the spread keeps its bars, its strip and its swatches. Bars that clear are solid, those that may clear are striped, and those that fall short are grey. Every card can be read, and the selected one is filled in high contrast and outlined in print.
+- The grid has its figures and pins in high contrast and in print, but no shades, and in high contrast no staircases. That's a settled limit.
+- On a phone, a wide grid has only shades and pins, and a tap on a square gives its figures.
 - The buttons for UPSC and the others only fill in a usual marking scheme. Check it against your own exam's notice.
 
 ## What's proved
