@@ -1,6 +1,9 @@
 import test_tabs { BrowserTab, becomes_true, css, open_tab }
 import ./entries { Field }
-import ./views/helpers { open_two_guesses }
+import ./views/helpers {
+  all_saved, best_plan, copied_link, cutoff_rows, example_shown, link_with, numbers_shown,
+  open_two_guesses,
+}
 
 with test_tabs
 
@@ -41,7 +44,7 @@ test "a range changes the advice, and each figure is for the range or for one of
     "You attempt 57, and need 46 right for 83 and 50 for 93. Your chance is 73.0%, and your average is 92.00.",
   ]
 
-  rows = tab.texts(css("#cutoff-moves tbody :is(th, td)")).chunks(4).map(it => it.join(" "))
+  rows = cutoff_rows(tab)
   expect rows.map(it => it.first_bytes(2)).join(" ") == "83 84 86 87 88 89 90 92 93"
   expect [rows[0], rows[4], rows[8]]
     == ["83 60.8% 92.2% 89.3%", "88 9.9% 71.7% 70.9%", "93 0% 37.9% 44.2%"]
@@ -60,12 +63,8 @@ test "a plan that only touches the bottom of the range has no chance, but has on
     == ["◆ Best average", "0%", "15.0% at 4, 0% at 6", "1 two-option + 1 three-option"]
 }
 
-fn link(marking: Str, sure: (Int, Int), twos: (Int, Int), threes: (Int, Int)) -> Text {
-  "/?{marking}&sure={sure.0}&sure_accuracy={sure.1}&twos={twos.0}&twos_accuracy={twos.1}&threes={threes.0}&threes_accuracy={threes.1}"
-}
-
 test "a blank paper draws every part of the page" {
-  tab = open_tab(link("marks=2&penalty=1/3&cutoff=88", (0, 0), (0, 0), (0, 0)))
+  tab = open_tab(link_with(sure: (0, 0), twos: (0, 0), threes: (0, 0)))
   expect tab.is_visible("No plan reaches 88.")
   expect tab.texts(css(".figure")) == ["0"]
   expect tab.texts(css(".cutoff")) == ["Cutoff 88 →", "Cutoff 88 →"]
@@ -73,15 +72,28 @@ test "a blank paper draws every part of the page" {
 }
 
 test "the page calls a chance of under 1% a long shot, and still gives the best plan" {
-  tab = open_tab(link("marks=2&penalty=1/3&cutoff=88", (20, 90), (20, 55), (15, 35)))
+  tab = open_tab(link_with(sure: (20, 90), twos: (20, 55), threes: (15, 35)))
   expect tab.texts(css(".words h2")) == ["Reaching 88 is a long shot."]
-  expect tab.texts(css(".plan[data-landmark=best_chance] :is(b, .attempts)"))
-    == ["<0.1%", "20 two-option + 15 three-option"]
+  expect best_plan(tab) == ["<0.1%", "20 two-option + 15 three-option"]
+}
+
+fn open_largest_exam(give_or_take: Str? = none) -> BrowserTab {
+  open_tab(
+    link_with(
+      marks: "99.999",
+      penalty: "0.997",
+      cutoff: "9999.999",
+      give_or_take: give_or_take,
+      sure: (200, 77),
+      twos: (50, 53),
+      threes: (50, 49),
+    )
+  )
 }
 
 test "the largest exam, with the most awkward fractions, overflows nothing" {
   set_time_limit(5m)
-  tab = open_tab(link("marks=99.999&penalty=0.997&cutoff=9999.999", (200, 77), (50, 53), (50, 49)))
+  tab = open_largest_exam()
   expect tab.count(css(".figure")) == 51 * 51
   expect tab.texts(css(".plan b")) == ["77.7%", "80.8%", "80.8%"]
   expect tab.count(css("#cutoff-moves tbody tr")) == 7
@@ -89,8 +101,7 @@ test "the largest exam, with the most awkward fractions, overflows nothing" {
 
 test "the largest exam overflows nothing over the widest range, with the most awkward ends" {
   set_time_limit(5m)
-  paper = "marks=99.999&penalty=0.997&cutoff=9999.999&give_or_take=99%20998/999"
-  tab = open_tab(link(paper, (200, 77), (50, 53), (50, 49)))
+  tab = open_largest_exam(give_or_take: "99 998/999")
   expect tab.is_visible("Any cutoff from 9900 1/999000 to 10099 997001/999000 is equally likely.")
   expect tab.texts(css(".plan b")) == ["75.5%", "79.2%", "79.2%"]
   expect tab.texts(css("#plan-50-0 .pin")) == ["★", "◆"]
@@ -135,27 +146,26 @@ fn make(tab: BrowserTab, change: Change) {
   }
 }
 
-fn readouts(tab: BrowserTab) -> List<Text> { tab.texts(css(".readout, .legend")) }
+fn readout_and_legends(tab: BrowserTab) -> List<Text> { tab.texts(css(".readout, .legend")) }
 
 test "a tap on a chart leaves no trace once the plan or the numbers change" {
   set_time_limit(2m)
   (touched, untouched) = (open_tab("/"), open_tab("/", browser: "other"))
   touched.tap(css(each("#spread .chart", "#cutoff-moves .chart")))
-  expect readouts(touched) != readouts(untouched)
+  expect readout_and_legends(touched) != readout_and_legends(untouched)
 
   change = Change.all[each(0..4)]
   make(touched, change)
   make(untouched, change)
-  expect readouts(touched) == readouts(untouched)
+  expect readout_and_legends(touched) == readout_and_legends(untouched)
 }
 
-const good_link = "/?marks=2&penalty=1/3&cutoff=95&sure=50&sure_accuracy=90&twos=20&twos_accuracy=55&threes=10&threes_accuracy=35"
+const good_link = link_with(cutoff: "95", sure: (50, 90), twos: (20, 55), threes: (10, 35))
 
 const notice_of_example = "That link couldn’t be read, so this is an example."
 const notice_of_own_numbers = "That link couldn’t be read, so these are your own numbers."
 
 fn notices(tab: BrowserTab) -> List<Text> { tab.texts(css(".link-notice")) }
-fn example_shown(tab: BrowserTab) -> List<Text> { tab.texts(css(".toolbar [aria-pressed=true]")) }
 
 test "a link with a full stop after it says that an example is shown, until she chooses another" {
   tab = open_tab("{good_link}.")
@@ -182,8 +192,7 @@ test "a link that's cut short says that her own numbers are shown, until she cha
 test "other parameters don't damage a link, or make one" {
   tab = open_tab("{good_link}&utm_source=chat")
   expect notices(tab) == []
-  expect tab.texts(css(".plan[data-landmark=best_chance] :is(b, .attempts)"))
-    == ["88.2%", "20 two-option + 7 three-option"]
+  expect best_plan(tab) == ["88.2%", "20 two-option + 7 three-option"]
 
   tab.visit("/?utm_source=chat")
   expect example_shown(tab) == ["Borderline"] and notices(tab) == []
@@ -199,9 +208,7 @@ test "a damaged link's notice is in sight without scrolling, on a phone either w
   expect not tab.overflows_horizontally(css("html"))
 }
 
-fn range_and_plan(tab: BrowserTab) -> List<Text> {
-  [tab.value("Give or take")] + tab.texts(css(".plan[data-landmark=best_chance] :is(b, .attempts)"))
-}
+fn range_and_plan(tab: BrowserTab) -> List<Text> { [tab.value("Give or take")] + best_plan(tab) }
 
 test "a cutoff is written in decimals if three places give it, and kept as she typed it" {
   set_time_limit(2m)
@@ -216,9 +223,7 @@ test "a cutoff is written in decimals if three places give it, and kept as she t
   expect tab.has_text(css(".words"), "chance of reaching 87.125 from")
   tab.reload()
   expect tab.value("Expected cutoff") == "87 1/8"
-  tab.click("Copy link")
-  query = tab.copied()?.cut('?').1 else panic("a link was copied")
-  expect open_tab("/?{query}", browser: "friend").value("Expected cutoff") == "87 1/8"
+  expect open_tab(copied_link(tab), browser: "friend").value("Expected cutoff") == "87 1/8"
 }
 
 test "a range's ends are written as a cutoff is" {
@@ -244,9 +249,7 @@ test "an older link has no range, whatever hers is, and a newer one carries its 
 
   tab.visit("{good_link}&give_or_take=5")
   expect range_and_plan(tab) == ["5", "85.8%", "20 two-option + 10 three-option"]
-  tab.click("Copy link")
-  query = tab.copied()?.cut('?').1 else panic("a link was copied")
-  expect range_and_plan(open_tab("/?{query}", browser: "friend")) == range_and_plan(tab)
+  expect range_and_plan(open_tab(copied_link(tab), browser: "friend")) == range_and_plan(tab)
 
   tab.visit("{good_link}&give_or_take=x")
   expect notices(tab) == [notice_of_own_numbers] and tab.value("Give or take") == "3"
@@ -257,12 +260,6 @@ const own_numbers: List<Text> = ["2", "1/3", "3", "0.5", "2", "90", "0", "50", "
 const linked_numbers: List<Text> = ["2.5", "1/4", "10", "12", "4", "95", "1", "55", "1", "35"]
 
 fn parameters(numbers: [Text]) -> List<Text> { Field.all.map(it => "{it.name}={numbers[Int(it)]}") }
-
-fn numbers_shown(tab: BrowserTab) -> List<Text> { Field.all.map(it => tab.value(it.label)) }
-
-fn all_saved(tab: BrowserTab) -> List<(Text, Text?)> {
-  tab.stored_keys(:local).map(key => (key, tab.stored(:local, key)))
-}
 
 fn open_with_own_numbers() -> BrowserTab {
   tab = open_tab("/?{parameters(own_numbers).join("&").replace("cutoff=3", "cutoff=1")}")
@@ -319,17 +316,16 @@ test "a damaged link's notice stays true as another tab saves, and goes though h
 test "wherever a link is cut, it opens its own numbers or says that it couldn't" {
   set_time_limit(8m)
   sender = open_tab("/?{parameters(linked_numbers).join("&")}", browser: "sender")
-  sender.click("Copy link")
-  query = sender.copied()?.cut('?').1 else panic("a link was copied")
+  whole = copied_link(sender)
   tab = open_with_own_numbers()
   saved = all_saved(tab)
-  for kept in "marks".size..=query.size {
-    tab.visit("/?{query.first_bytes(kept)}")
-    if kept < query.size - 1 {
+  for kept in "/?marks".size..=whole.size {
+    tab.visit(whole.first_bytes(kept))
+    if kept < whole.size - 1 {
       expect numbers_shown(tab) == own_numbers and notices(tab) == [notice_of_own_numbers]
     } else {
       // A link that's cut inside its last number looks whole, as README.md says.
-      last: Text = if kept == query.size { "35" } else { "3" }
+      last: Text = if kept == whole.size { "35" } else { "3" }
       expect numbers_shown(tab) == linked_numbers[..9] + [last] and notices(tab) == []
     }
 
@@ -338,31 +334,45 @@ test "wherever a link is cut, it opens its own numbers or says that it couldn't"
 }
 
 // UPPSC gives 4/3 a question, so 50 that are certain score 66 2/3.
-fn open_uppsc(cutoff: Str, sure: Int = 50, doubtful: Int = 0) -> BrowserTab {
-  open_tab(link("marks=4/3&penalty=1/3&{cutoff}", (sure, 100), (doubtful, 50), (doubtful, 27)))
+fn open_uppsc(
+  cutoff: Str,
+  give_or_take: Str = "0",
+  sure: Int = 50,
+  doubtful: Int = 0,
+) -> BrowserTab {
+  open_tab(
+    link_with(
+      marks: "4/3",
+      cutoff: cutoff,
+      give_or_take: give_or_take,
+      sure: (sure, 100),
+      twos: (doubtful, 50),
+      threes: (doubtful, 27),
+    )
+  )
 }
 
 test "a card's average is exact where two decimals would be across her cutoff or her range's end" {
-  (cutoff, sure, chance, average) = each(
-    ("cutoff=66.67", 50, "0%", "Average 66 2/3"),
-    ("cutoff=65.67&give_or_take=1", 50, "99.8%", "Average 66 2/3"),
-    ("cutoff=60", 50, "100%", "Average 66.67"),
-    ("cutoff=65%201/3", 49, "100%", "Average 65 1/3"),
+  (cutoff, give_or_take, sure, chance, average) = each(
+    ("66.67", "0", 50, "0%", "Average 66 2/3"),
+    ("65.67", "1", 50, "99.8%", "Average 66 2/3"),
+    ("60", "0", 50, "100%", "Average 66.67"),
+    ("65 1/3", "0", 49, "100%", "Average 65 1/3"),
   )
 
-  tab = open_uppsc(cutoff, sure: sure)
+  tab = open_uppsc(cutoff, give_or_take: give_or_take, sure: sure)
   cards = if chance == "0%" { 2 } else { 3 }  // With no chance, there's no card for the best.
   expect tab.texts(css(".plan b")) == List.filled(cards, Text(chance))
   expect tab.texts(css(".plan .average")) == List.filled(cards, Text(average))
 }
 
 test "a sentence doesn't give her the average that it says is out of reach" {
-  expect open_uppsc("cutoff=66.67").texts(css("#spread .readout"))
+  expect open_uppsc("66.67").texts(css("#spread .readout"))
     == ["You attempt 50, which is too few to reach 66.67. Your average is 66 2/3."]
 }
 
 test "the grid's legend isn't rounded across her cutoff, and its squares keep whole numbers" {
-  tab = open_uppsc("cutoff=66.67", doubtful: 1)
+  tab = open_uppsc("66.67", doubtful: 1)
   tab.click("Average score")
   expect tab.texts(css(".range span")) == ["66 2/3", "67.15"]
   expect tab.texts(css("#plan-0-0 .figure")) == ["67"]
@@ -378,7 +388,16 @@ test "what playing for marks would gain isn't rounded across her cutoff" {
 
 test "an average that takes the most digits fits its card and the legend, at any width" {
   set_time_limit(2m)
-  tab = open_tab(link("marks=99.999&penalty=0.997&cutoff=9137.57", (169, 77), (1, 50), (0, 30)))
+  tab = open_tab(
+    link_with(
+      marks: "99.999",
+      penalty: "0.997",
+      cutoff: "9137.57",
+      sure: (169, 77),
+      twos: (1, 50),
+      threes: (0, 30),
+    )
+  )
   tab.click("Average score")
   expect tab.texts(css(".plan .average"))[0] == "Average 9137 56962339/100000000"
   for width in [320, 412, 660, 1024] {

@@ -1,5 +1,5 @@
 import test_tabs { css, open_tab }
-import ./helpers { is_near, middle, open_two_guesses }
+import ./helpers { is_near, link_with, middle, open_two_guesses }
 
 with test_tabs
 
@@ -45,7 +45,13 @@ test "a band's labels stay inside the chart, and clear of each other and the tex
   )
 
   tab = open_tab(
-    "/?marks={marks}&penalty=1/3&cutoff={cutoff}&give_or_take={give_or_take.percent_encode()}&sure=45&sure_accuracy=95&twos=2&twos_accuracy=50&threes=2&threes_accuracy=27"
+    link_with(
+      marks: marks,
+      cutoff: cutoff,
+      give_or_take: give_or_take,
+      twos: (2, 50),
+      threes: (2, 27),
+    )
   )
   for width in [320, 412, 768, 1280] {
     tab.resize(width, 900)

@@ -1,12 +1,11 @@
 import test_tabs { css }
-import ./helpers { open_small_exam }
+import ./helpers { cutoff_rows, open_small_exam }
 
 with test_tabs
 
 test "the table has each plan's chance at nearby cutoffs, and marks the leaders" {
   tab = open_small_exam()
-  rows = tab.texts(css("#cutoff-moves tbody :is(th, td)")).chunks(4).map(row => row.join(" "))
-  expect rows == [
+  expect cutoff_rows(tab) == [
     "1 100% 84.0% 88.8%",
     "2 100% 84.0% 88.8%",
     "3 0% 84.0% 50.4%",

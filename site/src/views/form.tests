@@ -1,5 +1,6 @@
-import test_tabs { BrowserTab, css, open_blank_tab, open_tab }
+import test_tabs { BrowserTab, css, open_tab }
 import ../entries { Entries }
+import ./helpers { all_saved, best_plan, link_with, numbers_shown, open_phone }
 
 with test_tabs
 
@@ -109,9 +110,16 @@ test "the cutoff's slider stops at the highest cutoff that's accepted" {
 
 test "both ends of every slider are accepted, in the lowest and highest scoring exams" {
   set_time_limit(2m)
-  scoring = each("marks=0.001&sure=0", "marks=100&sure=200")
+  (marks, sure) = each(("0.001", 0), ("100", 200))
   tab = open_tab(
-    "/?{scoring}&penalty=1&cutoff=1&sure_accuracy=50&twos=1&twos_accuracy=50&threes=1&threes_accuracy=50"
+    link_with(
+      marks: marks,
+      penalty: "1",
+      cutoff: "1",
+      sure: (sure, 50),
+      twos: (1, 50),
+      threes: (1, 50),
+    )
   )
   sliders = Field.all.map(it => "{it.label} slider").filter(it => tab.is_visible(it))
   expect sliders.size == tab.count(css("[type=range]"))
@@ -182,10 +190,6 @@ test "after each edit, what's shown and what's saved are for each field's last g
     expect results(tab) == results(fresh)
     fresh.close()
   }
-}
-
-fn best_plan(tab: BrowserTab) -> List<Text> {
-  tab.texts(css(".plan[data-landmark=best_chance] :is(b, .attempts)"))
 }
 
 test "the cutoff asks for the penalty's keyboard, and means exactly what's typed" {
@@ -300,16 +304,6 @@ const slid_fields: List<Field> = [
 
 fn slider_of(field: Field) -> Text { "{field.label} slider" }
 
-fn open_phone(address: Str) -> BrowserTab {
-  tab = open_blank_tab()
-  tab.add_touch_screen()
-  tab.resize(390, 800)
-  tab.visit(address)
-  tab
-}
-
-fn numbers(tab: BrowserTab) -> List<Text> { Field.all.map(it => tab.value(it.label)) }
-
 // Returns how many pixels along a slider the middle of its knob is, when it's at this number.
 fn place_of(tab: BrowserTab, slider: Str, number: Str) -> F64 {
   knob_width = 16.0
@@ -349,13 +343,13 @@ test "a swipe up from any slider's track or knob scrolls, and leaves her numbers
   for slider in slid_fields.map(slider_of) {
     for x in [track_of(tab, slider), knob_of(tab, slider)] {
       swipe_up(tab, slider, x)
-      expect numbers(tab) == hers
+      expect numbers_shown(tab) == hers
     }
   }
 
   expect best_plan(tab) == ["80.8%", "12 two-option + 3 three-option"]
   tab.reload()
-  expect numbers(tab) == hers and not tab.is_visible("Earlier numbers")
+  expect numbers_shown(tab) == hers and not tab.is_visible("Earlier numbers")
 }
 
 test "a swipe doesn't make a friend's link her numbers, and a sideways drag still sets the cutoff" {
@@ -363,9 +357,9 @@ test "a swipe doesn't make a friend's link her numbers, and a sideways drag stil
   tab = open_phone("/")
   tab.type("Expected cutoff", "87.54")
   tab.visit(link_to(Field.all.map(_ => first)))
-  linked = numbers(tab)
+  linked = numbers_shown(tab)
   swipe_up(tab, "Give or take slider", tab.bounding_box("Give or take slider").width / 2.0)
-  expect numbers(tab) == linked
+  expect numbers_shown(tab) == linked
   tab.tap("My numbers")
   expect tab.value("Expected cutoff") == "87.54"
 
@@ -388,9 +382,7 @@ fn open_link_on_phone() -> BrowserTab {
 }
 
 // All that she can see, and all that would outlast the page.
-fn everything(tab: BrowserTab) -> List<Text> {
-  [tab.screen()] + tab.stored_keys(:local).filter_map(key => tab.stored(:local, key))
-}
+fn everything(tab: BrowserTab) -> (Text, List<(Text, Text?)>) { (tab.screen(), all_saved(tab)) }
 
 // The browser scrolls for each of these. At 45 degrees, its slider follows the finger too.
 const swipes: List<List<(F64, F64)>> = [
@@ -504,7 +496,7 @@ test "a slip falls back on the last number that she finished, though its control
   for finish in Finish.all {
     for stays_in_field in [false, true] {
       tab = open_phone(
-        "/?marks=2&penalty=1/3&cutoff=5&give_or_take=5&sure=10&sure_accuracy=5&twos=0&twos_accuracy=5&threes=0&threes_accuracy=5"
+        link_with(cutoff: "5", give_or_take: "5", sure: (10, 5), twos: (0, 5), threes: (0, 5))
       )
 
       // This leaves the knob at 5. A finger on another slider doesn't take the focus from the

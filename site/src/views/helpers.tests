@@ -1,4 +1,33 @@
-import test_tabs { BoundingBox, BrowserTab, open_tab }
+// What the page tests share: ways to open the page, and to read it back.
+import test_tabs { BoundingBox, BrowserTab, css, open_blank_tab, open_tab }
+import ../entries { Field }
+
+// Returns a link to Borderline's numbers, apart from those that are given. Each pile is (count,
+// accuracy). Without a give or take, it's a link of the older kind.
+pub fn link_with(
+  marks: Str = "2",
+  penalty: Str = "1/3",
+  cutoff: Str = "88",
+  give_or_take: Str? = none,
+  sure: (Int, Int) = (45, 95),
+  twos: (Int, Int) = (12, 50),
+  threes: (Int, Int) = (16, 27),
+) -> Text {
+  var link = "/?marks={marks}&penalty={penalty}&cutoff={cutoff}"
+  if give_or_take is some(either_way) { link.add("&give_or_take={either_way}") }
+  for (name, (count, accuracy)) in [("sure", sure), ("twos", twos), ("threes", threes)] {
+    link.add("&{name}={count}&{name}_accuracy={accuracy}")
+  }
+
+  link.replace(" ", "%20")
+}
+
+// Presses Copy link, and returns a link that another tab can open.
+pub fn copied_link(tab: BrowserTab) -> Text {
+  tab.click("Copy link")
+  query = tab.copied()?.cut('?').1 else panic("a link was copied")
+  "/?{query}"
+}
 
 // She has 2 marks in hand and needs 3. There are two guesses at 60%, and one at 30%.
 pub fn open_small_exam() -> BrowserTab {
@@ -13,14 +42,53 @@ pub fn open_small_exam() -> BrowserTab {
   tab
 }
 
+// She has no sure questions, one two-option at 50% and one three-option at 30%.
+pub fn open_two_guesses(cutoff: Str, give_or_take: Str) -> BrowserTab {
+  open_tab(
+    link_with(
+      cutoff: cutoff,
+      give_or_take: give_or_take,
+      sure: (0, 95),
+      twos: (1, 50),
+      threes: (1, 30),
+    )
+  )
+}
+
+// Without its touch screen, this is a narrow window with a mouse.
+pub fn open_phone(address: Str, has_touch_screen: Bool = true) -> BrowserTab {
+  tab = open_blank_tab()
+  if has_touch_screen { tab.add_touch_screen() }
+  tab.resize(390, 800)
+  tab.visit(address)
+  tab
+}
+
+// Returns what's in each of the form's fields, in the order that a link has them.
+pub fn numbers_shown(tab: BrowserTab) -> List<Text> {
+  Field.all.map(it => tab.value(css("#field-{it.name}")))
+}
+
+pub fn example_shown(tab: BrowserTab) -> List<Text> {
+  tab.texts(css(".toolbar [aria-pressed=true]"))
+}
+
+// Returns the chance and the plan that are on the card for the best chance.
+pub fn best_plan(tab: BrowserTab) -> List<Text> {
+  tab.texts(css(".plan[data-landmark=best_chance] :is(b, .attempts)"))
+}
+
+// Returns each row of the table under "If the cutoff moves".
+pub fn cutoff_rows(tab: BrowserTab) -> List<Text> {
+  tab.texts(css("#cutoff-moves tbody :is(th, td)")).chunks(4).map(row => row.join(" "))
+}
+
+// Returns each key in the browser's storage, with its text.
+pub fn all_saved(tab: BrowserTab) -> List<(Text, Text?)> {
+  tab.stored_keys(:local).map(key => (key, tab.stored(:local, key)))
+}
+
 pub fn middle(box: BoundingBox) -> F64 { box.x + box.width / 2.0 }
 
 // A line is over a pixel thick, and the browser puts it on a whole pixel.
 pub fn is_near(a: F64, b: F64) -> Bool { (a - b).abs() < 2.0 }
-
-// She has no sure questions, one two-option at 50% and one three-option at 30%.
-pub fn open_two_guesses(cutoff: Str, give_or_take: Str) -> BrowserTab {
-  open_tab(
-    "/?marks=2&penalty=1/3&cutoff={cutoff}&give_or_take={give_or_take}&sure=0&sure_accuracy=95&twos=1&twos_accuracy=50&threes=1&threes_accuracy=30"
-  )
-}

@@ -1,5 +1,5 @@
 import test_tabs { BoundingBox, BrowserTab, css, open_tab }
-import ./helpers { open_small_exam }
+import ./helpers { link_with, open_small_exam }
 
 with test_tabs
 
@@ -76,17 +76,13 @@ test "a square that's nearly certain or nearly hopeless doesn't say 100 or 0" {
 }
 
 test "the legend doesn't call every plan certain when some can fail" {
-  tab = open_tab(
-    "/?marks=2&penalty=1/3&cutoff=88&sure=55&sure_accuracy=100&twos=20&twos_accuracy=80&threes=15&threes_accuracy=50"
-  )
+  tab = open_tab(link_with(sure: (55, 100), twos: (20, 80), threes: (15, 50)))
   expect tab.texts(css("#plan-20-15 .figure")) == [">99"]
   expect tab.texts(css(".range span")) == [">99.9%", "100%"]
 }
 
 test "the legend doesn't call every plan hopeless when some can pass" {
-  tab = open_tab(
-    "/?marks=2&penalty=1/3&cutoff=402&sure=200&sure_accuracy=1&twos=1&twos_accuracy=80&threes=0&threes_accuracy=50"
-  )
+  tab = open_tab(link_with(cutoff: "402", sure: (200, 1), twos: (1, 80), threes: (0, 50)))
   expect tab.texts(css(".figure")) == ["<1", "0"]
   expect tab.texts(css(".range span")) == ["0%", "<0.1%"]
 }
@@ -132,9 +128,7 @@ test "no pin covers a figure, an axis's number or another pin, in any grid at an
     ("2", 1, (50, 10), (50, 10), "0-0"),  // The squares are at their smallest.
   )
 
-  tab = open_tab(
-    "/?marks=2&penalty=1/3&cutoff={cutoff.percent_encode()}&sure={sure}&sure_accuracy=95&twos={twos.0}&twos_accuracy={twos.1}&threes={threes.0}&threes_accuracy={threes.1}"
-  )
+  tab = open_tab(link_with(cutoff: cutoff, sure: (sure, 95), twos: twos, threes: threes))
   expect tab.texts(css("#plan-{star} .pin")).has("★")
   for width in [320, 360, 412, 768, 1024, 1280, 1920] {
     tab.resize(width, 900)

@@ -1,5 +1,5 @@
 import test_tabs { BrowserTab, css, open_tab }
-import ./helpers { is_near, middle, open_small_exam, open_two_guesses }
+import ./helpers { is_near, link_with, middle, open_small_exam, open_two_guesses }
 
 with test_tabs
 
@@ -110,7 +110,7 @@ test "the chart stays under the pointer as a range's readout changes" {
 }
 
 // Returns the readout for each bar of the close-up.
-fn readouts(tab: BrowserTab) -> List<Text> {
+fn bar_readouts(tab: BrowserTab) -> List<Text> {
   var found = List<Text>()
   chart = css("#spread .chart")
   for i in 0..tab.count(css("#spread .chart .bar")) {
@@ -126,7 +126,7 @@ test "a bar's score has two decimals, with or without a range" {
   set_time_limit(2m)
   tab = open_tab("/")
   expect tab.texts(css(".ends span")) == ["At worst −40.00", "All scores", "At best 120.00"]
-  said = readouts(tab)
+  said = bar_readouts(tab)
   expect said.has(
     "47 right and 13 wrong make 85.33, which falls short. The chance of that score is 9.1%."
   )
@@ -135,7 +135,7 @@ test "a bar's score has two decimals, with or without a range" {
   )
 
   tab.type("Give or take", "5")
-  expect readouts(tab).any(
+  expect bar_readouts(tab).any(
     it => it.starts_with("46 right and 11 wrong make 84.67, which may clear: it’s above 16.7% of")
   )
 }
@@ -143,7 +143,8 @@ test "a bar's score has two decimals, with or without a range" {
 test "neither a bar's score nor the worst or best is rounded across the cutoff" {
   tab = open_two_guesses("1 1/3", "0")
   tab.click(css("#plan-1-1"))
-  expect readouts(tab)[1].starts_with("1 right and 1 wrong make 1 1/3, which clears the cutoff.")
+  expect bar_readouts(tab)[1]
+    .starts_with("1 right and 1 wrong make 1 1/3, which clears the cutoff.")
 
   tab.click("UPPSC")
   tab.type("Expected cutoff", "2.67")
@@ -177,13 +178,21 @@ test "the strip's caption and its two scores fit one line of a phone" {
 
 test "the longest scores fit beside the strip's caption on a phone" {
   set_time_limit(2m)
-  (paper, worst, best) = each(
-    ("marks=100&penalty=1&cutoff=88", "−20000.00", "20000.00"),
-    ("marks=49.999&penalty=1/999&cutoff=0&give_or_take=10.01", "−10 49/4995", "9999.80"),
+  (marks, penalty, cutoff, give_or_take, worst, best) = each(
+    ("100", "1", "88", "0", "−20000.00", "20000.00"),
+    ("49.999", "1/999", "0", "10.01", "−10 49/4995", "9999.80"),
   )
 
   tab = open_tab(
-    "/?{paper}&sure=200&sure_accuracy=50&twos=0&twos_accuracy=50&threes=0&threes_accuracy=30"
+    link_with(
+      marks: marks,
+      penalty: penalty,
+      cutoff: cutoff,
+      give_or_take: give_or_take,
+      sure: (200, 50),
+      twos: (0, 50),
+      threes: (0, 30),
+    )
   )
   expect tab.texts(css(".ends span")) == ["At worst {worst}", "All scores", "At best {best}"]
   expect_ends_fit(tab)

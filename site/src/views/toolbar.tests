@@ -1,5 +1,5 @@
-import test_tabs { BoundingBox, BrowserTab, css, open_blank_tab, open_tab, role, wait }
-import ../entries { Field }
+import test_tabs { BoundingBox, BrowserTab, css, open_tab, role, wait }
+import ./helpers { copied_link, example_shown, link_with, middle, numbers_shown, open_phone }
 
 with test_tabs
 
@@ -16,7 +16,7 @@ test "each example tells its own story, whatever the form held" {
   tab.click("Already through")
   expect tab.texts(css(".plan b")) == ["100%", "100%", "96.0%"]
   expect tab.texts(css("#plan-0-0 .pin")) == ["●", "★"]
-  expect tab.texts(css(".toolbar [aria-pressed=true]")) == ["Already through"]
+  expect example_shown(tab) == ["Already through"]
 }
 
 test "her numbers outlast a reload, but a half-typed one doesn't" {
@@ -42,14 +42,13 @@ test "a link shows a friend the same advice, and leaves the friend's own numbers
   tab = open_tab("/")
   tab.click("CSAT")
   tab.type("Expected cutoff", "116 2/3")
-  tab.click("Copy link")
+  copied = copied_link(tab)
   expect tab.is_visible("Copied a link to these numbers.")
-  query = tab.copied()?.cut('?').1 else panic("a link was copied")
 
   friend = open_tab("/", browser: "friend")
   friend.type("Sure questions", "30")
   friend.press("tab")
-  friend.visit("/?{query}")
+  friend.visit(copied)
   expect friend.value("Expected cutoff") == "116 2/3"
   expect friend.texts(css(".words > *")) == tab.texts(css(".words > *"))
   friend.click("My numbers")
@@ -68,7 +67,7 @@ test "a broken link and damaged storage give way to the first example" {
   tab = open_tab("/")
   tab.store(:local, "entries", each("nonsense", `{"texts":{"sure":"9999"}}`))
   tab.visit("/?sure=12&cutoff=1/0")
-  expect tab.texts(css(".toolbar [aria-pressed=true]")) == ["Borderline"]
+  expect example_shown(tab) == ["Borderline"]
 }
 
 test "two tabs keep their own forms, and the latest edit is the one that's saved" {
@@ -151,30 +150,26 @@ data Visit { is_in_second_tab: Bool, step: Step, then_edits: Bool }
 type Visits = List<Visit> where it.size <= 6
 
 // With no doubtful questions, there's little to work out or draw.
-const small_link = "/?marks=2&penalty=1/3&cutoff=3&sure=1&sure_accuracy=90&twos=0&twos_accuracy=50&threes=0&threes_accuracy=30"
-
-fn numbers(tab: BrowserTab) -> Text {
-  Field.all.map(it => tab.value(css("#field-{it.name}"))).join(" ")
-}
+const small_link = link_with(cutoff: "3", sure: (1, 90), twos: (0, 50), threes: (0, 30))
 
 // Returns each set of numbers that a new tab can get to, apart from the examples.
 fn numbers_on_offer() -> List<Text> {
   tab = open_tab("/")
-  var found: List<Text> = [numbers(tab)]
+  var found: List<List<Text>> = [numbers_shown(tab)]
   while tab.is_visible("Earlier numbers") {
     tab.click("Earlier numbers")
-    expect not found.has(numbers(tab))
-    found.push(numbers(tab))
+    expect not found.has(numbers_shown(tab))
+    found.push(numbers_shown(tab))
   }
 
-  found
+  found.map(it => it.join(" "))
 }
 
 test "each set of numbers that she made stays on offer, until she edits that set" (visits: Visits) {
   set_time_limit(2m)
   tabs = [open_tab(small_link), open_tab(small_link)]
   tabs[0].type("Sure questions", "2")
-  var hers: List<Text> = [numbers(tabs[0])]
+  var hers: List<List<Text>> = [numbers_shown(tabs[0])]
   for at, visit in visits {
     tab = tabs[if visit.is_in_second_tab { 1 } else { 0 }]
     match visit.step {
@@ -187,12 +182,12 @@ test "each set of numbers that she made stays on offer, until she edits that set
     }
 
     if not visit.then_edits { continue }
-    edited = numbers(tab)
+    edited = numbers_shown(tab)
     tab.type("Expected cutoff", "{10 + at}")
-    hers = [numbers(tab)] + hers.filter(it => it != edited)
+    hers = [numbers_shown(tab)] + hers.filter(it => it != edited)
   }
 
-  expect numbers_on_offer() == hers
+  expect numbers_on_offer() == hers.map(it => it.join(" "))
 }
 
 test "if there's no room to keep her numbers, an edited example doesn't replace them" {
@@ -242,17 +237,10 @@ test "an earlier set from before there was a range is edited like any other" {
     == ["2 1/3 3 4 2 90 1 50 0 30", "2 1/3 3 0 3 90 1 50 0 30", "2 1/3 3 0 1 90 1 50 0 30"]
 }
 
-fn open_device(has_touch_screen: Bool) -> BrowserTab {
-  tab = open_blank_tab()
-  if has_touch_screen { tab.add_touch_screen() }
-  tab.visit("/")
-  tab
-}
-
 // Presses whatever is at the middle of `spot`.
 fn press_at(tab: BrowserTab, spot: BoundingBox, is_finger: Bool) {
   page = tab.bounding_box(css(".page"))
-  (x, y) = (spot.x + spot.width / 2.0 - page.x, spot.y + spot.height / 2.0 - page.y)
+  (x, y) = (middle(spot) - page.x, spot.y + spot.height / 2.0 - page.y)
   if is_finger {
     tab.finger_down(css(".page"), x, y)
     tab.finger_up()
@@ -266,7 +254,7 @@ fn press_at(tab: BrowserTab, spot: BoundingBox, is_finger: Bool) {
 test "pressing the spot where Earlier numbers was steps back through her sets" {
   set_time_limit(5m)
   is_finger = each(true, false)
-  tab = open_device(is_finger)
+  tab = open_phone("/", has_touch_screen: is_finger)
   for twos in 1..=4 {
     tab.click("Borderline")
     tab.type("Two-option questions", "{twos}")
@@ -290,7 +278,7 @@ test "pressing the spot where Earlier numbers was steps back through her sets" {
 
 // Her latest set is the small link's, and the next older is just the same as an example.
 fn open_with_three_sets(has_touch_screen: Bool) -> BrowserTab {
-  tab = open_device(has_touch_screen)
+  tab = open_phone("/", has_touch_screen: has_touch_screen)
   for (address, sure) in [
     (small_link, "2"),
     ("/?{Example.through.entries().query()}", "45"),

@@ -1,11 +1,13 @@
 import test_tabs { BrowserTab, css, open_tab }
-import ./helpers { open_small_exam, open_two_guesses }
+import ./helpers { best_plan, link_with, open_small_exam, open_two_guesses }
+
+with test_tabs
 
 fn rows(tab: BrowserTab) -> List<Text> {
   tab.texts(css("#workings tbody :is(th, td)")).chunks(7).map(row => row.join(" | "))
 }
 
-test "the exact figures are those of the selected plan" with test_tabs {
+test "the exact figures are those of the selected plan" {
   tab = open_small_exam()
   tab.click("Show the exact figures")
   tab.click(css("#plan-2-1"))
@@ -23,7 +25,7 @@ test "the exact figures are those of the selected plan" with test_tabs {
   expect tab.count(css(".exact")) == 0
 }
 
-test "over a range, the exact chance is in its lowest terms, and a score may clear" with test_tabs {
+test "over a range, the exact chance is in its lowest terms, and a score may clear" {
   tab = open_two_guesses("2", "1")
   tab.click("Show the exact figures")
   expect tab.is_visible(
@@ -46,13 +48,11 @@ test "over a range, the exact chance is in its lowest terms, and a score may cle
   expect tab.texts(css(".exact code")) == ["3", "440"]
 }
 
-test "a score has two decimals beside its exact value, unless they cross the cutoff"
-    with test_tabs {
+test "a score has two decimals beside its exact value, unless they cross the cutoff" {
   tab = open_two_guesses("2", "0")
   tab.click("UPPSC")
   tab.click("Show the exact figures")
-  expect tab.texts(css(".plan[data-landmark=best_chance] :is(b, .attempts)"))
-    == ["15.0%", "1 two-option + 1 three-option"]
+  expect best_plan(tab) == ["15.0%", "1 two-option + 1 three-option"]
   expect tab.has_text(css("aside"), "A wrong answer scores −4/9,")
   expect rows(tab) == [
     "2 | 0 | 2.67 | 2 2/3 | 15.0% | 15.0% | Clears",
@@ -69,7 +69,7 @@ test "a score has two decimals beside its exact value, unless they cross the cut
   ]
 }
 
-test "a half is rounded away from zero, and eighths are exact in decimals" with test_tabs {
+test "a half is rounded away from zero, and eighths are exact in decimals" {
   tab = open_two_guesses("3", "0")
   tab.type("Marks per question", "2.5")
   tab.type("Penalty", "1/4")
@@ -88,7 +88,7 @@ test "a half is rounded away from zero, and eighths are exact in decimals" with 
   ]
 }
 
-test "sure answers that just miss the top of the range aren't called certain" with test_tabs {
+test "sure answers that just miss the top of the range aren't called certain" {
   tab = open_tab("/")
   tab.click("Already through")
   tab.type("Give or take", "2.001")
@@ -101,7 +101,7 @@ test "sure answers that just miss the top of the range aren't called certain" wi
   expect tab.texts(css(".plan b"))[..2] == ["70.0%", "96.8%"]
 }
 
-test "a score's share isn't cut off in the table" with test_tabs {
+test "a score's share isn't cut off in the table" {
   tab = open_two_guesses("0", "0")
   tab.resize(each(320, 1280), 900)
   tab.click("Show the exact figures")
@@ -109,9 +109,9 @@ test "a score's share isn't cut off in the table" with test_tabs {
   expect not tab.overflows_horizontally(css("#workings td", text: "May clear (>99.9%)"))
 }
 
-test "the longest exact score isn't cut off in the table" with test_tabs {
+test "the longest exact score isn't cut off in the table" {
   tab = open_tab(
-    "/?marks=99.999&penalty=0.997&cutoff=88&sure=200&sure_accuracy=0&twos=0&twos_accuracy=50&threes=1&threes_accuracy=0"
+    link_with(marks: "99.999", penalty: "0.997", sure: (200, 0), twos: (0, 50), threes: (1, 0))
   )
   tab.resize(each(320, 1280), 900)
   tab.click("Show the exact figures")
@@ -123,7 +123,7 @@ test "the longest exact score isn't cut off in the table" with test_tabs {
   }
 }
 
-test "a desktop shows every column without scrolling" with test_tabs {
+test "a desktop shows every column without scrolling" {
   tab = open_two_guesses("2", "1")
   tab.resize(1280, 900)
   tab.click("Show the exact figures")
