@@ -22,6 +22,9 @@ pub fn link_with(
   link.replace(" ", "%20")
 }
 
+// With no doubtful questions, there's little to work out or draw.
+pub const small_link = link_with(cutoff: "3", sure: (1, 90), twos: (0, 50), threes: (0, 30))
+
 // Presses Copy link, and returns a link that another tab can open.
 pub fn copied_link(tab: BrowserTab) -> Text {
   tab.click("Copy link")
