@@ -1,6 +1,6 @@
 // What the page tests share: ways to open the page, and to read it back.
 import test_tabs { BoundingBox, BrowserTab, css, open_blank_tab, open_tab }
-import ../entries { Field }
+import ../entries { Entries, Field }
 
 // Returns a link to Borderline's numbers, apart from those that are given. Each pile is (count,
 // accuracy). Without a give or take, it's a link of the older kind.
@@ -24,6 +24,26 @@ pub fn link_with(
 
 // With no doubtful questions, there's little to work out or draw.
 pub const small_link = link_with(cutoff: "3", sure: (1, 90), twos: (0, 50), threes: (0, 30))
+
+// Each field has two numbers and a mistake to pick from. A mistake is typed a key at a time, and
+// passes through another number on the way.
+pub table choices(field: Field) -> [Str; 3] {
+  :marks                    => ["2", "4/3", "101"]
+  :penalty                  => ["1/3", ".25", "1/"]
+  :cutoff                   => ["3", "4 2/3", "4 2"]
+  :give_or_take             => ["0", "1 1/2", "101"]
+  :sure or :twos or :threes => ["1", " 3", "2.5"]
+  else                      => ["100", "35%", "33.3"]
+}
+
+pub const first = 0
+pub const second = 1
+pub const mistake = 2
+
+pub fn link_with_picks(picks: [Int]) -> Text {
+  entries = Entries(Field.all.map(field => (field, Text(choices(field)[picks[Int(field)]]))))
+  "/?{entries.query()}"
+}
 
 // Presses Copy link, and returns a link that another tab can open.
 pub fn copied_link(tab: BrowserTab) -> Text {

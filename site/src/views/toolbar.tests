@@ -1,5 +1,6 @@
 import test_tabs { BoundingBox, BrowserTab, css, open_tab, wait }
-import ./helpers { example_shown, middle, open_phone, small_link }
+import ./gestures { press_at }
+import ./helpers { example_shown, open_phone, small_link }
 
 with test_tabs
 
@@ -17,20 +18,6 @@ test "each example tells its own story, whatever the form held" {
   expect tab.texts(css(".plan b")) == ["100%", "100%", "96.0%"]
   expect tab.texts(css("#plan-0-0 .pin")) == ["●", "★"]
   expect example_shown(tab) == ["Already through"]
-}
-
-// Presses whatever is at the middle of `spot`.
-fn press_at(tab: BrowserTab, spot: BoundingBox, is_finger: Bool) {
-  page = tab.bounding_box(css(".page"))
-  (x, y) = (middle(spot) - page.x, spot.y + spot.height / 2.0 - page.y)
-  if is_finger {
-    tab.finger_down(css(".page"), x, y)
-    tab.finger_up()
-  } else {
-    tab.point_at(css(".page"), x, y)
-    tab.pointer_down()
-    tab.pointer_up()
-  }
 }
 
 test "pressing the spot where Earlier numbers was steps back through her sets" {
