@@ -1,4 +1,4 @@
-import test_tabs { css, open_tab }
+import test_tabs { BrowserTab, css, open_tab }
 import ./helpers { is_near, link_with, middle, open_two_guesses }
 
 with test_tabs
@@ -67,4 +67,29 @@ test "a band's labels stay inside the chart, and clear of each other and the tex
       }
     }
   }
+}
+
+type Change = pick_square | pick_card | move_cutoff | open_example
+
+fn make(tab: BrowserTab, change: Change) {
+  match change {
+    :pick_square => tab.tap(css("#plan-3-3"))
+    :pick_card => tab.tap(css(".plan[data-landmark=best_average]"))
+    :move_cutoff => tab.type("Expected cutoff slider", "91")
+    :open_example => tab.tap("Far behind")
+  }
+}
+
+fn readout_and_legends(tab: BrowserTab) -> List<Text> { tab.texts(css(".readout, .legend")) }
+
+test "a tap on a chart leaves no trace once the plan or the numbers change" {
+  set_time_limit(2m)
+  (touched, untouched) = (open_tab("/"), open_tab("/", browser: "other"))
+  touched.tap(css(each("#spread .chart", "#cutoff-moves .chart")))
+  expect readout_and_legends(touched) != readout_and_legends(untouched)
+
+  change = Change.all[each(0..4)]
+  make(touched, change)
+  make(untouched, change)
+  expect readout_and_legends(touched) == readout_and_legends(untouched)
 }

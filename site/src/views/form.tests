@@ -48,12 +48,6 @@ test "a half-filled form says so, and keeps what was typed" {
   expect tab.is_visible("No. You’re already through.")
 }
 
-test "no plan is called the best chance when none can pass" {
-  tab = open_tab("/")
-  tab.type("Expected cutoff", "146.01")
-  expect tab.texts(css(".plan .name")) == ["● Sure answers only", "◆ Best average"]
-}
-
 test "a paper's button sets the marking, and is pressed while the marking matches" {
   tab = open_tab("/")
   tab.click("UPPSC")

@@ -106,6 +106,24 @@ pub fn cutoff_rows(tab: BrowserTab) -> List<Text> {
   tab.texts(css("#cutoff-moves tbody :is(th, td)")).chunks(4).map(row => row.join(" "))
 }
 
+// Returns the readout for each bar of the close-up, by pointing at it.
+pub fn bar_readouts(tab: BrowserTab) -> List<Text> {
+  var found = List<Text>()
+  chart = css("#spread .chart")
+  for i in 0..tab.count(css("#spread .chart .bar")) {
+    x = middle(tab.bounding_boxes(css("#spread .chart .bar"))[i]) - tab.bounding_box(chart).x
+    tab.point_at(chart, x, 50.0)
+    found.extend(tab.texts(css("#spread .readout")))
+  }
+
+  found
+}
+
+// Returns each row of the table of exact figures.
+pub fn score_rows(tab: BrowserTab) -> List<Text> {
+  tab.texts(css("#workings tbody :is(th, td)")).chunks(7).map(row => row.join(" | "))
+}
+
 // Returns each key in the browser's storage, with its text.
 pub fn all_saved(tab: BrowserTab) -> List<(Text, Text?)> {
   tab.stored_keys(:local).map(key => (key, tab.stored(:local, key)))

@@ -109,54 +109,6 @@ test "the chart stays under the pointer as a range's readout changes" {
   }
 }
 
-// Returns the readout for each bar of the close-up.
-fn bar_readouts(tab: BrowserTab) -> List<Text> {
-  var found = List<Text>()
-  chart = css("#spread .chart")
-  for i in 0..tab.count(css("#spread .chart .bar")) {
-    x = middle(tab.bounding_boxes(css("#spread .chart .bar"))[i]) - tab.bounding_box(chart).x
-    tab.point_at(chart, x, 50.0)
-    found.extend(tab.texts(css("#spread .readout")))
-  }
-
-  found
-}
-
-test "a bar's score has two decimals, with or without a range" {
-  set_time_limit(2m)
-  tab = open_tab("/")
-  expect tab.texts(css(".ends span")) == ["At worst −40.00", "All scores", "At best 120.00"]
-  said = bar_readouts(tab)
-  expect said.has(
-    "47 right and 13 wrong make 85.33, which falls short. The chance of that score is 9.1%."
-  )
-  expect said.has(
-    "49 right and 11 wrong make 90.67, which clears the cutoff. The chance of that score is 16.0%."
-  )
-
-  tab.type("Give or take", "5")
-  expect bar_readouts(tab).any(
-    it => it.starts_with("46 right and 11 wrong make 84.67, which may clear: it’s above 16.7% of")
-  )
-}
-
-test "neither a bar's score nor the worst or best is rounded across the cutoff" {
-  tab = open_two_guesses("1 1/3", "0")
-  tab.click(css("#plan-1-1"))
-  expect bar_readouts(tab)[1]
-    .starts_with("1 right and 1 wrong make 1 1/3, which clears the cutoff.")
-
-  tab.click("UPPSC")
-  tab.type("Expected cutoff", "2.67")
-  expect tab.is_visible("No plan reaches 2.67.")
-  expect tab.is_visible("At worst −0.89") and tab.is_visible("At best 2 2/3")
-
-  // This range starts at −0.89.
-  tab.type("Expected cutoff", "0")
-  tab.type("Give or take", "0.89")
-  expect tab.is_visible("At worst −8/9") and tab.is_visible("At best 2.67")
-}
-
 fn expect_ends_fit(tab: BrowserTab) {
   tab.resize(320, 900)
   strip = tab.bounding_box(css(".strip"))

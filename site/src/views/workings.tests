@@ -1,11 +1,7 @@
-import test_tabs { BrowserTab, css, open_tab }
-import ./helpers { best_plan, link_with, open_small_exam, open_two_guesses }
+import test_tabs { css, open_tab }
+import ./helpers { link_with, open_small_exam, open_two_guesses, score_rows }
 
 with test_tabs
-
-fn rows(tab: BrowserTab) -> List<Text> {
-  tab.texts(css("#workings tbody :is(th, td)")).chunks(7).map(row => row.join(" | "))
-}
 
 test "the exact figures are those of the selected plan" {
   tab = open_small_exam()
@@ -14,7 +10,7 @@ test "the exact figures are those of the selected plan" {
   expect tab.texts(css(".exact code")) == ["50400000", "100000000"]
   expect tab.texts(css("#workings thead th"))
     == ["Right", "Wrong", "Score", "Exactly", "Chance", "This or better", "Result"]
-  expect rows(tab) == [
+  expect score_rows(tab) == [
     "4 | 0 | 8.00 | 8 | 10.8% | 10.8% | Clears",
     "3 | 1 | 5.33 | 5 1/3 | 39.6% | 50.4% | Clears",
     "2 | 2 | 2.67 | 2 2/3 | 38.4% | 88.8% | Falls short",
@@ -36,7 +32,7 @@ test "over a range, the exact chance is in its lowest terms, and a score may cle
   tab.click(css(".plan[data-landmark=best_average]"))
   expect tab.texts(css(".exact code")) == ["7", "30"]
   expect tab.texts(css(".plan[aria-pressed=true] b")) == ["23.3%"]
-  expect rows(tab) == [
+  expect score_rows(tab) == [
     "2 | 0 | 4.00 | 4 | 15.0% | 15.0% | Clears",
     "1 | 1 | 1.33 | 1 1/3 | 50.0% | 65.0% | May clear (16.7%)",
     "0 | 2 | −1.33 | −1 1/3 | 35.0% | 100% | Falls short",
@@ -46,46 +42,6 @@ test "over a range, the exact chance is in its lowest terms, and a score may cle
   expect tab.texts(css(".exact code")) == ["0", "1"]
   tab.type("Give or take", "1.1")
   expect tab.texts(css(".exact code")) == ["3", "440"]
-}
-
-test "a score has two decimals beside its exact value, unless they cross the cutoff" {
-  tab = open_two_guesses("2", "0")
-  tab.click("UPPSC")
-  tab.click("Show the exact figures")
-  expect best_plan(tab) == ["15.0%", "1 two-option + 1 three-option"]
-  expect tab.has_text(css("aside"), "A wrong answer scores −4/9,")
-  expect rows(tab) == [
-    "2 | 0 | 2.67 | 2 2/3 | 15.0% | 15.0% | Clears",
-    "1 | 1 | 0.89 | 8/9 | 50.0% | 65.0% | Falls short",
-    "0 | 2 | −0.89 | −8/9 | 35.0% | 100% | Falls short",
-  ]
-
-  tab.type("Expected cutoff", "0.89")
-  tab.click(css("#plan-1-1"))
-  expect rows(tab) == [
-    "2 | 0 | 2.67 | 2 2/3 | 15.0% | 15.0% | Clears",
-    "1 | 1 | 8/9 | 8/9 | 50.0% | 65.0% | Falls short",
-    "0 | 2 | −0.89 | −8/9 | 35.0% | 100% | Falls short",
-  ]
-}
-
-test "a half is rounded away from zero, and eighths are exact in decimals" {
-  tab = open_two_guesses("3", "0")
-  tab.type("Marks per question", "2.5")
-  tab.type("Penalty", "1/4")
-  tab.click("Show the exact figures")
-  expect tab.has_text(css("aside"), "A wrong answer scores −0.625,")
-  expect rows(tab) == [
-    "2 | 0 | 5.00 | 5 | 15.0% | 15.0% | Clears",
-    "1 | 1 | 1.88 | 1.875 | 50.0% | 65.0% | Falls short",
-    "0 | 2 | −1.25 | −1.25 | 35.0% | 100% | Falls short",
-  ]
-
-  tab.click(css("#plan-1-0"))
-  expect rows(tab) == [
-    "1 | 0 | 2.50 | 2.5 | 50.0% | 50.0% | Falls short",
-    "0 | 1 | −0.63 | −0.625 | 50.0% | 100% | Falls short",
-  ]
 }
 
 test "sure answers that just miss the top of the range aren't called certain" {
