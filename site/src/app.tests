@@ -53,6 +53,16 @@ test "a range changes the advice, and each figure is for the range or for one of
   expect tab.is_visible("Best chance: 73.0%, with 12 guesses ↓")
 }
 
+test "with no penalty, every guess is worth making and no score is below zero" {
+  tab = open_tab("/")
+  tab.type("Penalty", "0")
+  expect tab.texts(css(".hint")).last() == "A wrong answer costs nothing."
+  expect tab.texts(css(".words h2")) == ["Yes. Guess every doubtful question."]
+  expect tab.texts(css(".plan b")) == ["33.5%", ">99.9%", ">99.9%"]
+  expect tab.texts(css(".plan .average")) == ["Average 85.50", "Average 106.14", "Average 106.14"]
+  expect tab.texts(css(".ends span")) == ["At worst 0.00", "All scores", "At best 146.00"]
+}
+
 test "a blank paper draws every part of the page" {
   tab = open_tab(link_with(sure: (0, 0), twos: (0, 0), threes: (0, 0)))
   expect tab.is_visible("No plan reaches 88.")

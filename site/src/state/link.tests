@@ -3,7 +3,7 @@ import test_tabs { BrowserTab, css, open_tab }
 import ../entries { Field }
 import ../presets { Example }
 import ../views/helpers {
-  all_saved, best_plan, copied_link, example_shown, link_with, numbers_shown,
+  all_saved, best_plan, copied_link, example_shown, link_with, numbers_shown, open_oddly_typed,
 }
 
 with test_tabs
@@ -45,6 +45,14 @@ test "a link shows a friend the same advice, and leaves the friend's own numbers
   friend.click("My numbers")
   friend.reload()
   expect friend.value("Sure questions") == "30"
+}
+
+test "a copied link has each field in its place, just as she typed it" {
+  tab = open_oddly_typed()
+  expect tab.texts(css(".plan b")) == ["20.9%", "84.3%", "81.8%"]
+  expect best_plan(tab) == ["84.3%", "12 two-option + 0 three-option"]
+  expect copied_link(tab)
+    == "/?marks=2&penalty=1%2F3&cutoff=87%201%2F2&give_or_take=2.50&sure=45&sure_accuracy=95&twos=12&twos_accuracy=55%25&threes=16&threes_accuracy=27"
 }
 
 test "an edit to a link's numbers isn't undone by a reload" {

@@ -1,7 +1,7 @@
 // Saving her numbers, and getting back each set that she made.
 import test_tabs { BrowserTab, css, open_tab, role }
 import ../presets { Example }
-import ../views/helpers { numbers_shown, small_link }
+import ../views/helpers { numbers_shown, open_oddly_typed, small_link }
 
 with test_tabs
 
@@ -150,6 +150,17 @@ test "if there's no room to keep her numbers, an edited example doesn't replace 
   expect tab.has_text(role(:alert), "couldn't be saved")
   tab.click("My numbers")
   expect tab.value("Sure questions") == "51"
+}
+
+test "her numbers are saved just as she typed them, and that text alone brings them back" {
+  text = `{"texts":[["marks","2"],["penalty","1/3"],["cutoff","87 1/2"],["sure","45"],["sure_accuracy","95"],["twos","12"],["twos_accuracy","55%"],["threes","16"],["threes_accuracy","27"]],"give_or_take":"2.50"}`
+  expect open_oddly_typed().stored(:local, "entries") == text
+
+  tab = open_tab(small_link, browser: "other")
+  tab.store(:local, "entries", text)
+  tab.visit("/")
+  expect numbers_shown(tab) == ["2", "1/3", "87 1/2", "2.50", "45", "95", "12", "55%", "16", "27"]
+  expect tab.texts(css(".plan b")) == ["20.9%", "84.3%", "81.8%"]
 }
 
 // This is how the page saved a set of numbers before it had a range.

@@ -48,6 +48,23 @@ test "a half-filled form says so, and keeps what was typed" {
   expect tab.is_visible("No. You’re already through.")
 }
 
+test "on a phone, each marked field says what it takes, and the last button asks her to correct it" {
+  tab = open_tab("/")
+  tab.resize(390, 800)
+  tab.type("Sure accuracy", "95.5")
+  tab.type("Two-option questions", "51")
+  tab.type("Give or take", "101")
+  expect tab.texts(css("#problem-sure_accuracy, #problem-twos, #problem-give_or_take")) == [
+    "Enter a whole percentage from 0 to 100.",
+    "Enter a number of questions from 0 to 50.",
+    "Enter marks from 0 to 100, such as 5, 2.5 or 1 1/3, with at most 3 decimals.",
+  ]
+
+  expect tab.is_visible("Correct the marked field.")
+    and tab.is_disabled("Correct the marked field.")
+  expect tab.texts(css(".plan b")) == ["9.9%", "80.8%", "70.9%"]
+}
+
 test "a paper's button sets the marking, and is pressed while the marking matches" {
   tab = open_tab("/")
   tab.click("UPPSC")

@@ -78,6 +78,15 @@ pub fn open_two_guesses(cutoff: Str, give_or_take: Str) -> BrowserTab {
   )
 }
 
+// She has edited Borderline, and written three numbers in ways that the page itself wouldn't.
+pub fn open_oddly_typed() -> BrowserTab {
+  tab = open_tab("/")
+  tab.type("Expected cutoff", "87 1/2")
+  tab.type("Give or take", "2.50")
+  tab.type("Two-option accuracy", "55%")
+  tab
+}
+
 // Without its touch screen, this is a narrow window with a mouse.
 pub fn open_phone(address: Str, has_touch_screen: Bool = true) -> BrowserTab {
   tab = open_blank_tab()

@@ -21,6 +21,15 @@ test "each square has its plan's chance, or its average" {
   expect tab.attribute(css("[role=grid] td[style*='100%']"), "id") == "plan-2-1"
 }
 
+test "every column is numbered up to 20 three-option questions, and past that every fifth" {
+  tab = open_tab("/")
+  numbers = css("[role=grid] th[scope=col] span:not(.sr-only)")
+  tab.type("Three-option questions", "20")
+  expect tab.texts(numbers) == List.filled_by(21, threes => "{threes}")
+  tab.type("Three-option questions", "21")
+  expect tab.texts(numbers) == ["0", "5", "10", "15", "20"]
+}
+
 test "the pins show where the goals part, and a line shows why" {
   tab = open_small_exam()
   expect tab.texts(css("#plan-2-0 .pin")) == ["★"]
@@ -43,6 +52,17 @@ test "the keys move the selection, and stop at the edges" {
     tab.press_in(css("[role=grid]"), key)
     expect selected_id(tab) == id
   }
+}
+
+test "an arrow with Ctrl is left to the browser, and one alone moves the selection and the spread" {
+  tab = open_tab("/")
+  tab.press_in(css("[role=grid]"), "ctrl+down")
+  expect selected_id(tab) == "plan-12-3"
+  tab.press("down")
+  expect tab.texts(css("#spread :is(.badge, .readout)")) == [
+    "11 two-option + 3 three-option",
+    "You attempt 59 and need 48 right. The chance of that is 75.2%, and your average is 91.49.",
+  ]
 }
 
 test "a picked card follows its goal as the numbers change" {

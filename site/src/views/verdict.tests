@@ -15,6 +15,18 @@ test "no plan is called the best chance when none can pass" {
   expect tab.texts(css(".plan .name")) == ["● Sure answers only", "◆ Best average"]
 }
 
+test "when no plan can pass and every guess loses marks, she's told to make none" {
+  tab = open_tab(link_with(sure: (10, 100), twos: (2, 20), threes: (3, 20)))
+  expect tab.texts(css(".words > *")) == [
+    "No plan reaches 88.",
+    "The cutoff may turn out lower, so play for marks. Attempt only what you’re sure of.",
+  ]
+
+  expect tab.texts(css(".plan b")) == ["0%", "0%"]
+  expect tab.texts(css(".plan .attempts")) == ["No guesses", "No guesses"]
+  expect tab.texts(css(".plan .average")) == ["Average 20.00", "Average 20.00"]
+}
+
 test "a plan that only touches the bottom of the range has no chance, but has one at that end" {
   tab = open_two_guesses("5", "1")
   expect tab.texts(css(".words h2")) == ["No plan scores above 4."]

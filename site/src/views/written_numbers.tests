@@ -153,6 +153,25 @@ test "the grid's legend isn't rounded across her cutoff, and its squares keep wh
   expect tab.texts(css("#plan-0-0 .figure")) == ["67"]
 }
 
+test "an average that's just the bottom of her range is exact, on its card and in the legend" {
+  tab = open_tab(
+    link_with(
+      marks: "4/3",
+      cutoff: "67 2/3",
+      give_or_take: "1",
+      sure: (50, 100),
+      twos: (1, 50),
+      threes: (0, 27),
+    )
+  )
+  expect tab.texts(css(".plan[data-landmark=sure_only] :is(b, .at-ends, .average)"))
+    == ["0%", "100% at 66 2/3, 0% at 68 2/3", "Average 66 2/3"]
+  expect tab.texts(css(".plan[data-landmark=best_chance] :is(b, .average)"))
+    == ["33.3%", "Average 67.11"]
+  tab.click("Average score")
+  expect tab.texts(css(".range span")) == ["66 2/3", "67.11"]
+}
+
 test "what playing for marks would gain isn't rounded across her cutoff" {
   tab = open_tab("/")
   tab.type("Expected cutoff", "92.853")
