@@ -3,7 +3,7 @@ import test_tabs { BrowserTab, css, open_tab }
 import ../entries { Field }
 import ../views/gestures { drag_through, knob_of, slid_fields, slider_of, stroke }
 import ../views/helpers {
-  best_plan, choices, first, link_with, link_with_picks, mistake, open_phone, second,
+  Pick, best_plan, link_with, link_with_every, link_with_picks, open_phone, picked_text,
 }
 
 with test_tabs
@@ -24,23 +24,23 @@ test "after each edit, what's shown and what's saved are for each field's last g
   set_time_limit(2m)
   at = each(0..Field.all.size)
   (one, other) = (Field.all[at], Field.all[(at + 1) % Field.all.size])
-  var picks = Field.all.map(_ => first)
+  var picks = Field.all.map(_ => Pick.first)
   var last_good = copy picks
   tab = open_tab(link_with_picks(picks))
 
   // She edits a field, makes a mistake in it, carries on with another, and then corrects them both.
   for (field, pick) in [
-    (one, second),
-    (one, mistake),
-    (other, mistake),
-    (other, second),
-    (one, first),
+    (one, Pick.second),
+    (one, Pick.mistake),
+    (other, Pick.mistake),
+    (other, Pick.second),
+    (one, Pick.first),
   ] {
-    tab.type(field.label, choices(field)[pick])
+    tab.type(field.label, picked_text(field, pick))
     picks[Int(field)] = pick
-    if pick != mistake { last_good[Int(field)] = pick }
+    if pick != :mistake { last_good[Int(field)] = pick }
 
-    mistakes = picks.count(it => it == mistake)
+    mistakes = picks.count(it => it == :mistake)
     expect tab.count(css(".problem")) == mistakes
     expect tab.count(css(".stale-notice")) == min(mistakes, 1)
     fresh = open_tab(link_with_picks(last_good), browser: "other")
@@ -74,7 +74,7 @@ test "a mistake after choosing a marking scheme falls back on that scheme" {
 }
 
 test "a mistake falls back on the number that she finished, whichever slider or button set it" {
-  tab = open_tab(link_with_picks(Field.all.map(_ => second)))
+  tab = open_tab(link_with_every(:second))
   unedited = results_shown(tab)
   (field, button) = each(
     (Field.cutoff, ""),

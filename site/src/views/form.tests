@@ -1,6 +1,6 @@
 import test_tabs { css, open_tab }
 import ../entries { Entries }
-import ./helpers { best_plan, first, link_with_picks }
+import ./helpers { best_plan, link_with_every }
 
 with test_tabs
 
@@ -95,7 +95,7 @@ test "the cutoff asks for the penalty's keyboard, and means exactly what's typed
 }
 
 test "just the fields that take a fraction ask for the whole keyboard" {
-  tab = open_tab(link_with_picks(Field.all.map(_ => first)))
+  tab = open_tab(link_with_every(:first))
   for field in Field.all {
     takes_fraction = Entries([(field, "2/3")]).problem(field) is none
     expect (field, tab.attribute(field.label, "inputmode"))

@@ -25,9 +25,13 @@ pub fn link_with(
 // With no doubtful questions, there's little to work out or draw.
 pub const small_link = link_with(cutoff: "3", sure: (1, 90), twos: (0, 50), threes: (0, 30))
 
+pub type Pick = first | second | mistake
+
+pub fn picked_text(field: Field, pick: Pick) -> Text { choices(field)[Int(pick)] }
+
 // Each field has two numbers and a mistake to pick from. A mistake is typed a key at a time, and
 // passes through another number on the way.
-pub table choices(field: Field) -> [Str; 3] {
+table choices(field: Field) -> [Str; 3] {
   :marks                    => ["2", "4/3", "101"]
   :penalty                  => ["1/3", ".25", "1/"]
   :cutoff                   => ["3", "4 2/3", "4 2"]
@@ -36,14 +40,12 @@ pub table choices(field: Field) -> [Str; 3] {
   else                      => ["100", "35%", "33.3"]
 }
 
-pub const first = 0
-pub const second = 1
-pub const mistake = 2
-
-pub fn link_with_picks(picks: [Int]) -> Text {
-  entries = Entries(Field.all.map(field => (field, Text(choices(field)[picks[Int(field)]]))))
+pub fn link_with_picks(picks: [Pick]) -> Text {
+  entries = Entries(Field.all.map(field => (field, picked_text(field, picks[Int(field)]))))
   "/?{entries.query()}"
 }
+
+pub fn link_with_every(pick: Pick) -> Text { link_with_picks(Field.all.map(_ => pick)) }
 
 // Presses Copy link, and returns a link that another tab can open.
 pub fn copied_link(tab: BrowserTab) -> Text {

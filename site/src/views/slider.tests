@@ -2,9 +2,7 @@
 import test_tabs { BrowserTab, css, open_tab }
 import ../entries { Field }
 import ./gestures { knob_of, place_of, slid_fields, slider_of, stroke, swipe_up, track_of }
-import ./helpers {
-  all_saved, best_plan, first, link_with, link_with_picks, numbers_shown, open_phone, second,
-}
+import ./helpers { all_saved, best_plan, link_with, link_with_every, numbers_shown, open_phone }
 
 with test_tabs
 
@@ -79,7 +77,7 @@ test "a swipe doesn't make a friend's link her numbers, and a sideways drag stil
   set_time_limit(3m)
   tab = open_phone("/")
   tab.type("Expected cutoff", "87.54")
-  tab.visit(link_with_picks(Field.all.map(_ => first)))
+  tab.visit(link_with_every(:first))
   linked = numbers_shown(tab)
   swipe_up(tab, "Give or take slider", tab.bounding_box("Give or take slider").width / 2.0)
   expect numbers_shown(tab) == linked
@@ -98,9 +96,9 @@ test "a swipe doesn't make a friend's link her numbers, and a sideways drag stil
 // She has her own numbers saved, and is looking at a link whose numbers are between the sliders'
 // steps. So any edit, however small, shows in the form, the address and what's saved.
 fn open_link_on_phone() -> BrowserTab {
-  tab = open_phone(link_with_picks(Field.all.map(_ => first)))
+  tab = open_phone(link_with_every(:first))
   tab.type("Sure questions", "2")
-  tab.visit(link_with_picks(Field.all.map(_ => second)))
+  tab.visit(link_with_every(:second))
   tab
 }
 
