@@ -21,7 +21,6 @@ label { font-size: 0.87rem; font-weight: 400; }
 
 .text { flex: none; width: 5.1rem; height: 2rem; min-height: 0; padding: 0 0.5rem; font-size: 1rem; font-weight: 700; text-align: end; }
 .entry .text { width: 3.5rem; }
-[type="range"] { flex: 1; width: 100%; min-width: 0; }
 
 small { font-size: 0.78rem; line-height: 1.35; }
 .hint { color: var(--muted-foreground); }

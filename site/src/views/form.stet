@@ -1,10 +1,10 @@
 // The form. Each key that's typed updates the results, so there's nothing to submit.
-import browser
 import ../entries { Field }
 import ../marking { max_cutoff, max_give_or_take }
 import ../presets { Paper, paper_marked }
 import ../state
 import ../wording
+import ./slider { Slider }
 
 live paper = paper_marked(state.typed.marking())
 
@@ -138,50 +138,6 @@ view Entry(field: Field, keyboard: Literal) {
     on.change={state.settle()}
     on.blur={state.settle()}
     on.keydown.enter={state.settle()}
-  />
-}
-
-type Finger = away | down | sliding
-
-// The browser moves a slider as soon as a finger lands on it, and may go on moving it while the
-// page scrolls. So a finger's number is only previewed until pointerup, which a scroll never sends.
-view Slider(field: Field, position: Int, most: Int) {
-  var finger = Finger.away
-
-  fn slide_to(number: Int) {
-    match @finger {
-      :away => state.enter([(field, "{number}")])
-      :down => {}
-      :sliding => state.preview(field, "{number}")
-    }
-  }
-
-  fn listen_for_fingers(slider: HTMLInputElement) {
-    // With on.touchstart, which isn't passive, a scroll would have to wait for the page.
-    slider.on_touchstart(_ => @finger = :down, passive: true)
-
-    // Stet wouldn't put the knob back until the finger had gone.
-    slider.on_input(_ => if @finger == :down { slider.value = "{position}" })
-  }
-
-  fn stop_sliding(next: Finger) {
-    if @finger != :away { @finger = next }
-    state.drop_preview()
-  }
-
-  <input
-    type="range"
-    aria-label="{field.label} slider"
-    min="0"
-    max={most}
-    value={position}
-    on.input={slide_to(value)}
-    on.mount={listen_for_fingers(element)}
-    on.pointermove={if @finger == :down { @finger = :sliding }}
-    on.pointerup={state.keep_preview()}
-    on.pointercancel={stop_sliding(:down)}
-    on.touchend={stop_sliding(:away)}
-    on.touchcancel={stop_sliding(:away)}
   />
 }
 

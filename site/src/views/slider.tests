@@ -1,4 +1,3 @@
-// Moving a slider with the keys, the mouse or a finger, and scrolling past one.
 import test_tabs { BrowserTab, css, open_tab }
 import ../entries { Field }
 import ./gestures { knob_of, place_of, slid_fields, slider_of, stroke, swipe_up, track_of }
