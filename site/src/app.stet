@@ -3,6 +3,7 @@ import site
 import ./fraction { Fraction }
 import ./heatmap
 import ./state
+import ./state/link
 import ./views/cutoff_moves { CutoffMoves }
 import ./views/form { ExamForm }
 import ./views/plan_grid { PlanGrid }
@@ -35,7 +36,7 @@ view Page() {
       </hgroup>
       <Toolbar/>
     </header>
-    if state.stand_in is some(stand_in) {
+    if link.stand_in is some(stand_in) {
       <p class="alert warning link-notice" role="alert">
         match stand_in {
           :own_numbers => "That link couldn’t be read, so these are your own numbers."

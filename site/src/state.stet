@@ -1,31 +1,19 @@
 // What the page knows. Everything that it shows is worked out from the exam.
-import router
-import storage
 import ./advice { advise }
 import ./entries { Entries, Field }
 import ./exam { Plan }
 import ./grid { Grid, Outlook }
 import ./keeping
 import ./landmark { Landmark }
-import ./opening { Opening }
 import ./spread { Outcome, Spread }
+import ./state/link
+import ./state/saved
 import ./worksheet { Worksheet }
 
 // A landmark's plan moves as the numbers change, and a square's stays where it is.
 pub type Choice = landmark(Landmark) | square(Plan)
 
-// Only her own edits are saved, so looking at an example or a friend's link loses nothing.
-live store = storage.slot("entries", Entries([]))
-live saved: Entries? = if_complete(@store.value)
-
-// The numbers that were saved before she edited an example, a link or another tab's form.
-live earlier = storage.slot("earlier", List<Entries>())
-
-var opened = Opening(linked_entries(), @saved)
-var sheet = Worksheet.of(@opened.entries) else panic("the first entries are complete")
-
-// What the form has in place of a damaged link's numbers, until she changes or replaces them.
-pub live stand_in = @opened.stand_in
+var sheet = Worksheet.of(link.first_entries) else panic("the first entries are complete")
 
 // A number that a finger is still sliding. It's shown, but stays out of her sheet and isn't saved.
 var previewed: (Field, Text)? = none
@@ -39,11 +27,10 @@ pub live is_stale = @sheet_shown.is_stale
 var choice = Choice.landmark(:best_chance)
 
 // Her saved numbers, while the form is showing others.
-pub live set_aside: Entries? = if @saved == @sheet.used { none } else { @saved }
+pub live set_aside: Entries? = if saved.latest == @sheet.used { none } else { saved.latest }
 
-live earlier_sets = @earlier.value.filter_map(if_complete)
-pub live has_earlier = @earlier_sets.any(it => it != @saved)
-pub live older = keeping.next_older(@saved, @earlier_sets, @sheet.used)
+pub live has_earlier = saved.earlier_sets.any(it => it != saved.latest)
+pub live older = keeping.next_older(saved.latest, saved.earlier_sets, @sheet.used)
 
 pub live grid = Grid(@exam)
 pub live advice = advise(@grid)
@@ -79,28 +66,14 @@ pub fn enter(changes: [(Field, Text)]) {
 pub fn type_in(field: Field, text: Text) { apply([(field, text)]) }
 
 fn apply(changes: [(Field, Text)]) {
-  edited = @sheet.used
+  before_edit = @sheet.used
   for (field, text) in changes { @sheet.enter(field, text) }
 
-  if @sheet.used == edited { return }
+  if @sheet.used == before_edit { return }
 
   // A damaged link's notice goes even if the save fails.
-  if @stand_in is not none { forget_link() }
-  save_in_place_of(edited)
-}
-
-fn save_in_place_of(edited: Entries) {
-  // A tab that was in the background may not have heard of another's save.
-  @store.read_again()
-  if @saved is some(latest) and latest != edited {
-    @earlier.change(it => it = keeping.make_room(latest, it, edited))
-
-    // She's told that the save failed, and keeps what she had.
-    if @earlier.has_failed { return }
-  }
-
-  @store.set(@sheet.used)
-  forget_link()
+  if link.stand_in is not none { link.forget() }
+  if saved.save_edit(before_edit, @sheet.used) { link.forget() }
 }
 
 // Call this when she has finished with a field, so that a later mistake there falls back on it.
@@ -123,20 +96,5 @@ fn with_preview(take hers: Worksheet, change: (Field, Text)?) -> Worksheet {
 pub fn show(entries: Entries) {
   @sheet = Worksheet.of(entries) else return
   @choice = :landmark(:best_chance)
-  forget_link()
-}
-
-fn if_complete(entries: Entries) -> Entries? {
-  if entries.exam() is none { none } else { entries }
-}
-
-fn linked_entries() -> Entries? {
-  named = Field.all.filter_map(field => (field, try router.query(field.name)))
-  if named.is_empty() { none } else { Entries(named) }
-}
-
-// If the link stayed in the address, a reload would bring back its numbers or its notice.
-fn forget_link() {
-  @opened.stand_in = none
-  if linked_entries() is not none { router.replace("?") }
+  link.forget()
 }

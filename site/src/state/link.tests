@@ -1,6 +1,5 @@
 // Copying a link, and opening one that's whole or damaged.
 import test_tabs { BrowserTab, css, open_tab }
-import ../entries { Field }
 import ../presets { Example }
 import ../views/helpers {
   all_saved, best_plan, copied_link, example_shown, link_with, numbers_shown, open_oddly_typed,
