@@ -136,7 +136,7 @@ The proofs take as their definitions how cases are counted (`ways_exactly`), wha
 
 ## What's only tested
 
-- That the page joins those parts up: each field edits its own entry, a number counts as finished when she leaves its field or presses Enter there, slides to it or presses a marking scheme, the warning is drawn, each label such as "Best chance" has its own plan, and the results are worked out from the current exam. Three tested claims in state.stet are checked after each event in the page tests, and one test compares an edited page with a fresh one.
+- That the page joins those parts up: each field edits its own entry, a number counts as finished when she leaves its field or presses Enter there, slides to it or presses a marking scheme, the warning is drawn, each label such as "Best chance" has its own plan, and the results are worked out from the current exam. Three tested claims in state/results.stet are checked after each event in the page tests, and one test compares an edited page with a fresh one.
 - How negative numbers, very fine fractions and a range's ends are written, how many decimal places a number gets, and putting an exact chance in its lowest terms.
 - That the readout, the strip, the table, the cards, the sentences and the grid's legend each write the right score or average, beside her current cutoff.
 - That the cards, the sentences and the charts use the right end of the range.
@@ -157,7 +157,7 @@ The grid, with and without a range, and the chances at nearby cutoffs are also c
 
 ## The code
 
-The files in site/src are the rules and other plain functions, apart from state.stet, which has the page's vars, and app.stet, which lays it out. The views are in site/src/views, and the longer lemmas in site/src/proofs.
+The files in site/src are the rules and other plain functions, apart from app.stet, which lays the page out. Its vars are in site/src/state. The views are in site/src/views, and the longer lemmas in site/src/proofs.
 
 It uses Stet's look, icons and toasts, and extra/data_table for the two tables of figures. It leaves out these parts:
 

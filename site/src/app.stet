@@ -2,8 +2,8 @@
 import site
 import ./fraction { Fraction }
 import ./heatmap
-import ./state
 import ./state/link
+import ./state/numbers
 import ./views/cutoff_moves { CutoffMoves }
 import ./views/form { ExamForm }
 import ./views/plan_grid { PlanGrid }
@@ -47,7 +47,7 @@ view Page() {
     <main>
       <div class="inputs"><ExamForm/><VerdictLink/></div>
       <div class="results">
-        if state.is_stale {
+        if numbers.is_stale {
           <div class="stale-notice" role="status">
             <p class="alert warning">
               "Where a field is marked, these results use your earlier numbers. Correct it to update them."

@@ -1,6 +1,5 @@
 // Which number a field counts as while it has a mistake in it.
 import test_tabs { BrowserTab, css, open_tab }
-import ../entries { Field }
 import ../views/gestures { drag_through, knob_of, slid_fields, slider_of, stroke }
 import ../views/helpers {
   Pick, best_plan, link_with, link_with_every, link_with_picks, open_phone, picked_text,
@@ -118,13 +117,13 @@ test "a mistake in give or take falls back on her range, and 0 brings back the e
 
 test "a slip falls back on where she let go of a slider, even if its knob began there" {
   set_time_limit(2m)
-  (field, typed, slid, advised) = each(
+  (field, written, slid, advised) = each(
     (Field.cutoff, "87.54", "88", "your chance of reaching 88 from"),
     (Field.give_or_take, "4.5", "5", "a cutoff of 83 to 93 from"),
   )
 
   tab = open_tab("/")
-  tab.type(field.label, typed)
+  tab.type(field.label, written)
   tab.press("tab")
   drag_through(tab, slider_of(field), ["95", slid])
   tab.type(field.label, "x")

@@ -3,7 +3,8 @@
 import ../axis { Axis, round_step }
 import ../fraction { Fraction }
 import ../range { Range }
-import ../state
+import ../state/numbers
+import ../state/selection
 
 // `top` is the chance at the top edge. `on.point` gets the score under the pointer, or none once
 // that leaves. A finger leaves as soon as it's lifted, so its last score is kept until the plan or
@@ -12,7 +13,7 @@ pub view Chart(label: Str, scores: Axis, top: F64, on.point: F64?, children: vie
   live step = round_step(20.0 * top)
 
   task forget_point {
-    restart on state.exam, state.selected.plan
+    restart on numbers.exam, selection.outlook.plan
 
     on.point(none)
   }
@@ -35,10 +36,10 @@ pub view Chart(label: Str, scores: Axis, top: F64, on.point: F64?, children: vie
     for tick in scores.ticks() {
       <span class="tick" style.left="{scores.position(F64(tick))}%">{Fraction(tick).text()}</span>
     }
-    if state.range is some(range) { <Band range={range} scores={scores}/> }
+    if numbers.range is some(range) { <Band range={range} scores={scores}/> }
     children()
-    if state.range is none {
-      <CutoffLine position={scores.position(state.exam.cutoff.to_float())}/>
+    if numbers.range is none {
+      <CutoffLine position={scores.position(numbers.exam.cutoff.to_float())}/>
     }
   </div>
 }
@@ -51,7 +52,7 @@ view CutoffLine(position: F64) {
     style.left="{min(position, 100.0)}%"
   >
     <span>
-      "Cutoff {state.exam.cutoff.text()}"
+      "Cutoff {numbers.exam.cutoff.text()}"
       if position > 100.0 { " →" }
     </span>
   </div>

@@ -4,7 +4,8 @@ import extra/data_table
 import ../fraction { Fraction }
 import ../histogram
 import ../landmark { Landmark }
-import ../state
+import ../state/numbers
+import ../state/results
 import ../what_if { chance_of_reaching }
 import ./chart { Chart }
 
@@ -17,17 +18,19 @@ data Cell { chance: Text, leads: Bool }
 data Row { cutoff: Text, is_expected: Bool, cells: List<Cell> }
 Row is fields.Fields
 
-live landmarks = landmark.shown(state.advice)
-live cutoffs = histogram.close_up(state.exam, @landmarks.flat_map(it => state.scores_of(it))).axis
+live landmarks = landmark.shown(results.advice)
+
+live cutoffs =
+  histogram.close_up(numbers.exam, @landmarks.flat_map(it => results.scores_of(it))).axis
 
 pub view CutoffMoves() {
   <section class="panel" id="cutoff-moves">
     <header><h2>"If the cutoff moves"</h2></header>
     <p class="note">
-      if state.range is some(range) {
+      if numbers.range is some(range) {
         "The advice is for a cutoff of {range.text()}, and each chance here is for one exact cutoff. "
       } else {
-        "The advice is for exactly {state.exam.cutoff.text()}, and nobody knows the cutoff in advance. "
+        "The advice is for exactly {numbers.exam.cutoff.text()}, and nobody knows the cutoff in advance. "
       }
       "Even one mark can change which plan leads, so see how each holds up."
     </p>
@@ -40,7 +43,7 @@ view Graph() {
   live cutoff: Fraction = if @pointed_score is some(score) and @cutoffs.has(F64(score)) {
     Fraction(score)
   } else {
-    state.exam.cutoff
+    numbers.exam.cutoff
   }
 
   <div class="graph">
@@ -52,8 +55,8 @@ view Graph() {
     >
       for shown in @landmarks { <Staircase shown={shown}/> }
       // A band has no line at the expected cutoff, so the pointer marks it.
-      if @cutoff != state.exam.cutoff
-          or (state.range is not none and @cutoffs.has(@cutoff.to_float())) {
+      if @cutoff != numbers.exam.cutoff
+          or (numbers.range is not none and @cutoffs.has(@cutoff.to_float())) {
         <div class="pointer" style.left="{@cutoffs.position(@cutoff.to_float())}%"></div>
       }
     </Chart>
@@ -63,7 +66,7 @@ view Graph() {
         <li data-landmark={shown.name}>
           <i class="stroke"></i>
           <b role="img" aria-label={shown.label}>{shown.symbol}</b>
-          {chance_of_reaching(state.spread_of(shown), @cutoff).text()}
+          {chance_of_reaching(results.spread_of(shown), @cutoff).text()}
         </li>
       }
     </ul>
@@ -71,7 +74,7 @@ view Graph() {
 }
 
 view Staircase(shown: Landmark) {
-  live corners = what_if.staircase(state.spread_of(shown), @cutoffs)
+  live corners = what_if.staircase(results.spread_of(shown), @cutoffs)
   live points = @corners.map(
     ((
       cutoff,
@@ -87,13 +90,13 @@ view Staircase(shown: Landmark) {
 }
 
 fn row_at(cutoff: Fraction) -> Row {
-  chances = Landmark.all.map(it => chance_of_reaching(state.spread_of(it), cutoff))
+  chances = Landmark.all.map(it => chance_of_reaching(results.spread_of(it), cutoff))
   cells = chances.map(own => Cell {
     chance: own.text(),
     leads: not own.is_impossible() and chances.all(other => own.compare(other) >= 0),
   })
 
-  Row { cutoff: cutoff.text(), is_expected: cutoff.compare(state.exam.cutoff) == 0, cells }
+  Row { cutoff: cutoff.text(), is_expected: cutoff.compare(numbers.exam.cutoff) == 0, cells }
 }
 
 view Table() {
@@ -106,7 +109,7 @@ view Table() {
       has_data: false,
     )
   )
-  live rows = what_if.nearby_cutoffs(state.exam).map(cutoff => row_at(cutoff))
+  live rows = what_if.nearby_cutoffs(numbers.exam).map(cutoff => row_at(cutoff))
   live table = data_table.table(@rows, row => row.cutoff, @columns)
 
   <data_table.Table

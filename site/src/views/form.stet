@@ -2,11 +2,11 @@
 import ../entries { Field }
 import ../marking { max_cutoff, max_give_or_take }
 import ../presets { Paper, paper_marked }
-import ../state
+import ../state/numbers
 import ../wording
 import ./slider { Slider }
 
-live paper = paper_marked(state.typed.marking())
+live paper = paper_marked(numbers.typed.marking())
 
 pub view ExamForm() {
   <aside aria-label="Your exam">
@@ -50,7 +50,7 @@ view PileFields(title: Str, options_left: Int, count: Field, accuracy: Field, ch
     <Problem field={count}/>
     <div class="line">
       <label for="field-{accuracy.name}">"Accuracy"</label>
-      <Slider field={accuracy} position={state.typed.accuracy(accuracy) else 0} most={100}/>
+      <Slider field={accuracy} position={numbers.typed.accuracy(accuracy) else 0} most={100}/>
       <span class="entry"><Entry field={accuracy} keyboard="numeric"/>"%"</span>
     </div>
     <Problem field={accuracy}/>
@@ -59,14 +59,15 @@ view PileFields(title: Str, options_left: Int, count: Field, accuracy: Field, ch
 }
 
 view GuessWorth(accuracy: Field) {
-  if state.typed.marking() is some(marking) and state.typed.accuracy(accuracy) is some(percent) {
+  if numbers.typed.marking() is some(marking)
+      and numbers.typed.accuracy(accuracy) is some(percent) {
     {wording.guess_worth(marking, percent)}
   }
 }
 
 // This is only a warning, since her exam may be a longer one that's marked the same way.
 view TooManyQuestions() {
-  live total = state.exam.sure.count + state.exam.doubtful()
+  live total = numbers.exam.sure.count + numbers.exam.doubtful()
 
   if @paper is some(paper) and @total > paper.questions {
     <small class="group warning">
@@ -76,8 +77,8 @@ view TooManyQuestions() {
 }
 
 view CutoffFields() {
-  live position = state.typed.cutoff()?.rounded_up() else 0
-  live most = min(state.exam.top_score().rounded_up(), max_cutoff)
+  live position = numbers.typed.cutoff()?.rounded_up() else 0
+  live most = min(numbers.exam.top_score().rounded_up(), max_cutoff)
 
   <div class="group">
     <label class="line">
@@ -92,10 +93,10 @@ view CutoffFields() {
     <Problem field={:give_or_take}/>
     <Slider
       field={:give_or_take}
-      position={state.typed.leeway()?.rounded_up() else 0}
+      position={numbers.typed.leeway()?.rounded_up() else 0}
       most={max_give_or_take}
     />
-    <small class="hint">{wording.range_hint(state.exam)}</small>
+    <small class="hint">{wording.range_hint(numbers.exam)}</small>
   </div>
 }
 
@@ -103,7 +104,11 @@ view MarkingFields() {
   <div class="group">
     <div class="segmented" role="group" aria-label="Usual marking schemes">
       for usual in Paper.all {
-        <button class="small" aria-pressed={@paper == usual} on.click={state.enter(usual.texts())}>
+        <button
+          class="small"
+          aria-pressed={@paper == usual}
+          on.click={numbers.enter_and_settle(usual.texts())}
+        >
           {usual.label}
         </button>
       }
@@ -114,7 +119,7 @@ view MarkingFields() {
       "Penalty, as a share of that"<Entry field={:penalty} keyboard="text"/>
     </label>
     <Problem field={:penalty}/>
-    if state.typed.marking() is some(marking) {
+    if numbers.typed.marking() is some(marking) {
       <small class="hint">{wording.penalty_cost(marking)}</small>
     }
   </div>
@@ -123,7 +128,7 @@ view MarkingFields() {
 // A phone's number pad has no slash, so a field that takes a fraction asks for the "text" keyboard.
 // The browser sends no change if she finishes with the text that the field had when she came to it.
 view Entry(field: Field, keyboard: Literal) {
-  live has_problem = state.typed.problem(field) is not none
+  live has_problem = numbers.typed.problem(field) is not none
 
   <input
     id="field-{field.name}"
@@ -133,16 +138,16 @@ view Entry(field: Field, keyboard: Literal) {
     aria-label={field.label}
     aria-invalid={@has_problem}
     aria-describedby={if @has_problem { "problem-{field.name}" }}
-    value={state.typed.text(field)}
-    on.input={state.type_in(field, value)}
-    on.change={state.settle()}
-    on.blur={state.settle()}
-    on.keydown.enter={state.settle()}
+    value={numbers.typed.text(field)}
+    on.input={numbers.enter([(field, value)])}
+    on.change={numbers.settle()}
+    on.blur={numbers.settle()}
+    on.keydown.enter={numbers.settle()}
   />
 }
 
 view Problem(field: Field) {
-  if state.typed.problem(field) is some(problem) {
+  if numbers.typed.problem(field) is some(problem) {
     <small class="problem danger" id="problem-{field.name}">{problem}</small>
   }
 }

@@ -2,17 +2,19 @@
 import ../exam { Plan }
 import ../heatmap { Heatmap, Measure, Square }
 import ../landmark { Landmark }
-import ../state
+import ../state/numbers
+import ../state/results
+import ../state/selection
 
 // Past this many columns, the grid takes the whole width, and only every fifth is numbered.
 const most_roomy_columns = 21
 
 var measure = Measure.chance
 
-live map = Heatmap(state.grid, @measure)
-live columns = state.exam.threes.count + 1
+live map = Heatmap(results.grid, @measure)
+live columns = numbers.exam.threes.count + 1
 live is_crowded = @columns > most_roomy_columns
-live landmarks = landmark.shown(state.advice).map(it => (it, it.outlook(state.advice).plan))
+live landmarks = landmark.shown(results.advice).map(it => (it, it.outlook(results.advice).plan))
 
 pub view PlanGrid() {
   <section class="panel" class.crowded={@is_crowded} data-measure={@measure.name}>
@@ -41,7 +43,7 @@ pub view PlanGrid() {
     </ul>
     <p class="note">
       "Pick a square to see its scores."
-      if state.range is none {
+      if numbers.range is none {
         " Each staircase that you cross means one more answer has to be right, which is why the chance dips there."
       }
     </p>
@@ -49,7 +51,7 @@ pub view PlanGrid() {
 }
 
 view Squares() {
-  live plan = state.selected.plan
+  live plan = selection.outlook.plan
 
   <table
     role="grid"
@@ -85,9 +87,9 @@ view Squares() {
 
 fn move_selection(event: KeyEvent) {
   if event.alt or event.ctrl or event.meta { return }
-  plan = heatmap.after_key(state.exam, state.selected.plan, event.key) else return
+  plan = heatmap.after_key(numbers.exam, selection.outlook.plan, event.key) else return
   event.prevent_default()
-  state.select(:square(plan))
+  selection.select(:square(plan))
   Window.scroll_into_view(square_id(plan))
 }
 
@@ -104,7 +106,7 @@ view PlanSquare(square: Square, is_selected: Bool) {
     class.left-step={square.has_left_step}
     class.bottom-step={square.has_bottom_step}
     style.--shade="{100.0 * square.shade}%"
-    on.click={state.select(:square(square.plan))}
+    on.click={selection.select(:square(square.plan))}
   >
     <span class="figure">{square.figure}</span>
     for shown in @pins {

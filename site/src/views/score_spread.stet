@@ -2,30 +2,32 @@
 import ../histogram { Scale }
 import ../landmark { Landmark }
 import ../spread { Outcome }
-import ../state
+import ../state/numbers
+import ../state/results
+import ../state/selection
 import ../wording
 import ./chart { Chart }
 
 // The selected plan is drawn against the best average, or against the best chance if it is that.
 live rival: Landmark? = [Landmark.best_average, :best_chance].first_where(
-  it => it.outlook(state.advice).plan != state.selected.plan
+  it => it.outlook(results.advice).plan != selection.outlook.plan
 )
 
-live rival_scores: List<Outcome> = if @rival is some(rival) { state.scores_of(rival) } else { [] }
-live scale = histogram.close_up(state.exam, state.selected_scores + @rival_scores)
+live rival_scores: List<Outcome> = if @rival is some(rival) { results.scores_of(rival) } else { [] }
+live scale = histogram.close_up(numbers.exam, selection.scores + @rival_scores)
 
 pub view ScoreSpread() {
   var pointed_score: F64? = none
-  live pointed: Outcome? = histogram.nearest(state.selected_scores, try @pointed_score)
-  live summary = wording.target(state.exam, state.selected)
+  live pointed: Outcome? = histogram.nearest(selection.scores, try @pointed_score)
+  live summary = wording.target(numbers.exam, selection.outlook)
 
-  <section class="panel" id="spread" class.ranged={state.range is not none}>
+  <section class="panel" id="spread" class.ranged={numbers.range is not none}>
     <header>
       <h2>"Your possible scores"</h2>
-      <span class="badge">{wording.plan_name(state.selected.plan)}</span>
+      <span class="badge">{wording.plan_name(selection.outlook.plan)}</span>
     </header>
     <p class="readout" aria-live="polite">
-      if @pointed is some(outcome) { {wording.outcome(state.exam, outcome)} } else { {@summary} }
+      if @pointed is some(outcome) { {wording.outcome(numbers.exam, outcome)} } else { {@summary} }
     </p>
     <Chart
       label="The chance of each score"
@@ -38,18 +40,18 @@ pub view ScoreSpread() {
     </Chart>
     <ul class="legend">
       <li><i class="swatch clears"></i>"Clears"</li>
-      if state.range is not none { <li><i class="swatch may-clear"></i>"May clear"</li> }
+      if numbers.range is not none { <li><i class="swatch may-clear"></i>"May clear"</li> }
       <li><i class="swatch"></i>"Falls short"</li>
       if @rival is some(rival) {
         <li data-landmark={rival.name}><i class="stroke"></i>"{rival.label}, to compare"</li>
       }
     </ul>
-    if state.selected_scores.size > 1 { <WholeRange/> }
+    if selection.scores.size > 1 { <WholeRange/> }
   </section>
 }
 
 view Bars(scale: Scale, pointed: Int? = none) {
-  for bar in scale.bars(state.selected_scores) {
+  for bar in scale.bars(selection.scores) {
     <div
       class="bar"
       class.clears={bar.standing is :clears}
@@ -76,7 +78,7 @@ view RivalLine(rival: Landmark) {
 }
 
 view WholeRange() {
-  live whole = histogram.whole_range(state.exam, state.selected_scores)
+  live whole = histogram.whole_range(numbers.exam, selection.scores)
   live from = max(@whole.axis.position(@scale.axis.low), 0.0)
   live to = min(@whole.axis.position(@scale.axis.high), 100.0)
 
@@ -85,11 +87,11 @@ view WholeRange() {
       <div class="window" style.left="{@from}%" style.right="{100.0 - @to}%"></div>
       <Bars scale={@whole}/>
     </div>
-    if state.selected_scores.first() is some(worst) and state.selected_scores.last() is some(best) {
+    if selection.scores.first() is some(worst) and selection.scores.last() is some(best) {
       <p class="note ends">
-        <span>"At worst {wording.score_text(state.exam, worst.score)}"</span>
+        <span>"At worst {wording.score_text(numbers.exam, worst.score)}"</span>
         <span>"All scores"</span>
-        <span>"At best {wording.score_text(state.exam, best.score)}"</span>
+        <span>"At best {wording.score_text(numbers.exam, best.score)}"</span>
       </p>
     }
   </div>

@@ -1,7 +1,8 @@
 // A slider for one of the form's fields, which a swipe can start on without changing her number.
 import browser
 import ../entries { Field }
-import ../state
+import ../state/numbers
+import ../state/preview
 
 type Finger =
   | away    // Any move is the mouse's or the keyboard's.
@@ -16,9 +17,9 @@ pub view Slider(field: Field, position: Int, most: Int) {
 
   fn slide_to(number: Int) {
     match @finger {
-      :away => state.enter([(field, "{number}")])
+      :away => numbers.enter_and_settle([(field, "{number}")])
       :landed | :scrolling => {}
-      :sliding => state.preview(field, "{number}")
+      :sliding => preview.show(field, "{number}")
     }
   }
 
@@ -32,7 +33,7 @@ pub view Slider(field: Field, position: Int, most: Int) {
 
   fn stop_sliding(next: Finger) {
     if @finger != :away { @finger = next }
-    state.drop_preview()
+    preview.drop()
   }
 
   <input
@@ -44,7 +45,7 @@ pub view Slider(field: Field, position: Int, most: Int) {
     on.input={slide_to(value)}
     on.mount={listen_for_fingers(element)}
     on.pointermove={if @finger != :away { @finger = :sliding }}
-    on.pointerup={state.keep_preview()}
+    on.pointerup={numbers.keep_preview()}
     on.pointercancel={stop_sliding(:scrolling)}
     on.touchend={stop_sliding(:away)}
     on.touchcancel={stop_sliding(:away)}

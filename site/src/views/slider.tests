@@ -1,5 +1,4 @@
 import test_tabs { BrowserTab, css, open_tab }
-import ../entries { Field }
 import ./gestures { knob_of, place_of, slid_fields, slider_of, stroke, swipe_up, track_of }
 import ./helpers { all_saved, best_plan, link_with, link_with_every, numbers_shown, open_phone }
 

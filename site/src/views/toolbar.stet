@@ -4,12 +4,13 @@ import icons { Icon }
 import widgets/toasts
 import ../entries { Entries }
 import ../presets { Example }
-import ../state
+import ../state/numbers
+import ../state/sets
 
 action copy_link() {
   skip if running
 
-  link = "{window.location.origin}{window.location.pathname}?{state.typed.query()}"
+  link = "{window.location.origin}{window.location.pathname}?{numbers.typed.query()}"
   if await Clipboard.write(link) {
     toasts.show("Copied a link to these numbers.", kind: :success)
   } else {
@@ -19,10 +20,10 @@ action copy_link() {
 
 pub view Toolbar() {
   <div class="toolbar" tabindex="-1">
-    <SetButton set={state.set_aside} look="primary">
+    <SetButton set={sets.for_my_numbers} look="primary">
       <Icon name={icons.undo_2}/>"My numbers"
     </SetButton>
-    <SetButton set={state.older} look="earlier">
+    <SetButton set={sets.for_earlier_numbers} look="earlier">
       <Icon name={icons.history}/>"Earlier numbers"
     </SetButton>
     <span class="muted wide-only" id="examples">"Examples"</span>
@@ -30,14 +31,14 @@ pub view Toolbar() {
       for example in Example.all {
         <button
           class="small"
-          aria-pressed={state.typed == example.entries()}
-          on.click={state.show(example.entries())}
+          aria-pressed={numbers.typed == example.entries()}
+          on.click={sets.show(example.entries())}
         >
           {example.label}
         </button>
       }
     </div>
-    <button class="small ghost" disabled={state.is_stale} on.click={copy_link()}>
+    <button class="small ghost" disabled={numbers.is_stale} on.click={copy_link()}>
       <Icon name={icons.link}/>"Copy link"
     </button>
   </div>
@@ -48,8 +49,8 @@ pub view Toolbar() {
 // under her finger as she steps through them.
 view SetButton(set: Entries?, look: Literal, children: view()) {
   if set is some(entries) {
-    <button class="small {look}" on.click={state.show(entries)}>children()</button>
-  } else if state.has_earlier {
+    <button class="small {look}" on.click={sets.show(entries)}>children()</button>
+  } else if sets.has_several {
     <button class="small {look} vacant">children()</button>
   }
 }

@@ -1,7 +1,8 @@
 // What the page assumes, and the exact figures behind the selected plan's chart.
 import fields
 import extra/data_table
-import ../state
+import ../state/numbers
+import ../state/selection
 import ../wording
 
 data Row {
@@ -51,7 +52,7 @@ pub view Workings() {
         <strong>"Nothing is simulated. "</strong>
         "Every way that your answers could fall is counted, so the chances total exactly one."
       </p>
-      if state.range is some(range) {
+      if numbers.range is some(range) {
         <p class="note">
           <strong>"The cutoff could be anywhere in your range. "</strong>
           "A score inside {range.text()} clears the share of it that lies below, so each chance is an average over the whole range."
@@ -71,15 +72,15 @@ pub view Workings() {
 
 view ExactChance() {
   // Over a range, the denominator isn't a number of cases, so there's no reason to keep it.
-  live chance = state.selected.chance
-  live terms = if state.range is none {
+  live chance = selection.outlook.chance
+  live terms = if numbers.range is none {
     (@chance.ways, @chance.out_of)
   } else {
     @chance.lowest_terms()
   }
 
   <p>
-    "{wording.plan_name(state.selected.plan)}: the chance of reaching {wording.her_cutoff(state.exam)} is exactly"
+    "{wording.plan_name(selection.outlook.plan)}: the chance of reaching {wording.her_cutoff(numbers.exam)} is exactly"
   </p>
   <p class="exact">
     <code>"{@terms.0}"</code>
@@ -93,10 +94,10 @@ fn width_for(scores: [Text]) -> data_table.Width? {
 }
 
 view ScoreTable() {
-  live rows = state.selected_scores.reversed().map(it => Row {
+  live rows = selection.scores.reversed().map(it => Row {
     right: it.right,
     wrong: it.wrong,
-    score: wording.score_text(state.exam, it.score),
+    score: wording.score_text(numbers.exam, it.score),
     exactly: it.score.text(),
     chance: it.chance.text(),
     or_better: it.or_better.text(),
@@ -126,7 +127,7 @@ view ScoreTable() {
       "result",
       "Result",
       sortable: false,
-      width: if state.range is none { none } else { share_width },
+      width: if numbers.range is none { none } else { share_width },
     ),
   ]
 
