@@ -28,6 +28,10 @@ spec fn is_true_row(row: [Outlook], twos: Int, exam: Exam) -> Bool {
   }
 }
 
+spec fn are_true_rows(rows: [List<Outlook>], exam: Exam) -> Bool {
+  rows.size == exam.twos.count + 1 and every twos, row in rows { is_true_row(row, twos, exam) }
+}
+
 // There's a row for each number of two-option guesses, and a column for each of three-option ones.
 pub type Grid { pub readonly exam: Exam, pub readonly rows: List<List<Outlook>>, sure: Tally }
   claim @sure.accuracies == repeated(@exam.sure.accuracy, @exam.sure.count)
@@ -39,6 +43,22 @@ pub fn Grid.new(exam: Exam) -> Grid {
 
   var sure = Tally()
   sure.add_questions(exam.sure.accuracy, exam.sure.count)
+  rows = if exam.range() is some(range) {
+    rows_over_range(exam, sure, range)
+  } else {
+    rows_at_cutoff(exam, sure)
+  }
+
+  Grid { exam, rows, sure }
+}
+
+// At an exact cutoff, a plan passes just when it has enough right answers. That's one target, whose
+// chance comes straight from its row's running totals and its column's tally.
+fn rows_at_cutoff(exam: Exam, sure: Tally) -> List<List<Outlook>> {
+  proved require sure.accuracies == repeated(exam.sure.accuracy, exam.sure.count)
+  proved require exam.range() is none
+  claim are_true_rows(result, exam)
+
   columns = tally_columns(exam)
   var counted = copy sure, rows = List<List<Outlook>>()
   for twos in 0..exam.twos.count + 1 {
@@ -46,18 +66,11 @@ pub fn Grid.new(exam: Exam) -> Grid {
     invariant counted.accuracies
       == repeated(exam.sure.accuracy, exam.sure.count) + repeated(exam.twos.accuracy, twos)
 
-    rows.push(
-      if exam.range() is some(range) {
-        work_out_row_over(range, exam, twos, counted.totals())
-      } else {
-        work_out_row(exam, twos, counted.totals(), columns)
-      }
-    )
-
+    rows.push(row_at_cutoff(exam, twos, counted.totals(), columns))
     counted.add_question(exam.twos.accuracy)
   }
 
-  Grid { exam, rows, sure }
+  rows
 }
 
 spec fn are_columns(columns: [Tally], exam: Exam) -> Bool {
@@ -81,7 +94,7 @@ fn tally_columns(exam: Exam) -> List<Tally> {
   columns
 }
 
-fn work_out_row(exam: Exam, twos: Count, totals: Totals, columns: [Tally]) -> List<Outlook> {
+fn row_at_cutoff(exam: Exam, twos: Count, totals: Totals, columns: [Tally]) -> List<Outlook> {
   proved require totals.accuracies == exam.accuracies(Plan { twos, threes: 0 })
   proved require are_columns(columns, exam) and exam.range() is none
   claim is_true_row(result, twos, exam)
@@ -98,7 +111,29 @@ fn work_out_row(exam: Exam, twos: Count, totals: Totals, columns: [Tally]) -> Li
   row
 }
 
-fn work_out_row_over(range: Range, exam: Exam, twos: Count, totals: Totals) -> List<Outlook> {
+// Over a range, every score inside it clears its own share, so no one target decides. Joining a row
+// to a column for each of those scores would be slower the wider the range. So a row has no
+// columns, and instead follows how far she falls short of the two ends, as each three-option guess
+// is added.
+fn rows_over_range(exam: Exam, sure: Tally, range: Range) -> List<List<Outlook>> {
+  proved require sure.accuracies == repeated(exam.sure.accuracy, exam.sure.count)
+  proved require exam.range() == range
+  claim are_true_rows(result, exam)
+
+  var counted = copy sure, rows = List<List<Outlook>>()
+  for twos in 0..exam.twos.count + 1 {
+    // The tally has the sure answers, and this row's two-option guesses.
+    invariant counted.accuracies
+      == repeated(exam.sure.accuracy, exam.sure.count) + repeated(exam.twos.accuracy, twos)
+
+    rows.push(row_over_range(exam, twos, counted.totals(), range))
+    counted.add_question(exam.twos.accuracy)
+  }
+
+  rows
+}
+
+fn row_over_range(exam: Exam, twos: Count, totals: Totals, range: Range) -> List<Outlook> {
   proved require totals.accuracies == exam.accuracies(Plan { twos, threes: 0 })
   proved require exam.range() == range
   claim is_true_row(result, twos, exam)

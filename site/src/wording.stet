@@ -149,29 +149,38 @@ pub fn range_hint(exam: Exam) -> Text {
 
 // Says what a plan asks of her.
 pub fn target(exam: Exam, outlook: Outlook) -> Text {
-  attempted = exam.attempted(outlook.plan)
-  average = score_text(exam, outlook.average)
-  prospects = "is {outlook.chance.text()}, and your average is {average}."
-  range = exam.range() else {
-    needed = outlook.needed else panic("an exact cutoff takes some number of right answers")
-    if needed > attempted { return too_few(attempted, exam.cutoff.text(), average) }
-    return "You attempt {attempted} and need {needed} right. The chance of that {prospects}"
-  }
+  range = exam.range() else return target_at_cutoff(exam, outlook)
+  target_over_range(exam, outlook, range)
+}
 
+fn target_at_cutoff(exam: Exam, outlook: Outlook) -> Text {
+  attempted = exam.attempted(outlook.plan)
+  needed = exam.marking.right_needed(attempted, exam.cutoff)
+  if needed > attempted { return too_few(exam, outlook, exam.cutoff.text()) }
+  "You attempt {attempted} and need {needed} right. The chance of that {prospects(exam, outlook)}"
+}
+
+fn target_over_range(exam: Exam, outlook: Outlook, range: Range) -> Text {
+  attempted = exam.attempted(outlook.plan)
   (bottom, top) = (range.bottom.text(), range.top.text())
   for_bottom = exam.marking.right_needed(attempted, range.bottom)
   for_top = exam.marking.right_needed(attempted, range.top)
-  if for_bottom > attempted { return too_few(attempted, "{bottom} or {top}", average) }
+  if for_bottom > attempted { return too_few(exam, outlook, "{bottom} or {top}") }
   needs = if for_top > attempted {
     "which is too few to reach {top}, and need {for_bottom} right for {bottom}"
   } else {
     "and need {for_bottom} right for {bottom} and {for_top} for {top}"
   }
 
-  "You attempt {attempted}, {needs}. Your chance {prospects}"
+  "You attempt {attempted}, {needs}. Your chance {prospects(exam, outlook)}"
 }
 
-fn too_few(attempted: Int, cutoff: Str, average: Str) -> Text {
+fn prospects(exam: Exam, outlook: Outlook) -> Text {
+  "is {outlook.chance.text()}, and your average is {score_text(exam, outlook.average)}."
+}
+
+fn too_few(exam: Exam, outlook: Outlook, cutoff: Str) -> Text {
+  (attempted, average) = (exam.attempted(outlook.plan), score_text(exam, outlook.average))
   "You attempt {attempted}, which is too few to reach {cutoff}. Your average is {average}."
 }
 
