@@ -117,7 +117,7 @@ pub fn Entries.exam(self) -> Exam? {
   Exam {
     marking: try @marking(),
     cutoff: try @cutoff(),
-    give_or_take: try @leeway(),
+    give_or_take: try @read_give_or_take(),
     sure: Pile { count: try @count(:sure), accuracy: try @accuracy(:sure_accuracy) },
     twos: Pile { count: try @count(:twos), accuracy: try @accuracy(:twos_accuracy) },
     threes: Pile { count: try @count(:threes), accuracy: try @accuracy(:threes_accuracy) },
@@ -135,7 +135,7 @@ pub fn Entries.problem(self, field: Field) -> Text? {
       "Enter a penalty from 0 to 1, such as 1/3 or 0.25, with at most 3 decimals."
     :cutoff if @cutoff() is none =>
       "Enter a score from 0 to 10000, such as 87.54 or 66 2/3, with at most 3 decimals."
-    :give_or_take if @leeway() is none =>
+    :give_or_take if @read_give_or_take() is none =>
       "Enter marks from 0 to 100, such as 5, 2.5 or 1 1/3, with at most 3 decimals."
     :sure | :twos | :threes if @count(field) is none =>
       "Enter a number of questions from 0 to {most_questions(field)}."
@@ -153,7 +153,8 @@ fn Entries.marks(self) -> Marks? { Marks.of(try fraction.parse(@text(:marks))) }
 fn Entries.penalty(self) -> Penalty? { Penalty.of(try fraction.parse(@text(:penalty))) }
 pub fn Entries.cutoff(self) -> Cutoff? { Cutoff.of(try fraction.parse(@text(:cutoff))) }
 
-pub fn Entries.leeway(self) -> GiveOrTake? {
+// It can't be named as the others are, since the saved text has the name `give_or_take`.
+pub fn Entries.read_give_or_take(self) -> GiveOrTake? {
   GiveOrTake.of(try fraction.parse(@text(:give_or_take)))
 }
 

@@ -141,7 +141,7 @@ fn row_over_range(exam: Exam, twos: Count, totals: Totals, range: Range) -> List
   // A question that's left blank is counted as 100 cases too. Then every plan's chance is out of
   // the same number, which makes them quick to compare.
   hundred = Integer.from_int(100)
-  out_of = hundred.pow(exam.sure.count + exam.doubtful()).mul_int(range.width(exam.marking))
+  out_of = hundred.pow(exam.sure.count + exam.doubtful()).mul_int(range.count_steps(exam.marking))
   var climb = Climb(range, exam.marking, totals, exam.threes.count), row = List<Outlook>()
   for threes in 0..exam.threes.count + 1 {
     invariant row.size == threes and every at, done in row {

@@ -32,7 +32,8 @@ pub fn close_up(exam: Exam, outcomes: [Outcome]) -> Scale {
   fit(exam, scores, outcomes)
 }
 
-pub fn whole_range(exam: Exam, outcomes: [Outcome]) -> Scale {
+// Fits every score, however unlikely, for the strip under the close-up.
+pub fn all_scores(exam: Exam, outcomes: [Outcome]) -> Scale {
   fit(exam, outcomes.map(it => it.score.to_float()), outcomes)
 }
 

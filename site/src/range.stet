@@ -1,4 +1,7 @@
 // A range of cutoffs, and how much of it a plan clears.
+//
+// `steps`, `steps_above` and `steps_cleared` are definitions for the claims, and never run. Each is
+// followed by its working form, whose name starts with `count_` and which is proved to equal it.
 import big { Integer }
 import ./fraction { Fraction }
 import ./marking { Cutoff, GiveOrTake, Marking }
@@ -39,7 +42,7 @@ pub spec fn Range.steps(self, marking: Marking) -> Int {
   (@top.numerator - @bottom.numerator) * marking.parts_in_a_mark()
 }
 
-pub fn Range.width(self, marking: Marking) -> Int {
+pub fn Range.count_steps(self, marking: Marking) -> Int {
   claim result == @steps(marking)
 
   (@top.numerator - @bottom.numerator) * marking.marks.denominator * marking.penalty.denominator
@@ -50,15 +53,22 @@ pub spec fn steps_above(end: Fraction, marking: Marking, right: Int, wrong: Int)
   marking.parts_scored(right, wrong) * end.denominator - end.numerator * marking.parts_in_a_mark()
 }
 
+fn count_steps_above(end: Fraction, marking: Marking, right: Int, wrong: Int) -> Int {
+  claim result == steps_above(end, marking, right, wrong)
+
+  score = marking.score(right, wrong)
+  score.numerator * end.denominator - end.numerator * score.denominator
+}
+
 // A score clears the steps that lie below it.
 pub spec fn Range.steps_cleared(self, marking: Marking, right: Int, wrong: Int) -> Int {
   min(max(steps_above(@bottom, marking, right, wrong), 0), @steps(marking))
 }
 
-pub fn Range.cleared_by(self, marking: Marking, right: Int, wrong: Int) -> Int {
+pub fn Range.count_steps_cleared(self, marking: Marking, right: Int, wrong: Int) -> Int {
   claim result == @steps_cleared(marking, right, wrong)
 
-  steps_over(@bottom, marking.score(right, wrong)).clamp(0, @width(marking))
+  count_steps_above(@bottom, marking, right, wrong).clamp(0, @count_steps(marking))
 }
 
 // The steps that are cleared, added up over the cases that have fewer than `limit` right answers.
@@ -136,12 +146,8 @@ fn steps_short(end: Fraction, marking: Marking, shortfalls: Shortfalls) -> Integ
 
   attempted = shortfalls.accuracies.size
   needed = marking.right_needed(attempted, end)
-  over = steps_over(end, marking.score(needed, attempted - needed))
-  under = -steps_over(end, marking.score(needed - 1, attempted - needed + 1))
+  over = count_steps_above(end, marking, needed, attempted - needed)
+  under = -count_steps_above(end, marking, needed - 1, attempted - needed + 1)
   proof blends(end, marking, accuracies, needed, over, under)
   shortfalls.of(needed).mul_int(under).add(shortfalls.of(needed - 1).mul_int(over))
-}
-
-fn steps_over(end: Fraction, score: Fraction) -> Int {
-  score.numerator * end.denominator - end.numerator * score.denominator
 }

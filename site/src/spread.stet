@@ -39,7 +39,8 @@ fn standing_of(exam: Exam, right: Int, wrong: Int) -> Standing {
     return if exam.marking.clears(right, wrong, exam.cutoff) { :clears } else { :falls_short }
   }
 
-  (cleared, steps) = (range.cleared_by(exam.marking, right, wrong), range.width(exam.marking))
+  (cleared, steps) =
+    (range.count_steps_cleared(exam.marking, right, wrong), range.count_steps(exam.marking))
   if cleared == 0 { return :falls_short }
   if cleared == steps { return :clears }
   :may_clear(Chance(Integer.from_int(cleared), Integer.from_int(steps)))

@@ -58,7 +58,7 @@ test "a plan's chance adds up each score's chance times its share" (
   }
 
   grid = Grid(exam)
-  steps = Integer.from_int(exam.range()?.width(exam.marking) else panic("there's a range"))
+  steps = Integer.from_int(exam.range()?.count_steps(exam.marking) else panic("there's a range"))
   for outlook in grid.rows[1] {
     var ways = Integer.from_int(0)
     for outcome in possible(grid, outlook.plan).outcomes {

@@ -29,7 +29,7 @@ test "the chance at each nearby cutoff is what marking every sheet gives" (small
   plan = Plan { twos: exam.twos.count, threes: exam.threes.count }
   scores = spread.possible(Grid(exam), plan)
   for nearby in nearby_cutoffs(exam) {
-    cutoff = Cutoff.of(nearby) else panic("a small exam's cutoffs are in range")
+    cutoff = Cutoff.of(nearby) else panic("a small exam's cutoffs are within the limits")
     expected = chance_by_marking_every_sheet(Exam { ..exam, cutoff }, plan)
     expect chance_of_reaching(scores, cutoff).compare(expected) == 0
   }

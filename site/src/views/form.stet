@@ -93,7 +93,7 @@ view CutoffFields() {
     <Problem field={:give_or_take}/>
     <Slider
       field={:give_or_take}
-      position={numbers.typed.leeway()?.rounded_up() else 0}
+      position={numbers.typed.read_give_or_take()?.rounded_up() else 0}
       most={max_give_or_take}
     />
     <small class="hint">{wording.range_hint(numbers.exam)}</small>

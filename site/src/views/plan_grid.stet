@@ -34,7 +34,7 @@ pub view PlanGrid() {
       <div class="squares"><Squares/></div>
     </div>
     <ul class="legend">
-      <li class="range">
+      <li class="shades">
         <span>{@map.lowest}</span><i class="ramp"></i><span>{@map.highest}</span>
       </li>
       for (shown, _) in @landmarks key shown {

@@ -12,12 +12,12 @@ test "each square has its plan's chance, or its average" {
   expect tab.texts(css("[role=grid] tbody th")) == ["2", "1", "0"]
   expect tab.texts(css("[role=grid] th[scope=col]")) == ["0", "1"]
   expect tab.texts(css(".figure")) == ["84", "50", "60", "72", "0", "30"]
-  expect tab.texts(css(".range span")) == ["0%", "84.0%"]
+  expect tab.texts(css(".shades span")) == ["0%", "84.0%"]
   expect tab.texts(css("td[style*='100%'] .figure")) == ["84"]
 
   tab.click("Average score")
   expect tab.texts(css(".figure")) == ["4", "4", "3", "3", "2", "2"]
-  expect tab.texts(css(".range span")) == ["2.00", "4.00"]
+  expect tab.texts(css(".shades span")) == ["2.00", "4.00"]
   expect tab.attribute(css("[role=grid] td[style*='100%']"), "id") == "plan-2-1"
 }
 
@@ -98,13 +98,13 @@ test "a square that's nearly certain or nearly hopeless doesn't say 100 or 0" {
 test "the legend doesn't call every plan certain when some can fail" {
   tab = open_tab(link_with(sure: (55, 100), twos: (20, 80), threes: (15, 50)))
   expect tab.texts(css("#plan-20-15 .figure")) == [">99"]
-  expect tab.texts(css(".range span")) == [">99.9%", "100%"]
+  expect tab.texts(css(".shades span")) == [">99.9%", "100%"]
 }
 
 test "the legend doesn't call every plan hopeless when some can pass" {
   tab = open_tab(link_with(cutoff: "402", sure: (200, 1), twos: (1, 80), threes: (0, 50)))
   expect tab.texts(css(".figure")) == ["<1", "0"]
-  expect tab.texts(css(".range span")) == ["0%", "<0.1%"]
+  expect tab.texts(css(".shades span")) == ["0%", "<0.1%"]
 }
 
 test "the keys keep the picked square in sight, in a grid that's taller than the window" {
@@ -152,7 +152,7 @@ test "no pin covers a figure, an axis's number or another pin, in any grid at an
   expect tab.texts(css("#plan-{star} .pin")).has("★")
   for width in [320, 360, 412, 768, 1024, 1280, 1920] {
     tab.resize(width, 900)
-    figures = tab.bounding_boxes(css(".figure, [role=grid] th span:not(.sr-only), .range span"))
+    figures = tab.bounding_boxes(css(".figure, [role=grid] th span:not(.sr-only), .shades span"))
     shown = pins(tab)
     expect shown.size == 3 and not tab.overflows_horizontally(css("html"))
     for pin in shown {

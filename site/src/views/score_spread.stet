@@ -1,4 +1,4 @@
-// The spread of scores for the selected plan, close up and over its whole range.
+// The spread of scores for the selected plan, close up and from the worst to the best.
 import ../histogram { Scale }
 import ../landmark { Landmark }
 import ../spread { Outcome }
@@ -46,7 +46,7 @@ pub view ScoreSpread() {
         <li data-landmark={rival.name}><i class="stroke"></i>"{rival.label}, to compare"</li>
       }
     </ul>
-    if selection.scores.size > 1 { <WholeRange/> }
+    if selection.scores.size > 1 { <AllScores/> }
   </section>
 }
 
@@ -77,12 +77,12 @@ view RivalLine(rival: Landmark) {
   </div>
 }
 
-view WholeRange() {
-  live whole = histogram.whole_range(numbers.exam, selection.scores)
+view AllScores() {
+  live whole = histogram.all_scores(numbers.exam, selection.scores)
   live from = max(@whole.axis.position(@scale.axis.low), 0.0)
   live to = min(@whole.axis.position(@scale.axis.high), 100.0)
 
-  <div class="whole-range">
+  <div class="all-scores">
     <div class="strip" aria-hidden="true">
       <div class="window" style.left="{@from}%" style.right="{100.0 - @to}%"></div>
       <Bars scale={@whole}/>

@@ -15,7 +15,7 @@ test "a slider and its field follow each other" {
   expect tab.value("Two-option accuracy slider") == "61"
 }
 
-test "the cutoff's slider returns to the cutoff after its range has shrunk and grown" {
+test "the cutoff's slider returns to the cutoff after its highest number has fallen and risen" {
   tab = open_tab("/")
   tab.type("Sure questions", "4")
   expect tab.value("Expected cutoff slider") == "64"

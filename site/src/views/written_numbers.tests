@@ -149,7 +149,7 @@ test "a sentence doesn't give her the average that it says is out of reach" {
 test "the grid's legend isn't rounded across her cutoff, and its squares keep whole numbers" {
   tab = open_uppsc("66.67", doubtful: 1)
   tab.click("Average score")
-  expect tab.texts(css(".range span")) == ["66 2/3", "67.15"]
+  expect tab.texts(css(".shades span")) == ["66 2/3", "67.15"]
   expect tab.texts(css("#plan-0-0 .figure")) == ["67"]
 }
 
@@ -169,7 +169,7 @@ test "an average that's just the bottom of her range is exact, on its card and i
   expect tab.texts(css(".plan[data-landmark=best_chance] :is(b, .average)"))
     == ["33.3%", "Average 67.11"]
   tab.click("Average score")
-  expect tab.texts(css(".range span")) == ["66 2/3", "67.11"]
+  expect tab.texts(css(".shades span")) == ["66 2/3", "67.11"]
 }
 
 test "what playing for marks would gain isn't rounded across her cutoff" {
