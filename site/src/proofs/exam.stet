@@ -2,6 +2,8 @@ part of exam
 
 import ../tally { counts_right_answers, right_answers_below }
 
+// These lemmas are for exam/mean.stet.
+
 proof fn adds_accuracies(exam: Exam, plan: Plan) {
   claim exam.accuracies(plan).sum()
     == exam.sure.count * exam.sure.accuracy
@@ -47,6 +49,8 @@ proof fn expected_score_is_mean(exam: Exam, plan: Plan, right: Int, average: Fra
   marks_together(exam.marking, accuracies, accuracies.size + 1)
 }
 
+// This one is for exam/passing.stet.
+
 proof fn counts_passes(
   marking: Marking,
   accuracies: [Percent],
@@ -64,6 +68,8 @@ proof fn counts_passes(
     counts_passes(marking, accuracies, cutoff, needed, limit - 1)
   }
 }
+
+// The rest are for exam/over_range.stet.
 
 proof fn one_score_clears(marking: Marking, range: Range, right: Int, wrong: Int) {
   spec cleared = range.steps_cleared(marking, right, wrong)
