@@ -1,8 +1,9 @@
 // What's typed in the form, and how it's read as an exam.
 import json { Json }
 import ./exam { Count, Exam, Pile, max_doubtful, max_sure }
-import ./fraction { Fraction, stands_for, written_value }
+import ./fraction { Fraction }
 import ./marking { Cutoff, GiveOrTake, Marking, Marks, Penalty }
+import ./reading { stands_for, written_value }
 import ./tally { Percent }
 
 // A link has the fields in this order. It may leave out give_or_take, so that mustn't come last, or
@@ -149,13 +150,13 @@ pub fn Entries.marking(self) -> Marking? {
   Marking { marks: try @marks(), penalty: try @penalty() }
 }
 
-fn Entries.marks(self) -> Marks? { Marks.of(try fraction.parse(@text(:marks))) }
-fn Entries.penalty(self) -> Penalty? { Penalty.of(try fraction.parse(@text(:penalty))) }
-pub fn Entries.cutoff(self) -> Cutoff? { Cutoff.of(try fraction.parse(@text(:cutoff))) }
+fn Entries.marks(self) -> Marks? { Marks.of(try reading.parse(@text(:marks))) }
+fn Entries.penalty(self) -> Penalty? { Penalty.of(try reading.parse(@text(:penalty))) }
+pub fn Entries.cutoff(self) -> Cutoff? { Cutoff.of(try reading.parse(@text(:cutoff))) }
 
 // It can't be named as the others are, since the saved text has the name `give_or_take`.
 pub fn Entries.read_give_or_take(self) -> GiveOrTake? {
-  GiveOrTake.of(try fraction.parse(@text(:give_or_take)))
+  GiveOrTake.of(try reading.parse(@text(:give_or_take)))
 }
 
 fn Entries.count(self, field: Field) -> Count? {

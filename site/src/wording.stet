@@ -1,10 +1,11 @@
 // The advice, in a candidate's words.
 import ./advice { Advice }
 import ./exam { Exam, Plan, no_guesses }
-import ./fraction { Fraction, is_below, stands_for }
+import ./fraction { Fraction, is_below }
 import ./grid { Outlook }
 import ./marking { Marking }
 import ./range { Range }
+import ./reading { stands_for }
 import ./spread { Outcome, Spread, Standing }
 import ./tally { Percent }
 import ./what_if { chance_of_reaching }

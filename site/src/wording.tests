@@ -143,8 +143,8 @@ test "a score that may clear gives its share of the range" {
 fn score_beside(score: Fraction, cutoff: Str, give_or_take: Str) -> Text {
   exam = Exam {
     ..two_guesses(0),
-    cutoff: fraction.parse(cutoff) else panic("it's a number"),
-    give_or_take: fraction.parse(give_or_take) else panic("it's a number"),
+    cutoff: reading.parse(cutoff) else panic("it's a number"),
+    give_or_take: reading.parse(give_or_take) else panic("it's a number"),
   }
 
   score_text(exam, score)
@@ -183,7 +183,7 @@ test score_beside {
 
 // Everything here is in three-thousandths of a mark, which hold both thirds and three decimals.
 fn read_back(written: Str) -> Int {
-  value = fraction.parse(written.replace("−", "")) else panic("it's a number")
+  value = reading.parse(written.replace("−", "")) else panic("it's a number")
   (if written.starts_with("−") { -3000 } else { 3000 }) * value.numerator / value.denominator
 }
 

@@ -1,26 +1,6 @@
 part of fraction
 
-spec fn has_digit_ends(text: [u8]) -> Bool {
-  text.size > 0 and '0' <= text[0] <= '9' and '0' <= text[text.size - 1] <= '9'
-}
-
-proof fn prints_as_digits(number: Int) {
-  require 0 <= number < 1_000_000
-
-  spec text = signed_decimal(number)
-  claim digits_value(text) == some(number) and has_digit_ends(text) and text.trim() == text
-  claim not text.has('/') and not text.has(' ')
-
-  decimal_back(number)
-}
-
-proof fn splits_at_the_slash(above: [u8], below: [u8]) {
-  require has_digit_ends(above) and has_digit_ends(below) and not above.has('/')
-
-  spec text = above + ['/'] + below
-  claim text.trim() == text and above.trim() == above and text.has('/')
-  claim text.cut('/').0 == above and text.cut('/').1 == some(below)
-}
+import ../reading { decimal_is_itself, fraction_is_itself, whole_number_is_itself }
 
 proof fn rescales(value: Fraction, whole: Int, rest: Int, below: Int, scale: Int) {
   require 0 <= rest < below and scale > 0 and value.is_exactly(whole * below + rest, below)
@@ -55,8 +35,7 @@ proof fn each_form_is_exact(value: Fraction, whole: Int, rest: Int, below: Int) 
     rescales(value, whole, rest, below, 100)
     rescales(value, whole, rest, below, 1000)
     whole_number_is_itself(whole)
-    decimal_is_itself(whole, rest * 10 / below, rest * 100 / below)
-    three_decimals_are_themselves(whole, rest * 1000 / below)
+    decimal_is_itself(whole, rest * 10 / below, rest * 100 / below, rest * 1000 / below)
     fraction_is_itself(whole, rest, below)
   }
 }
@@ -67,5 +46,5 @@ proof fn hundredths_are_exact(count: Int) {
     stands_for("{count / 100}.{(count % 100).zero_pad(2)}", Fraction(count, 100))
   }
 
-  if fits { decimal_is_itself(count / 100, 0, count % 100) }
+  if fits { decimal_is_itself(count / 100, 0, count % 100, 0) }
 }
