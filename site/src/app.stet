@@ -12,11 +12,12 @@ import ./views/toolbar { Toolbar }
 import ./views/verdict { Verdict, VerdictLink }
 import ./views/workings { Workings }
 import ./wording
+import ./writing
 
 // Scores and averages are rounded only by `score_text`, which is proved to mind her cutoff. What a
 // guess is worth is neither, and the grid's squares have room only for whole numbers.
-claim never uses Fraction.rounded_text except [wording.score_text, wording.guess_worth]
-claim never uses Fraction.nearest_hundredth except [wording.score_text, wording.guess_worth]
+claim never uses writing.rounded_text except [writing.score_text, wording.guess_worth]
+claim never uses Fraction.nearest_hundredth except [writing.score_text, wording.guess_worth]
 claim never uses Fraction.nearest_whole except [heatmap.Measure.short_text]
 
 // The built page works from any folder of any host.

@@ -1,3 +1,5 @@
+import ./writing { exact_text, range_text }
+
 // A paper with 2 marks a question and a penalty of a third. Each pile is (count, accuracy).
 pub fn upsc(
   sure: (Count, Percent),
@@ -17,7 +19,7 @@ pub fn upsc(
 test "the average counts only the guesses that the plan makes" {
   // She expects 36 + 3 + 0.6 right and 7.4 wrong, for 79.2 − 4 14/15.
   exam = upsc((40, 90), (10, 60), (10, 30), 88)
-  expect exam.average(Plan { twos: 5, threes: 2 }).text() == "74 4/15"
+  expect exact_text(exam.average(Plan { twos: 5, threes: 2 })) == "74 4/15"
 }
 
 test "the average of the largest exam is exact" {
@@ -37,7 +39,7 @@ pub fn ranged(exam: Exam, numerator: Int, denominator: Int = 1) -> Exam {
 
 test "a range's ends are exact, and aren't trimmed at zero" {
   expect two_guesses(88).range() is none
-  expect ranged(two_guesses(88), 5).range()?.text() == "83 to 93"
-  expect ranged(two_guesses(88), 2001, 1000).range()?.text() == "85.999 to 90.001"
-  expect ranged(two_guesses(1), 7, 3).range()?.text() == "−1 1/3 to 3 1/3"
+  expect ranged(two_guesses(88), 5).range().map(range_text) == "83 to 93"
+  expect ranged(two_guesses(88), 2001, 1000).range().map(range_text) == "85.999 to 90.001"
+  expect ranged(two_guesses(1), 7, 3).range().map(range_text) == "−1 1/3 to 3 1/3"
 }

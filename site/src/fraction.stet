@@ -1,7 +1,5 @@
-// Exact fractions, which hold every mark, penalty, score and cutoff.
-import ./reading { stands_for }
-
-part proofs/fraction
+// Exact fractions, which hold every mark, penalty, score and cutoff. reading.stet reads one from
+// text, and writing.stet writes one.
 
 // A fraction needn't be in its lowest terms, so compare two with `compare`, and not with `==`.
 pub data Fraction { numerator: Int, denominator: Int } where denominator > 0
@@ -68,37 +66,3 @@ pub fn Fraction.nearest_hundredth(self) -> Fraction {
 
 // This is for placing things on a chart. Nothing is decided by it.
 pub fn Fraction.to_float(self) -> F64 { F64(@numerator) / F64(@denominator) }
-
-// Writes the exact value, as in "88", "87.545", "−2/3" or "87 1/3".
-pub fn Fraction.text(self) -> Text {
-  // A cutoff, or a score that could reach one, reads back as just its own value.
-  claim if 0 <= @numerator < 1_000_000 * @denominator and @denominator < 1_000_000 {
-    stands_for(result, self)
-  }
-
-  Fraction { numerator, denominator } = @lowest_terms()
-  sign = if numerator < 0 { "−" } else { "" }
-  (whole, rest) = (numerator.abs() / denominator, numerator.abs() % denominator)
-  proof each_form_is_exact(self, whole, rest, denominator)
-  if rest == 0 { return "{sign}{whole}" }
-  if 10 % denominator == 0 { return "{sign}{whole}.{rest * 10 / denominator}" }
-  if 100 % denominator == 0 {
-    return "{sign}{whole}.{(rest * 100 / denominator).zero_pad(2)}"
-  }
-
-  if 1000 % denominator == 0 {
-    return "{sign}{whole}.{(rest * 1000 / denominator).zero_pad(3)}"
-  }
-
-  if whole == 0 { "{sign}{rest}/{denominator}" } else { "{sign}{whole} {rest}/{denominator}" }
-}
-
-// Rounds to two decimal places. For a score or an average, use `wording.score_text`.
-pub fn Fraction.rounded_text(self) -> Text {
-  claim if 0 <= @numerator < 999_999 * @denominator { stands_for(result, @nearest_hundredth()) }
-
-  hundredths = @nearest_hundredth().numerator
-  proof hundredths_are_exact(hundredths)
-  sign = if hundredths < 0 { "−" } else { "" }
-  "{sign}{hundredths.abs() / 100}.{(hundredths.abs() % 100).zero_pad(2)}"
-}

@@ -3,7 +3,7 @@ import ./chance { is_less }
 import ./exam { Count, Exam, Plan }
 import ./fraction { is_below }
 import ./grid { Grid, Outlook }
-import ./wording
+import ./writing { exact_text, score_text }
 
 part proofs/heatmap
 
@@ -106,8 +106,8 @@ fn Measure.compare(self, a: Outlook, b: Outlook) -> Int {
 // Squaring spends most of the colour on the good plans, which are the ones that she'll compare.
 fn shade_of(amount: F64, low: F64, high: F64) -> F64 {
   if high <= low { return 0.0 }
-  share = (amount - low) / (high - low)
-  share * share
+  height = (amount - low) / (high - low)
+  height * height
 }
 
 // Where a plan has too few questions to pass at all, what it needs means nothing.
@@ -122,11 +122,15 @@ fn Measure.amount(self, outlook: Outlook) -> F64 {
 }
 
 fn Measure.text(self, exam: Exam, outlook: Outlook) -> Text {
-  if self == :chance { outlook.chance.text() } else { wording.score_text(exam, outlook.average) }
+  if self == :chance { outlook.chance.text() } else { score_text(exam, outlook.average) }
 }
 
 fn Measure.short_text(self, outlook: Outlook) -> Text {
-  if self == :chance { outlook.chance.short_text() } else { outlook.average.nearest_whole().text() }
+  if self == :chance {
+    outlook.chance.short_text()
+  } else {
+    exact_text(outlook.average.nearest_whole())
+  }
 }
 
 // Returns the plan that a key moves to, which is the same one at the grid's edge. Other keys give

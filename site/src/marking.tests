@@ -1,8 +1,10 @@
+import ./writing { exact_text }
+
 const upsc = Marking { marks: Fraction(2), penalty: Fraction(1, 3) }
 
-expect upsc.score(50, 19).text() == "87 1/3"
-expect upsc.score(0, 1).text() == "−2/3"
-expect upsc.break_even().text() == "25"
+expect exact_text(upsc.score(50, 19)) == "87 1/3"
+expect exact_text(upsc.score(0, 1)) == "−2/3"
+expect exact_text(upsc.break_even()) == "25"
 
 test "three penalties of a third cost exactly one right answer" {
   expect upsc.clears(45, 3, Fraction(88))

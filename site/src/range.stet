@@ -35,8 +35,6 @@ pub fn around(cutoff: Cutoff, give_or_take: GiveOrTake) -> Range? {
   }
 }
 
-pub fn Range.text(self) -> Text { "{@bottom.text()} to {@top.text()}" }
-
 // A range is measured in steps, which are small enough for both ends and every score to be whole.
 pub spec fn Range.steps(self, marking: Marking) -> Int {
   (@top.numerator - @bottom.numerator) * marking.parts_in_a_mark()

@@ -1,6 +1,7 @@
 import ./exam { Plan, ranged, two_guesses, upsc }
 import ./grid { Grid, SmallExam, chance_by_marking_every_sheet }
 import ./marking { Cutoff }
+import ./writing { exact_text }
 
 test "the graph drops at each score, and is cut off at the chart's edges" {
   // The scores are −2, 2/3, 3 1/3 and 6.
@@ -39,7 +40,7 @@ test "nearby cutoffs are exact, and none is below zero" {
   var exam = upsc((0, 100), (3, 50), (0, 30), 0)
   exam.marking.marks = Fraction(4, 3)
   exam.cutoff = Fraction(4, 3)
-  expect nearby_cutoffs(exam).map(it => it.text()) == ["0", "2/3", "1 1/3", "2", "2 2/3", "4"]
+  expect nearby_cutoffs(exam).map(exact_text) == ["0", "2/3", "1 1/3", "2", "2 2/3", "4"]
 }
 
 test "a range adds its ends to the nearby cutoffs, in order, once each and even below zero" {
@@ -50,5 +51,5 @@ test "a range adds its ends to the nearby cutoffs, in order, once each and even 
   )
 
   exam = ranged(two_guesses(cutoff), reach.0, reach.1)
-  expect nearby_cutoffs(exam).map(it => it.text()).join(", ") == listed
+  expect nearby_cutoffs(exam).map(exact_text).join(", ") == listed
 }

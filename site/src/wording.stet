@@ -1,20 +1,24 @@
 // The advice, in a candidate's words.
 import ./advice { Advice }
 import ./exam { Exam, Plan, no_guesses }
-import ./fraction { Fraction, is_below }
+import ./fraction { Fraction }
 import ./grid { Outlook }
 import ./marking { Marking }
 import ./range { Range }
-import ./reading { stands_for }
 import ./spread { Outcome, Spread, Standing }
 import ./tally { Percent }
 import ./what_if { chance_of_reaching }
+import ./writing { exact_text, range_text, rounded_text, score_text }
 
 // Gives "88", or "a cutoff of 83 to 93".
 pub fn her_cutoff(exam: Exam) -> Text {
-  claim if exam.give_or_take.numerator == 0 { result == exam.cutoff.text() }
+  claim if exam.give_or_take.numerator == 0 { result == exact_text(exam.cutoff) }
 
-  if exam.range() is some(range) { "a cutoff of {range.text()}" } else { exam.cutoff.text() }
+  if exam.range() is some(range) {
+    "a cutoff of {range_text(range)}"
+  } else {
+    exact_text(exam.cutoff)
+  }
 }
 
 pub fn headline(exam: Exam, advice: Advice) -> Text {
@@ -33,8 +37,9 @@ pub fn headline(exam: Exam, advice: Advice) -> Text {
   match advice.verdict {
     _ if advice.recommended.chance.is_long_shot() => "Reaching {her_cutoff(exam)} is a long shot."
     :already_safe => "No. You’re already through."
-    :out_of_reach if exam.range() is some(range) => "No plan scores above {range.bottom.text()}."
-    :out_of_reach => "No plan reaches {exam.cutoff.text()}."
+    :out_of_reach if exam.range() is some(range) =>
+      "No plan scores above {exact_text(range.bottom)}."
+    :out_of_reach => "No plan reaches {exact_text(exam.cutoff)}."
     _ if doubtful == 0 => "There’s nothing to guess."
     _ if guesses == 0 => "No. Stick to your sure answers."
     _ if advice.sure_only.chance.text() == advice.recommended.chance.text() => "It hardly matters."
@@ -56,7 +61,7 @@ pub fn instruction(exam: Exam, advice: Advice) -> Text {
   plan = advice.recommended.plan
   unaided = advice.sure_only.chance.text()
   match advice.verdict {
-    :already_safe if exam.range() is some(range) => "Your sure answers are certain to reach {range.top.text()}, the top of your range, so leave the rest blank."
+    :already_safe if exam.range() is some(range) => "Your sure answers are certain to reach {exact_text(range.top)}, the top of your range, so leave the rest blank."
     :already_safe => "Your sure answers are certain to reach {cutoff}, so leave the rest blank."
     :out_of_reach => "The cutoff may turn out lower, so play for marks. {attempts(exam, plan)}"
     _ if plan == no_guesses =>
@@ -92,17 +97,18 @@ fn attempts(exam: Exam, plan: Plan) -> Text {
   if plan == no_guesses { return "Attempt only what you’re sure of." }
   var parts = List<Text>()
   if exam.twos.count > 0 {
-    parts.push("{share(plan.twos, exam.twos.count)} you’ve narrowed to two options")
+    parts.push("{how_many(plan.twos, exam.twos.count)} you’ve narrowed to two options")
   }
 
   if exam.threes.count > 0 {
-    parts.push("{share(plan.threes, exam.threes.count)} you’ve narrowed to three options")
+    parts.push("{how_many(plan.threes, exam.threes.count)} you’ve narrowed to three options")
   }
 
   "Attempt {parts.join(", and ")}."
 }
 
-fn share(taken: Int, count: Int) -> Text {
+// Gives words such as "3 of the 16".
+fn how_many(taken: Int, count: Int) -> Text {
   match (taken, count) {
     (0, 1) => "not the one"
     (1, 1) => "the one"
@@ -124,7 +130,7 @@ pub fn plan_name(plan: Plan) -> Text {
 // Gives a plan's chance at each end, as an exact cutoff.
 pub fn at_each_end(scores: Spread, range: Range) -> Text {
   [range.bottom, range.top]
-    .map(end => "{chance_of_reaching(scores, end).text()} at {end.text()}")
+    .map(end => "{chance_of_reaching(scores, end).text()} at {exact_text(end)}")
     .join(", ")
 }
 
@@ -133,19 +139,19 @@ pub fn guess_worth(marking: Marking, accuracy: Percent) -> Text {
   if from_a_hundred.numerator == 0 { return "On average, each guess breaks even." }
   verb = if from_a_hundred.numerator > 0 { "gains" } else { "loses" }
   amount = Fraction(from_a_hundred.numerator.abs(), 100 * from_a_hundred.denominator)
-  shown = if amount.compare(Fraction(1, 100)) < 0 { "under 0.01" } else { amount.rounded_text() }
+  shown = if amount.compare(Fraction(1, 100)) < 0 { "under 0.01" } else { rounded_text(amount) }
   "On average, each guess {verb} {shown} marks."
 }
 
 pub fn penalty_cost(marking: Marking) -> Text {
   if marking.penalty.numerator == 0 { return "A wrong answer costs nothing." }
-  cost = marking.score(0, 1).text()
-  "A wrong answer scores {cost}, so a guess breaks even at {marking.break_even().text()}% accuracy."
+  cost = exact_text(marking.score(0, 1))
+  "A wrong answer scores {cost}, so a guess breaks even at {exact_text(marking.break_even())}% accuracy."
 }
 
 pub fn range_hint(exam: Exam) -> Text {
   range = exam.range() else return "Not sure of the cutoff? Try a range, such as 5."
-  "Any cutoff from {range.text()} is equally likely."
+  "Any cutoff from {range_text(range)} is equally likely."
 }
 
 // Says what a plan asks of her.
@@ -157,13 +163,13 @@ pub fn target(exam: Exam, outlook: Outlook) -> Text {
 fn target_at_cutoff(exam: Exam, outlook: Outlook) -> Text {
   attempted = exam.attempted(outlook.plan)
   needed = exam.marking.right_needed(attempted, exam.cutoff)
-  if needed > attempted { return too_few(exam, outlook, exam.cutoff.text()) }
+  if needed > attempted { return too_few(exam, outlook, exact_text(exam.cutoff)) }
   "You attempt {attempted} and need {needed} right. The chance of that {prospects(exam, outlook)}"
 }
 
 fn target_over_range(exam: Exam, outlook: Outlook, range: Range) -> Text {
   attempted = exam.attempted(outlook.plan)
-  (bottom, top) = (range.bottom.text(), range.top.text())
+  (bottom, top) = (exact_text(range.bottom), exact_text(range.top))
   for_bottom = exam.marking.right_needed(attempted, range.bottom)
   for_top = exam.marking.right_needed(attempted, range.top)
   if for_bottom > attempted { return too_few(exam, outlook, "{bottom} or {top}") }
@@ -183,39 +189,6 @@ fn prospects(exam: Exam, outlook: Outlook) -> Text {
 fn too_few(exam: Exam, outlook: Outlook, cutoff: Str) -> Text {
   (attempted, average) = (exam.attempted(outlook.plan), score_text(exam, outlook.average))
   "You attempt {attempted}, which is too few to reach {cutoff}. Your average is {average}."
-}
-
-// Whether two scores reach the same of her cutoffs, and both or neither is above her range's
-// bottom.
-spec fn fare_alike(exam: Exam, a: Fraction, b: Fraction) -> Bool {
-  range = exam.range() else return is_below(a, exam.cutoff) == is_below(b, exam.cutoff)
-  is_below(a, range.bottom) == is_below(b, range.bottom)
-    and is_below(range.bottom, a) == is_below(range.bottom, b)
-    and is_below(a, range.top) == is_below(b, range.top)
-}
-
-// Writes a score or an average to two decimal places, as a result sheet does, unless that would
-// round it across her cutoff. Beside a cutoff of 66.67, a score of 66 2/3 has to stay "66 2/3".
-pub fn score_text(exam: Exam, score: Fraction) -> Text {
-  spec rounded = score.nearest_hundredth()
-  claim result == if fare_alike(exam, rounded, score) { score.rounded_text() } else { score.text() }
-
-  // Whatever the wording, the number that she reads fares just as her score does.
-  claim if 0 <= score.numerator < 999_999 * score.denominator and score.denominator < 1_000_000 {
-    any read: Fraction { stands_for(result, read) and fare_alike(exam, read, score) }
-  }
-
-  if rounds_across(exam, score) { score.text() } else { score.rounded_text() }
-}
-
-fn rounds_across(exam: Exam, score: Fraction) -> Bool {
-  rounded = score.nearest_hundredth()
-  range = exam.range()
-    else return (rounded.compare(exam.cutoff) >= 0) != (score.compare(exam.cutoff) >= 0)
-
-  // A score that equals the bottom reaches it but still falls short, so it's like neither side.
-  rounded.compare(range.bottom) != score.compare(range.bottom)
-    or (rounded.compare(range.top) >= 0) != (score.compare(range.top) >= 0)
 }
 
 pub fn outcome(exam: Exam, it: Outcome) -> Text {

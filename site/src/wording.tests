@@ -1,5 +1,5 @@
 import ./advice { advise }
-import ./exam { Count, ranged, two_guesses, upsc }
+import ./exam { ranged, two_guesses, upsc }
 import ./grid { Grid }
 
 fn said(exam: Exam) -> List<Text> {
@@ -49,7 +49,7 @@ expect penalty_cost(Marking { marks: Fraction(5, 2), penalty: Fraction(1, 4) })
 expect penalty_cost(Marking { marks: Fraction(2), penalty: Fraction(1, 31) })
   == "A wrong answer scores −2/31, so a guess breaks even at 3.125% accuracy."
 
-test share {
+test how_many {
   0, 1 => "not the one"
   1, 1 => "the one"
   0, 2 => "none of the 2"
@@ -138,112 +138,4 @@ test "a score that may clear gives its share of the range" {
   expect outcomes.map(it => standing(it.standing)) == ["Falls short", "May clear (16.7%)", "Clears"]
   expect outcome(exam, outcomes[1])
     == "1 right and 1 wrong make 1.33, which may clear: it’s above 16.7% of your range. The chance of that score is 50.0%."
-}
-
-fn score_beside(score: Fraction, cutoff: Str, give_or_take: Str) -> Text {
-  exam = Exam {
-    ..two_guesses(0),
-    cutoff: reading.parse(cutoff) else panic("it's a number"),
-    give_or_take: reading.parse(give_or_take) else panic("it's a number"),
-  }
-
-  score_text(exam, score)
-}
-
-test score_beside {
-  Fraction(256, 3), "88", "0"       => "85.33"
-  Fraction(272, 3), "88", "0"       => "90.67"
-  Fraction(88), "88", "0"           => "88.00"
-  Fraction(-5, 8), "88", "0"        => "−0.63"
-
-  // These are near the cutoff, and rounding leaves them on their own side of it.
-  Fraction(200, 3), "66 2/3", "0"   => "66.67"
-  Fraction(200, 3), "66.671", "0"   => "66.67"
-  Fraction(256, 3), "85.33", "0"    => "85.33"
-  Fraction(88_004, 1000), "88", "0" => "88.00"
-
-  // These would be rounded up to the cutoff, or down from it.
-  Fraction(200, 3), "66.67", "0"    => "66 2/3"
-  Fraction(87_995, 1000), "88", "0" => "87.995"
-  Fraction(-1, 1000), "0", "0"      => "−0.001"
-  Fraction(256, 3), "85 1/3", "0"   => "85 1/3"
-  Fraction(256, 3), "85.331", "0"   => "85 1/3"
-
-  // With a range, it's the ends that count.
-  Fraction(200, 3), "66.67", "1"    => "66.67"
-  Fraction(200, 3), "65 2/3", "1"   => "66.67"
-  Fraction(200, 3), "65.67", "1"    => "66 2/3"
-  Fraction(256, 3), "84 1/3", "1"   => "85 1/3"
-  Fraction(200, 3), "67 2/3", "1"   => "66 2/3"
-  Fraction(200, 3), "67.67", "1"    => "66 2/3"
-  Fraction(256, 3), "86.33", "1"    => "85 1/3"
-  Fraction(-2, 3), "1/3", "1"       => "−2/3"
-  Fraction(83), "88", "5"           => "83.00"
-}
-
-// Everything here is in three-thousandths of a mark, which hold both thirds and three decimals.
-fn read_back(written: Str) -> Int {
-  value = reading.parse(written.replace("−", "")) else panic("it's a number")
-  (if written.starts_with("−") { -3000 } else { 3000 }) * value.numerator / value.denominator
-}
-
-test "a score reads as it's judged, and is exact only where two decimals wouldn't" {
-  cutoff = each(0, 15, 1000, 1002, 2000, 2010)
-  either_way = each(0, 3, 1000, 2010)
-  exam = Exam {
-    ..two_guesses(0),
-    cutoff: Fraction(cutoff, 3000).lowest_terms(),
-    give_or_take: Fraction(either_way, 3000).lowest_terms(),
-  }
-
-  (bottom, top) = (cutoff - either_way, cutoff + either_way)
-  for end in [bottom, top] {
-    for score in end - 40..=end + 40 {
-      value = Fraction(score, 3000)
-      written = score_text(exam, value)
-      [judged, as_written, as_rounded] = [
-        score,
-        read_back(written),
-        read_back(value.rounded_text()),
-      ].map(it => (it >= bottom, it >= top, it > bottom and either_way > 0))
-        else panic("there are three")
-      expect as_written == judged
-      expect written == if as_rounded == judged { value.rounded_text() } else { value.text() }
-    }
-  }
-}
-
-// An average can have more digits than the form would read.
-fn read_finely(written: Str) -> Fraction {
-  parts = written.replace("−", "").replace(".", " ").replace("/", " ").split(' ').list()
-  value = match parts.filter_map(it => it.to_int()) {
-    [whole] => Fraction(whole)
-    [whole, decimals] if written.has('.') =>
-      Fraction(whole).plus(Fraction(decimals, 10.pow(parts[1].size)))
-    [above, below] => Fraction(above, below)
-    [whole, above, below] => Fraction(whole * below + above, below)
-    else => panic("it's a number")
-  }
-
-  if written.starts_with("−") { Fraction(-value.numerator, value.denominator) } else { value }
-}
-
-type Thousandths = Int where 1 <= it <= 999
-
-test "the finest average reads as being on its own side of each cutoff that's near it" (
-  marks: Thousandths,
-  penalty: Thousandths,
-  sure: Count,
-  accuracy: Percent,
-) {
-  marking = Marking { marks: Fraction(1000 + marks, 1000), penalty: Fraction(penalty, 1000) }
-  paper = Exam { ..upsc((sure, accuracy), (0, 50), (0, 30), 0), marking }
-  average = paper.average(no_guesses)
-  near = 1000 * average.numerator / average.denominator
-  for thousandths in max(near - 10, 0)..=max(near + 10, 0) {
-    cutoff = Fraction(thousandths, 1000)
-    shown = read_finely(score_text(Exam { ..paper, cutoff }, average))
-    expect (shown.compare(cutoff) >= 0) == (average.compare(cutoff) >= 0)
-    expect shown.compare(average) == 0 or shown.compare(average.nearest_hundredth()) == 0
-  }
 }

@@ -5,6 +5,7 @@ import ../fraction { Fraction }
 import ../range { Range }
 import ../state/numbers
 import ../state/selection
+import ../writing { exact_text }
 
 // `top` is the chance at the top edge. `on.point` gets the score under the pointer, or none once
 // that leaves. A finger leaves as soon as it's lifted, so its last score is kept until the plan or
@@ -34,7 +35,9 @@ pub view Chart(label: Str, scores: Axis, top: F64, on.point: F64?, children: vie
       <div class="level" style.bottom="{F64(percent) / top}%"><span>"{percent}%"</span></div>
     }
     for tick in scores.ticks() {
-      <span class="tick" style.left="{scores.position(F64(tick))}%">{Fraction(tick).text()}</span>
+      <span class="tick" style.left="{scores.position(F64(tick))}%">
+        {exact_text(Fraction(tick))}
+      </span>
     }
     if numbers.range is some(range) { <Band range={range} scores={scores}/> }
     children()
@@ -52,7 +55,7 @@ view CutoffLine(position: F64) {
     style.left="{min(position, 100.0)}%"
   >
     <span>
-      "Cutoff {numbers.exam.cutoff.text()}"
+      "Cutoff {exact_text(numbers.exam.cutoff)}"
       if position > 100.0 { " →" }
     </span>
   </div>
@@ -76,10 +79,10 @@ view Band(range: Range, scores: Axis) {
   <div class="band-labels">
     <i style.flex-grow={@from}></i>
     <p style.min-width="{@to - @from}%">
-      <span>"Cutoff {range.bottom.text()}"</span>
+      <span>"Cutoff {exact_text(range.bottom)}"</span>
       " "
       <span>
-        "to {range.top.text()}"
+        "to {exact_text(range.top)}"
         if @runs_off { " →" }
       </span>
     </p>

@@ -7,6 +7,7 @@ import ../landmark { Landmark }
 import ../state/numbers
 import ../state/results
 import ../what_if { chance_of_reaching }
+import ../writing { exact_text, range_text }
 import ./chart { Chart }
 
 // The graph goes a little above 100%, to leave room for the cutoff's label.
@@ -28,9 +29,9 @@ pub view CutoffMoves() {
     <header><h2>"If the cutoff moves"</h2></header>
     <p class="note">
       if numbers.range is some(range) {
-        "The advice is for a cutoff of {range.text()}, and each chance here is for one exact cutoff. "
+        "The advice is for a cutoff of {range_text(range)}, and each chance here is for one exact cutoff. "
       } else {
-        "The advice is for exactly {numbers.exam.cutoff.text()}, and nobody knows the cutoff in advance. "
+        "The advice is for exactly {exact_text(numbers.exam.cutoff)}, and nobody knows the cutoff in advance. "
       }
       "Even one mark can change which plan leads, so see how each holds up."
     </p>
@@ -61,7 +62,7 @@ view Graph() {
       }
     </Chart>
     <ul class="legend">
-      <li><strong>"At {@cutoff.text()}:"</strong></li>
+      <li><strong>"At {exact_text(@cutoff)}:"</strong></li>
       for shown in @landmarks {
         <li data-landmark={shown.name}>
           <i class="stroke"></i>
@@ -96,7 +97,7 @@ fn row_at(cutoff: Fraction) -> Row {
     leads: not own.is_impossible() and chances.all(other => own.compare(other) >= 0),
   })
 
-  Row { cutoff: cutoff.text(), is_expected: cutoff.compare(numbers.exam.cutoff) == 0, cells }
+  Row { cutoff: exact_text(cutoff), is_expected: cutoff.compare(numbers.exam.cutoff) == 0, cells }
 }
 
 view Table() {

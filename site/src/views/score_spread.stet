@@ -6,6 +6,7 @@ import ../state/numbers
 import ../state/results
 import ../state/selection
 import ../wording
+import ../writing { score_text }
 import ./chart { Chart }
 
 // The selected plan is drawn against the best average, or against the best chance if it is that.
@@ -89,9 +90,9 @@ view AllScores() {
     </div>
     if selection.scores.first() is some(worst) and selection.scores.last() is some(best) {
       <p class="note ends">
-        <span>"At worst {wording.score_text(numbers.exam, worst.score)}"</span>
+        <span>"At worst {score_text(numbers.exam, worst.score)}"</span>
         <span>"All scores"</span>
-        <span>"At best {wording.score_text(numbers.exam, best.score)}"</span>
+        <span>"At best {score_text(numbers.exam, best.score)}"</span>
       </p>
     }
   </div>

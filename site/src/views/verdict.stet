@@ -4,6 +4,7 @@ import ../state/numbers
 import ../state/results
 import ../state/selection
 import ../wording
+import ../writing { score_text }
 
 pub view Verdict() {
   <section class="verdict" id="verdict" aria-label="Advice">
@@ -51,6 +52,6 @@ view PlanCard(shown: Landmark) {
       <span class="at-ends">{wording.at_each_end(results.spread_of(shown), range)}</span>
     }
     <span class="attempts">{wording.plan_name(@outlook.plan)}</span>
-    <span class="average">"Average {wording.score_text(numbers.exam, @outlook.average)}"</span>
+    <span class="average">"Average {score_text(numbers.exam, @outlook.average)}"</span>
   </button>
 }

@@ -4,6 +4,7 @@ import extra/data_table
 import ../state/numbers
 import ../state/selection
 import ../wording
+import ../writing { exact_text, range_text, score_text }
 
 data Row {
   right: Int,
@@ -55,7 +56,7 @@ pub view Workings() {
       if numbers.range is some(range) {
         <p class="note">
           <strong>"The cutoff could be anywhere in your range. "</strong>
-          "A score inside {range.text()} clears the share of it that lies below, so each chance is an average over the whole range."
+          "A score inside {range_text(range)} clears the share of it that lies below, so each chance is an average over the whole range."
         </p>
       }
       <p class="note">
@@ -97,8 +98,8 @@ view ScoreTable() {
   live rows = selection.scores.reversed().map(it => Row {
     right: it.right,
     wrong: it.wrong,
-    score: wording.score_text(numbers.exam, it.score),
-    exactly: it.score.text(),
+    score: score_text(numbers.exam, it.score),
+    exactly: exact_text(it.score),
     chance: it.chance.text(),
     or_better: it.or_better.text(),
     result: wording.standing(it.standing),

@@ -1,4 +1,4 @@
-part of fraction
+part of writing
 
 import ../reading { decimal_is_itself, fraction_is_itself, whole_number_is_itself }
 
