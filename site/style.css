@@ -38,22 +38,7 @@ h1, h2, h3, p { margin: 0; }
 }
 
 .masthead hgroup { flex: 1 1 16rem; }
-.toolbar { display: flex; flex-wrap: wrap; align-items: center; gap: 0.5rem; font-size: 0.82rem; }
-.toolbar .vacant { visibility: hidden; }
 .masthead h1 { color: var(--primary-text); font-size: 1.7rem; line-height: 1.1; }
-
-@media (max-width: 40rem) {
-  .toolbar { justify-content: space-between; gap: 0.4rem 0; width: 100%; }
-  .toolbar button { padding-inline: 0.45rem; }
-  .toolbar .earlier { order: 1; }
-  .toolbar .primary { order: 2; }
-
-  /* Here My numbers comes last, so it can move nothing if the rest keep to the start of their rows.
-     Room that was kept for it could be a whole empty row. */
-  .toolbar:has(.earlier) { justify-content: start; }
-  .toolbar:has(.earlier) .primary { margin-inline-start: auto; }
-  .toolbar .primary.vacant { display: none; }
-}
 
 .options { display: grid; grid-template-columns: auto auto; gap: 3px; color: var(--primary-text); }
 

@@ -20,10 +20,10 @@ action copy_link() {
 
 pub view Toolbar() {
   <div class="toolbar" tabindex="-1">
-    <SetButton set={sets.for_my_numbers} look="primary">
+    <SetButton set={sets.for_my_numbers} classes="my-numbers primary">
       <Icon name={icons.undo_2}/>"My numbers"
     </SetButton>
-    <SetButton set={sets.for_earlier_numbers} look="earlier">
+    <SetButton set={sets.for_earlier_numbers} classes="earlier-numbers">
       <Icon name={icons.history}/>"Earlier numbers"
     </SetButton>
     <span class="muted wide-only" id="examples">"Examples"</span>
@@ -47,10 +47,10 @@ pub view Toolbar() {
 
 // Once she has earlier sets, a button with nothing to show still keeps its room. So nothing moves
 // under her finger as she steps through them.
-view SetButton(set: Entries?, look: Literal, children: view()) {
+view SetButton(set: Entries?, classes: Literal, children: view()) {
   if set is some(entries) {
-    <button class="small {look}" on.click={sets.show(entries)}>children()</button>
+    <button class="small {classes}" on.click={sets.show(entries)}>children()</button>
   } else if sets.has_several {
-    <button class="small {look} vacant">children()</button>
+    <button class="small {classes} vacant">children()</button>
   }
 }
