@@ -96,13 +96,6 @@ main { display: grid; grid-template-columns: minmax(0, 1fr); align-items: start;
 .legend b { color: var(--landmark); }
 .legend .stroke { width: 1rem; border-top: 2.5px solid var(--landmark); }
 
-/* A readout keeps its height as its words change, so that the chart stays under the pointer. */
-.readout { min-height: 2lh; font-size: 0.9rem; }
-
-.overlay, .overlay svg { position: absolute; inset: 0; width: 100%; height: 100%; overflow: visible; pointer-events: none; }
-.overlay polyline { fill: none; stroke: var(--landmark); stroke-width: 2; stroke-linejoin: round; vector-effect: non-scaling-stroke; }
-.overlay .dot { position: absolute; width: 5px; height: 5px; border-radius: 50%; background: var(--landmark); translate: -50% 50%; }
-
 /* These are drawn with backgrounds, which a printer would leave out. */
 .chart, .strip, .swatch, .meter { print-color-adjust: exact; }
 

@@ -17,3 +17,6 @@
 .band-labels { position: absolute; inset: auto 0 100%; display: flex; }
 .band-labels p { display: flex; flex-wrap: wrap; justify-content: space-between; column-gap: 0.3em; font-weight: 700; line-height: 1.2; }
 .band-labels span { white-space: nowrap; }
+
+.overlay, .overlay svg { position: absolute; inset: 0; width: 100%; height: 100%; overflow: visible; pointer-events: none; }
+.overlay polyline { fill: none; stroke: var(--landmark); stroke-width: 2; stroke-linejoin: round; vector-effect: non-scaling-stroke; }

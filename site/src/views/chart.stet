@@ -2,6 +2,7 @@
 // line, or her range's band.
 import ../axis { Axis, round_step }
 import ../fraction { Fraction }
+import ../landmark { Landmark }
 import ../range { Range }
 import ../state/numbers
 import ../state/selection
@@ -44,6 +45,16 @@ pub view Chart(label: Str, scores: Axis, top: F64, on.point: F64?, children: vie
     if numbers.range is none {
       <CutoffLine position={scores.position(numbers.exam.cutoff.to_float())}/>
     }
+  </div>
+}
+
+// A plan's line over a chart, in its landmark's colour. Each point is a percentage across and down.
+pub view Overlay(shown: Landmark, points: [Text], children: view() = view() {}) {
+  <div class="overlay" data-landmark={shown.name}>
+    <svg viewBox="0 0 100 100" preserveAspectRatio="none" aria-hidden="true">
+      <polyline points={points.join(" ")}/>
+    </svg>
+    children()
   </div>
 }
 

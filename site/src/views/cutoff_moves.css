@@ -4,6 +4,6 @@
 .pointer { position: absolute; inset-block: 0; border-left: 1px solid var(--muted-foreground); }
 
 /* The dashes let the best chance show through, when one plan is both. */
-.overlay[data-landmark="best_average"] polyline { stroke-dasharray: 5 2; }
+.graph :global(.overlay[data-landmark="best_average"] polyline) { stroke-dasharray: 5 2; }
 
 .leader { color: var(--landmark); font-weight: 700; }

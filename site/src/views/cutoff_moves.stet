@@ -8,7 +8,7 @@ import ../state/numbers
 import ../state/results
 import ../what_if { chance_of_reaching }
 import ../writing { exact_text, range_text }
-import ./chart { Chart }
+import ./chart { Chart, Overlay }
 
 // The graph goes a little above 100%, to leave room for the cutoff's label.
 const top_chance = 1.1
@@ -83,11 +83,7 @@ view Staircase(shown: Landmark) {
     )) => "{@cutoffs.position(cutoff).round_to(1)},{(100.0 - 100.0 * chance / top_chance).round_to(1)}"
   )
 
-  <div class="overlay" data-landmark={shown.name}>
-    <svg viewBox="0 0 100 100" preserveAspectRatio="none" aria-hidden="true">
-      <polyline points={@points.join(" ")}/>
-    </svg>
-  </div>
+  <Overlay shown={shown} points={@points}/>
 }
 
 fn row_at(cutoff: Fraction) -> Row {

@@ -1,3 +1,6 @@
+/* A readout keeps its height as its words change, so that the chart stays under the pointer. */
+.readout { min-height: 2lh; font-size: 0.9rem; }
+
 .bar, .swatch { background: var(--fail); }
 .clears { background: var(--pass); }
 .may-clear { background: repeating-linear-gradient(135deg, var(--pass) 0 2px, var(--may-pass) 2px 5px); }
@@ -6,6 +9,7 @@
 .bar { position: absolute; bottom: 0; max-width: 2.5rem; min-height: 1px; border-radius: 2px 2px 0 0; translate: -50%; }
 .bar.pointed { outline: 2px solid var(--foreground); }
 .swatch { width: 0.7rem; height: 0.7rem; border-radius: 2px; }
+.dot { position: absolute; width: 5px; height: 5px; border-radius: 50%; background: var(--landmark); translate: -50% 50%; }
 
 .strip { position: relative; height: 2rem; }
 .window { position: absolute; inset-block: 0; border-radius: 4px 4px 0 0; background: var(--muted); }

@@ -7,7 +7,7 @@ import ../state/results
 import ../state/selection
 import ../wording
 import ../writing { score_text }
-import ./chart { Chart }
+import ./chart { Chart, Overlay }
 
 // The selected plan is drawn against the best average, or against the best chance if it is that.
 live rival: Landmark? = [Landmark.best_average, :best_chance].first_where(
@@ -68,14 +68,11 @@ view Bars(scale: Scale, pointed: Int? = none) {
 view RivalLine(rival: Landmark) {
   live tops = @scale.bars(@rival_scores)
 
-  <div class="overlay" data-landmark={rival.name}>
-    <svg viewBox="0 0 100 100" preserveAspectRatio="none" aria-hidden="true">
-      <polyline points={@tops.map(bar => "{bar.middle},{100.0 - bar.height}").join(" ")}/>
-    </svg>
+  <Overlay shown={rival} points={@tops.map(bar => "{bar.middle},{100.0 - bar.height}")}>
     for bar in @tops {
       <i class="dot" style.left="{bar.middle}%" style.bottom="{bar.height.round_to(2)}%"></i>
     }
-  </div>
+  </Overlay>
 }
 
 view AllScores() {
