@@ -96,14 +96,21 @@ main { display: grid; grid-template-columns: minmax(0, 1fr); align-items: start;
 .legend b { color: var(--landmark); }
 .legend .stroke { width: 1rem; border-top: 2.5px solid var(--landmark); }
 
-/* These are drawn with backgrounds, which a printer would leave out. */
-.chart, .strip, .swatch, .meter { print-color-adjust: exact; }
-
-/* A plan's line keeps its colour in high contrast, so its dots, its key and its meter do too. */
-.overlay .dot, .legend .stroke, .meter span { forced-color-adjust: none; }
-
 .figures th, .figures td { height: auto; padding-block: 0.45rem; }
 .figures th, .figures th * { white-space: normal; }
 .figures tr:has(.expected) { --row-background: var(--sheet-tint); }
 .figures { --background: var(--card); }
 .figures thead th { background: var(--card); }
+
+/* High contrast and print. A printer leaves out backgrounds, and high contrast replaces colours, so
+   each view that's drawn with them ends its own sheet with a section of this name:
+
+     src/views/chart.css          the band, and what's drawn in a chart
+     src/views/score_spread.css   the bars, the strip, the swatches and the dots
+     src/views/verdict.css        the meters and the selected card
+
+   The grid has none, so it goes without its shades, as README.md says. test/contrast_and_print.py
+   checks the rest. */
+
+/* A plan's line keeps its colour in high contrast, so its key does too. */
+.legend .stroke { forced-color-adjust: none; }

@@ -20,3 +20,7 @@
 
 .overlay, .overlay svg { position: absolute; inset: 0; width: 100%; height: 100%; overflow: visible; pointer-events: none; }
 .overlay polyline { fill: none; stroke: var(--landmark); stroke-width: 2; stroke-linejoin: round; vector-effect: non-scaling-stroke; }
+
+/* High contrast and print. style.css lists the other sections of this name. */
+
+.chart { print-color-adjust: exact; }

@@ -19,6 +19,13 @@
 .ranged .readout { min-height: 3lh; }
 .ranged .bar { min-width: 1px; }
 
+/* High contrast and print. style.css lists the other sections of this name. */
+
+.strip, .swatch { print-color-adjust: exact; }
+
+/* The dots keep the colour of their plan's line. */
+.dot { forced-color-adjust: none; }
+
 /* High contrast would blank the bars, so they're painted in its own colours instead. */
 @media (forced-colors: active) {
   .bar, .swatch {

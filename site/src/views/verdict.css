@@ -36,6 +36,19 @@ p { font-size: 1.02rem; }
   .chance b { font-size: 1.35rem; }
 }
 
+.verdict-link { position: sticky; bottom: 0.5rem; width: 100%; height: auto; margin-top: 0.75rem; padding: 0.75rem; white-space: normal; }
+
+@media (min-width: 40rem) {
+  .verdict-link { display: none; }
+}
+
+/* High contrast and print. style.css lists the other sections of this name. */
+
+.meter { print-color-adjust: exact; }
+
+/* A meter keeps the colour of its plan's line. */
+.meter span { forced-color-adjust: none; }
+
 /* In high contrast, the look leaves a pressed button's colours to the page, so all of a selected
    card's have to be set here. */
 @media (forced-colors: active) {
@@ -48,10 +61,4 @@ p { font-size: 1.02rem; }
     color: HighlightText;
     print-color-adjust: exact;
   }
-}
-
-.verdict-link { position: sticky; bottom: 0.5rem; width: 100%; height: auto; margin-top: 0.75rem; padding: 0.75rem; white-space: normal; }
-
-@media (min-width: 40rem) {
-  .verdict-link { display: none; }
 }
